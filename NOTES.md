@@ -1,0 +1,36 @@
+# Notes
+
+## Open questions
+- **Do missed visits from before the draw count toward "unreachable"?** They do here, since a door that never opens has to be closed somehow. But once someone is drawn, at least one missed visit has to come after the draw, so that nobody is given up on without being asked for.
+- **What if the household says no?** The brief has no word for that. Here it's closed as *declined* at any time, and is counted apart from *unreachable*.
+- **Which hours are the morning and the evening?** Here the morning is 6 to noon, the afternoon is noon to 5, and the evening is 5 to 9, by Delhi's clock. The weekend is Saturday and Sunday, and holidays don't count.
+- **What are the questions?** The six in share/questions.stet are ours. Please have the campaign check them, and their Hindi.
+
+## Rules that must always hold
+The draw
+- A household's draw happens once. If two volunteers submit together, one list is drawn from, and the other volunteer is told who was drawn.
+- The server draws, and every listed adult has the same chance.
+- Nobody can be substituted. Neither the list nor the draw can be changed, even by a coordinator, and answers are only saved for the person who was drawn.
+- A door is in its area once, however its address is spelled. Once it has a draw or a visit it can't be removed or given another address, so it can't be added again for a second draw.
+- A household gives one set of answers, and nobody can edit them.
+
+Giving up
+- A household is closed as unreachable only after three missed visits on three different dates: one on a morning, one on an evening and one on a weekend. A Saturday morning counts as the morning or as the weekend, but not as both.
+- Nobody who was drawn is given up on without a missed visit since the draw.
+- A visit can't be logged for a time that hasn't begun, or in someone else's name.
+
+Who may see and do what
+- A **visitor** sees only the sign-in form. Nobody can join without an invitation, since the app knows when homes are empty.
+- A **volunteer** sees only the areas whose team they're on. There they add households, list adults, log missed visits, book return visits, interview, and close households. They can't read answers, even ones that they took down.
+- A **coordinator** can do all of that in every area. Only a coordinator sees the answers and the campaign's progress, sets up areas and teams, invites and disables people, reopens a household, and erases answers.
+
+## Other rules
+- The suggested time is a kind that hasn't been tried, of six: a morning, an afternoon or an evening, on a weekday or a weekend. Among those it prefers one that counts toward closing, then a new part of the day, then the soonest. It's within a week, and never on a date that already has a missed visit.
+- A volunteer can book the next visit, up to 30 days ahead, and that replaces the suggestion. A household has one booking, which anyone on the team can cancel. It lapses when its time is over, when a visit is logged for that time, or when the household is closed.
+- A missed visit can be logged up to 7 days late, but not for a date before the household was added. The history shows that it was logged late.
+- Two volunteers who log the same part of the same day are logging one visit, so the second is told that it's there.
+- While a household is open, a missed visit can be taken back by whoever logged it, or by a coordinator.
+- A list has 1 to 20 adults, whose nicknames differ.
+- Someone who turns up after being closed as unreachable can still be interviewed. A household that declined has to be reopened first.
+- A reopened household keeps its draw and its visits.
+- Erasing a household's answers, as when they take back their consent, closes it as declined.
