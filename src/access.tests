@@ -2,6 +2,7 @@ import server/access_test { Customer }
 import server/scenarios { anonymous }
 import server/two_worlds
 import ./account { coordinator }
+import ./areas { AreaName }
 import ./main { play }
 import ./people { invited }
 
@@ -29,14 +30,19 @@ test "only a coordinator can tell what a volunteer's email address is" with scen
 
 // This is called for each of two teams, on one server.
 fn set_up_team(name: Str) -> Customer {
-  (office, (volunteer, _)) = (coordinator(), invited(name))
+  (office, (volunteer, volunteer_id)) = (coordinator(), invited(name))
   ((signed_out, _), (leaver, leaver_id)) =
     (invited("old-{name}"), invited("left-{name}", :coordinator))
   expect signed_out.post("/_calls/sign_out", "").status() == 204
+  area = office.send(Server.areas.add(AreaName.of("{name} nagar") else never))
+  office.send(Server.areas.set_member(area, volunteer_id, true))
   Customer {
     people: [volunteer],
     staff: [copy office],
-    staff_only: ["/_calls/people/*", "/_calls/areas/add"],
+    staff_only: [
+      "/_calls/people/*", "/_calls/areas/add", "/_calls/areas/teams", "/_calls/areas/rename",
+      "/_calls/areas/set_member",
+    ],
     refused: [(signed_out, "/_calls/account/me")],
     leavers: [(leaver, office.new_call(Server.people.set_disabled(leaver_id, true)))],
   }

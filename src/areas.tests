@@ -1,4 +1,4 @@
-import test_tabs { css }
+import test_tabs { css, role }
 import server/scenarios
 import ./account { coordinator }
 import ./main { play }
@@ -19,8 +19,44 @@ test "a coordinator adds areas, which are listed by name, and none twice" with t
   })
 }
 
-test "a volunteer can't add an area" {
+test "an area can be renamed, but not to another's name" with test_tabs {
   play(() => {
-    expect invited("Asha").0.send(Server.areas.add("Okhla")) fails e and e.kind is :forbidden
+    office = coordinator()
+    for name in ["Okla", "Rohini"] {
+      _ = office.send(Server.areas.add(AreaName.of(name) else never))
+    }
+
+    tab = office.open_tab("/areas")
+    tab.click("Rename Okla")
+    tab.type("Area's name", "ROHINI")
+    tab.click("Save")
+    expect tab.is_visible("There's already an area called Rohini.")
+    tab.type("Area's name", "Okhla")
+    tab.click("Save")
+    expect tab.texts(css(".area h2")) == ["Okhla", "Rohini"]
+  })
+}
+
+test "a volunteer has an area only while they're on its team" with test_tabs {
+  play(() => {
+    (office, (asha, _)) = (coordinator(), invited("Asha"))
+    _ = office.send(Server.areas.add("Okhla"))
+    _ = office.send(Server.areas.add("Rohini"))
+    tab = office.open_tab("/areas")
+    tab.type("Team for Okhla", "as")
+    tab.click(role(:option, "Asha"))
+    expect asha.send(Server.areas.mine()).map(area => area.name) == ["Okhla"]
+    tab.click(css(".chip-remove"))
+    expect asha.send(Server.areas.mine()).is_empty()
+  })
+}
+
+test "a volunteer can't add or rename an area, or join a team" {
+  play(() => {
+    ((asha, asha_id), okhla) = (invited("Asha"), coordinator().send(Server.areas.add("Okhla")))
+    expect asha.send(Server.areas.add("Rohini")) fails e and e.kind is :forbidden
+    expect asha.send(Server.areas.rename(okhla, Edit.of("Okhla", "Mine"))) fails e
+      and e.kind is :forbidden
+    expect asha.send(Server.areas.set_member(okhla, asha_id, true)) fails e and e.kind is :forbidden
   })
 }
