@@ -41,3 +41,12 @@ test "signing in takes the right password, which its owner can change" with scen
     expect tab.is_visible("Your password has been changed.")
   })
 }
+
+test "the first coordinator can give themselves a name" with scenarios, test_tabs {
+  play(() => {
+    tab = coordinator().open_tab("/account")
+    tab.type("Your name", "Meera Nair")
+    tab.click("Save name")
+    expect coordinator().send(Server.account.me()).name == "Meera Nair"
+  })
+}

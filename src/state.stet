@@ -53,12 +53,12 @@ pub State is saved_state.Stored {
     State { names, areas } = after
     is_coordinator = roles.is_coordinator(tx.role)
 
-    is_set_up_alike = names.all_changes(before.names, (_, _, _) => false)
-      and areas.all_changes(before.areas, (_, _, _) => false)
-    kept_set_up = tx.keeps_rule(
-      "only a coordinator changes names, areas and teams",
-      is_coordinator or is_set_up_alike,
-    )
-    proved require kept_set_up
+    only_own_name = names.all_changes(before.names, (id, _, _) => id == tx.user_id)
+    tx.guard_rule("only a coordinator sets someone else's name", is_coordinator or only_own_name)
+
+    same_areas = areas.all_changes(before.areas, (_, _, _) => false)
+    kept_areas =
+      tx.keeps_rule("only a coordinator changes areas and teams", is_coordinator or same_areas)
+    proved require kept_areas
   }
 }

@@ -17,9 +17,13 @@ fn is_allowed(before: State, user_id: Str, make_edit: fn(edit State)) -> Bool {
   tx.broken_rule is none
 }
 
-test "only a coordinator changes names, areas and teams" {
-  (who, before) = (each("meera", "asha"), sample_state())
-  expect is_allowed(before, who, db => db.names.put("ravi", "Ravi")) == (who == "meera")
-  expect is_allowed(before, who, db => db.areas.put("okhla", Area { name: "Okhla" }))
-    == (who == "meera")
+test "only a coordinator sets someone else's name" {
+  expect is_allowed(sample_state(), each("meera", "ravi"), db => db.names.put("ravi", "Ravi"))
+  expect not is_allowed(sample_state(), "asha", db => db.names.put("ravi", "Ravi"))
+}
+
+test "only a coordinator changes areas and teams" {
+  alone = Area { name: "Okhla", team: ["asha"] }
+  expect is_allowed(sample_state(), "meera", db => db.areas.put("okhla", alone))
+  expect not is_allowed(sample_state(), "asha", db => db.areas.put("okhla", alone))
 }
