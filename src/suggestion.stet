@@ -1,0 +1,41 @@
+// Choosing when to try a household again.
+import ../share/closing
+import ../share/slots { Part, Slot }
+
+// Returns the best time in the coming week, given the times of the visits that were missed.
+pub fn next_visit(missed: [Slot], now: Moment) -> Slot? {
+  spec choices = free_slots(missed, now)
+  claim (result is none) == choices.is_empty()
+  claim if result is some(best) and any slot in choices { is_untried(slot, missed) } {
+    is_untried(best, missed)
+  }
+
+  // Nobody is sent at a time that has passed, or on a date that has already been used.
+  claim if result is some(best) {
+    now < best.end() and every slot in missed { slot.date != best.date }
+  }
+
+  free = free_slots(missed, now)
+  untried = free.filter(slot => is_untried(slot, missed))
+  if untried.is_empty() { best_of(free, missed) } else { best_of(untried, missed) }
+}
+
+fn free_slots(missed: [Slot], now: Moment) -> List<Slot> {
+  week = slots.coming_week(now).flat_map(date => Part.all.map(part => Slot { date, part }))
+  week.filter(slot => not slot.is_over(now) and missed.all(miss => miss.date != slot.date))
+}
+
+fn is_untried(slot: Slot, missed: [Slot]) -> Bool { not missed.any(miss => miss.is_like(slot)) }
+
+// Prefers a time that would count toward closing, then the kind and the part of the day that have
+// been tried least, and then the soonest.
+fn best_of(choices: [Slot], missed: [Slot]) -> Slot? {
+  choices.min_by(
+    slot => (
+      -closing.count_met(closing.checklist(missed + [slot])),
+      missed.count(miss => miss.is_like(slot)),
+      missed.count(miss => miss.part == slot.part),
+      slot.start(),
+    )
+  )
+}

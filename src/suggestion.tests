@@ -1,0 +1,44 @@
+import ../share/closing { SomeDay }
+import ../share/slots { march, march_at }
+
+test "a first visit is suggested for the next time that would count toward closing" {
+  expect next_visit([], march_at(1, "10:00")) == march(1, :morning)
+  expect next_visit([], march_at(1, "14:30")) == march(1, :evening)
+  expect next_visit([], march_at(1, "21:30")) == march(2, :morning)
+}
+
+test "a missed morning leads to the next evening, and then to the weekend" {
+  expect next_visit([march(1, :morning)], march_at(1, "10:00")) == march(2, :evening)
+  expect next_visit([march(1, :morning), march(2, :evening)], march_at(2, "18:00"))
+    == march(6, :afternoon)
+}
+
+test "a suggestion that nobody took up moves on" {
+  expect next_visit([march(1, :morning)], march_at(17, "21:00")) == march(18, :evening)
+}
+
+test "once every kind of time has been tried, the least tried comes next" {
+  var missed = [5, 6].flat_map(day => Part.all.map(part => march(day, part)))
+  missed.push(march(8, :morning))
+  expect next_visit(missed, march_at(8, "10:00")) == march(9, :afternoon)
+}
+
+test "three suggested visits are enough to close, whenever the first is made" {
+  var missed = List<Slot>(), now = march_at(each(1..=7), each("07:00", "18:00", "23:00"))
+  for _ in 0..3 {
+    slot = next_visit(missed, now) else panic("nothing was suggested")
+    missed.push(slot)
+    now = slot.end()
+  }
+
+  expect closing.is_covered(missed)
+}
+
+test "there's always a suggestion, which is untried until all six kinds are used" (
+  visits: List<(SomeDay, Part)>,
+) {
+  missed = visits[..min(visits.size, 9)].map(((day, part)) => march(day, part))
+  kinds = Set.of(missed.map(slot => (slot.part, slot.date.day is 6 | 7 | 13 | 14)))
+  next = next_visit(missed, march_at(14, "22:00")) else panic("nothing was suggested")
+  expect kinds.size == 6 or not kinds.has((next.part, next.date.day is 20 | 21))
+}
