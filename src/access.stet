@@ -1,11 +1,55 @@
 // Who may see and do what. Queries and mutations get their rows from these functions, and don't
 // test the user themselves.
+import calls
 import server/backend { User }
+import server/private_rows { Private }
+import ./household { Household }
 import ./roles
 import ./state { Area, State }
 
+fn works_in(db: State, user: User, area_id: Str) -> Bool {
+  roles.is_coordinator(user.role) or db.is_on_team(user.id, area_id)
+}
+
 // Returns the areas that the user works in, with their ids, in the order of their names.
 pub fn areas(db: State, user: User) -> List<(Text, Area)> {
-  by_name = db.areas.all_by(it => it.name).to_list()
-  by_name.filter(((_, area)) => roles.is_coordinator(user.role) or area.team.has(user.id))
+  db.areas.all_by(it => it.name).to_list().filter(((id, _)) => works_in(db, user, id))
+}
+
+pub fn area(db: State, user: User, id: Str) -> Area {
+  if db.areas.get(id) is some(found) and works_in(db, user, id) { return found }
+  fail calls.not_found("That isn't one of your areas. Ask your coordinator to put you on its team.")
+}
+
+pub fn read_household(db: State, user: User, stored: Private<Household>) -> Household? {
+  claim (result is not none)
+    == (user.role >= roles.Role.coordinator.rank()
+      or (db.areas.row(stored.owner) is some(its_area) and its_area.team.has(user.id)))
+
+  if not works_in(db, user, stored.owner) { return none }
+  stored.read(private_rows.read_as(stored.owner))
+}
+
+// Whoever may see a household may work on it. A stranger can't tell whether it exists.
+pub fn household(db: State, user: User, id: Str) -> Household {
+  if db.households.get(id) is some(stored) and read_household(db, user, stored) is some(home) {
+    return home
+  }
+
+  fail calls.not_found("That household has been removed, or isn't in one of your areas.")
+}
+
+pub data Listed { id: Text, area_name: Text, home: Household }
+
+// Returns every household that the user may see.
+pub fn households(db: State, user: User) -> List<Listed> {
+  var found = List<Listed>()
+  for (area_id, its_area) in areas(db, user) {
+    for row in db.households.all_with_key(it => it.area, area_id) {
+      home = read_household(db, user, row.value()) else continue
+      found.push(Listed { id: row.key(), area_name: its_area.name, home })
+    }
+  }
+
+  found
 }

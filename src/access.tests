@@ -3,6 +3,7 @@ import server/scenarios { anonymous }
 import server/two_worlds
 import ./account { coordinator }
 import ./areas { AreaName }
+import ./campaign { add_household }
 import ./main { play }
 import ./people { invited }
 
@@ -36,6 +37,7 @@ fn set_up_team(name: Str) -> Customer {
   expect signed_out.post("/_calls/sign_out", "").status() == 204
   area = office.send(Server.areas.add(AreaName.of("{name} nagar") else never))
   office.send(Server.areas.set_member(area, volunteer_id, true))
+  _ = add_household(volunteer, area, "1 {name} lane")
   Customer {
     people: [volunteer],
     staff: [copy office],

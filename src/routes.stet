@@ -4,6 +4,7 @@ import server/http
 import ./account
 import ./account_mail
 import ./areas
+import ./households
 import ./people
 import ./reset
 import ./state { database }
@@ -19,6 +20,7 @@ pub fn config() -> http.Config {
 pub fn add(edit router: backend.Router) {
   account.add_routes(edit router)
   areas.add_routes(edit router)
+  households.add_routes(edit router)
   people.add_routes(edit router)
   reset.add_routes(edit router)
   backend.add_sign_out(edit router, database)

@@ -2,8 +2,10 @@
 // synced to a log on disk before the reply is sent.
 import unicode
 import server/members
+import server/private_rows { Private }
 import server/saved_state
 import server/store
+import ./household { Household }
 import ./roles { Role }
 
 // A form shows the message that follows each `where`.
@@ -22,13 +24,33 @@ pub AreaIndexes is store.Indexes<Text, Area> {
   fn add_keys(edit self, _id: Text, area: Area) { @name.add_unique(unicode.name_key(area.name)) }
 }
 
+pub data HouseholdIndexes { area: store.Index<Text>, door: store.Index<(Text, Text)> }
+
+pub HouseholdIndexes is store.Indexes<Text, Private<Household>> {
+  fn add_keys(edit self, _id: Text, stored: Private<Household>) {
+    @area.add(stored.owner)
+    @door.add_unique(stored.read_for_index(@door).door())
+  }
+}
+
+// A private row's owner is its area. Only access.stet and the rules can look inside one.
 pub type State {
   // By user id. Show these to others, and not email addresses.
   pub names: store.Table<Text, UserName> = store.Table(),
   pub areas: store.Table<Text, Area, store.InMemory, AreaIndexes> = store.Table(),
+  pub households: store.Table<Text, Private<Household>, store.InMemory, HouseholdIndexes> =
+    store.Table(),
 }
 
 pub State is store.Tables
+
+pub fn State.put_household(edit self, id: Str, home: Household) {
+  @households.put(id, Private(home.area_id, home))
+}
+
+pub fn State.is_on_team(self, user_id: Str, area_id: Str) -> Bool {
+  @areas.get(area_id) is some(area) and area.team.has(user_id)
+}
 
 pub const database = saved_state.Database<State>.new()
 
@@ -50,7 +72,7 @@ pub State is saved_state.Stored {
   // This runs after every change, whichever mutation made it. If a rule is broken, nothing is
   // saved. Each `proved require` has `stet prove` show that no mutation breaks that rule.
   fn rules(before: State, after: State, edit tx: saved_state.Tx) {
-    State { names, areas } = after
+    State { names, areas, households } = after
     is_coordinator = roles.is_coordinator(tx.role)
 
     only_own_name = names.all_changes(before.names, (id, _, _) => id == tx.user_id)
@@ -60,5 +82,13 @@ pub State is saved_state.Stored {
     kept_areas =
       tx.keeps_rule("only a coordinator changes areas and teams", is_coordinator or same_areas)
     proved require kept_areas
+
+    only_team = households.all_changes(before.households, (_, old_row, new_row) => {
+      [old_row?.owner, new_row?.owner].all(
+        area => area is not some(id) or before.is_on_team(tx.user_id, id)
+      )
+    })
+
+    tx.guard_rule("only its team or a coordinator changes a household", is_coordinator or only_team)
   }
 }

@@ -1,10 +1,19 @@
 // These tests break each rule in `State.rules` on purpose. The mutations never do, so nothing else
 // would notice if a rule were weakened or removed.
 
-// Asha and Ravi are the team for Okhla.
-fn sample_state() -> State {
+fn b14() -> Household {
+  Household {
+    area_id: "okhla",
+    address: "B-14",
+    added: household.Stamp { user_id: "asha", at: Moment.epoch() },
+  }
+}
+
+// Asha and Ravi are the team for Okhla, which has one household.
+fn sample_state(home: Household = b14()) -> State {
   var sample = State {}
   sample.areas.insert("okhla", Area { name: "Okhla", team: ["asha", "ravi"] })
+  sample.put_household("1", home)
   sample
 }
 
@@ -26,4 +35,13 @@ test "only a coordinator changes areas and teams" {
   alone = Area { name: "Okhla", team: ["asha"] }
   expect is_allowed(sample_state(), "meera", db => db.areas.put("okhla", alone))
   expect not is_allowed(sample_state(), "asha", db => db.areas.put("okhla", alone))
+}
+
+test "only its team or a coordinator changes a household" {
+  (who, edited) = (each("asha", "meera", "mal"), Household { ..b14(), directions: "Blue gate" })
+  expect is_allowed(sample_state(), who, db => db.put_household("1", edited)) == (who != "mal")
+  expect is_allowed(sample_state(), who, db => db.households.remove("1")) == (who != "mal")
+
+  elsewhere = Household { ..b14(), area_id: "rohini" }
+  expect not is_allowed(sample_state(), "asha", db => db.put_household(each("1", "2"), elsewhere))
 }

@@ -1,0 +1,35 @@
+// A small campaign for scenes to start from. A scene begins on Monday 1 March 2027, at 2:30 in the
+// afternoon in Delhi.
+import server/scenarios { TestClient }
+import ./account { coordinator }
+import ./areas
+import ./households { Address, Place }
+import ./main { play }
+import ./people { invited }
+
+// Asha and Ravi are the team for Okhla, which has one household. `office` is the coordinator.
+pub data Campaign {
+  office: TestClient,
+  asha: TestClient,
+  ravi: TestClient,
+  ravi_id: Text,
+  okhla: Text,
+  b14: Text,
+}
+
+pub fn play_campaign(scene: fn(Campaign)) {
+  play(() => {
+    (office, (asha, asha_id), (ravi, ravi_id)) = (coordinator(), invited("Asha"), invited("Ravi"))
+    okhla = office.send(Server.areas.add("Okhla"))
+    office.send(Server.areas.set_member(okhla, asha_id, true))
+    office.send(Server.areas.set_member(okhla, ravi_id, true))
+    b14 = add_household(asha, okhla, "B-14")
+    scene(Campaign { office, asha, ravi, ravi_id, okhla, b14 })
+  })
+}
+
+// Returns the household's id.
+pub fn add_household(who: TestClient, area_id: Str, address: Str) -> Text {
+  place = Place { address: Address.of(Text(address)) else panic("that isn't an address") }
+  who.send(Server.households.add(area_id, place)).id
+}

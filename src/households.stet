@@ -1,0 +1,74 @@
+// Adding the doors to knock on.
+import calls
+import unicode
+import server/backend { Tx, User }
+import server/private_rows { Private }
+import ./access
+import ./doors
+import ./household { Household, Stamp }
+import ./state { State }
+
+pub type Address = household.Address
+pub type Note = household.Note
+
+pub data Place { address: Address, directions: Note = "" }
+
+// If the door was already there, `id` is the household that has it.
+pub data Added { id: Text, is_new: Bool }
+
+export mutation add(user: User, edit db: State, edit tx: Tx, area_id: Text, place: Place) -> Added {
+  _ = access.area(db, user, area_id)
+  add_once(edit db, edit tx, area_id, place)
+}
+
+pub type AddressList = Text
+  where not it.is_blank() and it.lines().size <= 500, "Enter from 1 to 500 addresses."
+
+// Adds a household for each line that isn't blank.
+export mutation add_many(
+  user: User,
+  edit db: State,
+  edit tx: Tx,
+  area_id: Text,
+  addresses: AddressList,
+) -> List<Added> {
+  _ = access.area(db, user, area_id)
+  var added = List<Added>()
+  for i, line in addresses.lines() {
+    if line.is_blank() { continue }
+    address = usable_address(line) else fail calls.invalid(
+      "Line {i + 1} isn't an address of up to 120 characters.",
+      field: "addresses",
+    )
+    added.push(add_once(edit db, edit tx, area_id, Place { address }))
+  }
+
+  added
+}
+
+fn add_once(edit db: State, edit tx: Tx, area_id: Str, place: Place) -> Added {
+  home = Household {
+    area_id,
+    address: checked_address(place.address),
+    directions: place.directions,
+    added: Stamp { user_id: tx.user_id, at: tx.now },
+  }
+
+  if db.households.find(it => it.door, home.door()) is some((id, _)) {
+    return Added { id, is_new: false }
+  }
+
+  id = tx.new_id()
+  db.households.insert(id, Private(area_id, home))
+  Added { id, is_new: true }
+}
+
+fn checked_address(text: Str) -> Address {
+  usable_address(text)
+    else fail calls.invalid("An address needs a number or a name.", field: "address")
+}
+
+fn usable_address(text: Str) -> Address? {
+  address = try Address.of(Text(unicode.trim(text)))
+  if doors.key_of(address).is_empty() { none } else { address }
+}
