@@ -3,7 +3,14 @@
 /* The build works out the page's colors from this one. `stet doc PAGE-PARTS.look` has the other settings, and the classes. */
 @palette { color: #17607d; gray: warm }
 
-:root { --radius: 10px; --font-size: 16px }
+:root {
+  --radius: 10px;
+  --font-size: 16px;
+
+  /* Marigold marks what a volunteer should act on: who to ask for, and when to go. */
+  --marigold: #f2a926;
+  --marigold-wash: light-dark(#fff7e6, #2e2411);
+}
 
 .short-form { max-width: 28rem }
 
@@ -16,3 +23,9 @@
 fieldset[name=code] { display: contents }
 
 .tiles { display: grid; gap: 1rem; grid-template-columns: repeat(auto-fill, minmax(min(20rem, 100%), 1fr)) }
+.fine-print { display: flex; gap: .5rem; color: var(--muted-foreground); font-size: .875rem }
+.fine-print svg { flex: none; margin-top: .15em }
+
+.doorstep { display: grid; gap: 1rem; align-items: start }
+.doorstep > .stack { --gap: 1rem; min-width: 0 }
+@media (min-width: 56rem) { .doorstep { grid-template-columns: 1fr 1fr } }

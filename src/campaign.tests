@@ -3,6 +3,8 @@
 import server/scenarios { TestClient }
 import ./account { coordinator }
 import ./areas
+import ./doorstep { Doorstep }
+import ./draws
 import ./households { Address, Place }
 import ./main { play }
 import ./people { invited }
@@ -33,3 +35,10 @@ pub fn add_household(who: TestClient, area_id: Str, address: Str) -> Text {
   place = Place { address: Address.of(Text(address)) else panic("that isn't an address") }
   who.send(Server.households.add(area_id, place)).id
 }
+
+pub const family: List<Text> = ["Dadi", "Pinky", "Chhotu"]
+
+// Returns the nickname of whoever was drawn.
+pub fn draw(who: TestClient, id: Str) -> Text { who.send(Server.draws.draw(id, family)) }
+
+pub fn look(who: TestClient, id: Str) -> Doorstep { who.send(Server.doorstep.show(id)) }

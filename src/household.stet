@@ -10,11 +10,21 @@ pub type Note = Text where it.char_count() <= 300, "Keep this to 300 characters.
 // Who did something, and when.
 pub data Stamp { user_id: Text, at: Moment }
 
+pub type Nickname = Text where not it.is_blank() and it.char_count() <= 40
+
+pub type Adults = List<Nickname> where 1 <= it.size <= 20
+
+// The adults who were listed, and the position of the one who was drawn.
+pub data Draw { adults: Adults, position: Int, made: Stamp } where 0 <= position < adults.size
+
+pub fn Draw.person(self) -> Nickname { @adults[@position] }
+
 pub data Household {
   area_id: Text,
   address: Address,
   directions: Note = "",
   added: Stamp,
+  draw: Draw? = none,
   status: Status = :open,
 }
 

@@ -4,6 +4,8 @@ import server/http
 import ./account
 import ./account_mail
 import ./areas
+import ./doorstep
+import ./draws
 import ./households
 import ./people
 import ./reset
@@ -20,6 +22,8 @@ pub fn config() -> http.Config {
 pub fn add(edit router: backend.Router) {
   account.add_routes(edit router)
   areas.add_routes(edit router)
+  doorstep.add_routes(edit router)
+  draws.add_routes(edit router)
   households.add_routes(edit router)
   people.add_routes(edit router)
   reset.add_routes(edit router)

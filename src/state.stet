@@ -90,5 +90,14 @@ pub State is saved_state.Stored {
     })
 
     tx.guard_rule("only its team or a coordinator changes a household", is_coordinator or only_team)
+
+    draws_stand = households.all_changes(before.households, (_, old_row, new_row) => {
+      was = old_row?.read(private_rows.read_as(old_row?.owner else "")) else return true
+      now = new_row?.read(private_rows.read_as(new_row?.owner else ""))
+      was.draw is none or now?.draw == was.draw
+    })
+
+    kept_draws = tx.keeps_rule("a draw is never changed or removed", draws_stand)
+    proved require kept_draws
   }
 }

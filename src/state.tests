@@ -9,6 +9,10 @@ fn b14() -> Household {
   }
 }
 
+fn drawn(adults: household.Adults, position: Int) -> Household {
+  Household { ..b14(), draw: household.Draw { adults, position, made: b14().added } }
+}
+
 // Asha and Ravi are the team for Okhla, which has one household.
 fn sample_state(home: Household = b14()) -> State {
   var sample = State {}
@@ -24,6 +28,10 @@ fn is_allowed(before: State, user_id: Str, make_edit: fn(edit State)) -> Bool {
   make_edit(edit after)
   saved_state.run_rules(before, after, edit tx)
   tx.broken_rule is none
+}
+
+fn may_change(user_id: Str, was: Household, now: Household) -> Bool {
+  is_allowed(sample_state(was), user_id, db => db.put_household("1", now))
 }
 
 test "only a coordinator sets someone else's name" {
@@ -44,4 +52,15 @@ test "only its team or a coordinator changes a household" {
 
   elsewhere = Household { ..b14(), area_id: "rohini" }
   expect not is_allowed(sample_state(), "asha", db => db.put_household(each("1", "2"), elsewhere))
+}
+
+test "a draw is never changed or removed, even by a coordinator" {
+  (who, first) = (each("asha", "meera"), drawn(["Dadi", "Pinky"], 0))
+  expect may_change(who, b14(), first)
+  expect not may_change(
+    who,
+    first,
+    each(b14(), drawn(["Dadi", "Pinky"], 1), drawn(["Pinky", "Dadi"], 0)),
+  )
+  expect not is_allowed(sample_state(first), who, db => db.households.remove("1"))
 }

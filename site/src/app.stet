@@ -5,6 +5,7 @@ import site
 import ./layout { Layout, Shell }
 import ./account_screen
 import ./areas_screen
+import ./household_screen
 import ./people_screen
 import ./reset_screens
 import ./sign_in { SignInForm }

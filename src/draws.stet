@@ -1,0 +1,54 @@
+// Drawing the one adult whom a household's interview is with.
+import calls
+import unicode
+import server/backend { After, Tx, User }
+import ./access
+import ./account
+import ./household { Adults, Draw, Nickname, Stamp }
+import ./state { State }
+
+// Returns the nickname of whoever is drawn. A transaction can't get a random number, so that's
+// picked first. Nobody learns it unless it's saved, so there's no trying again for a better one.
+export mutation draw(_: User, id: Text, nicknames: List<Text>) -> After<Listing, Text> {
+  adults = read_adults(nicknames)
+  After(Listing { id, position: Random.below(adults.size), adults })
+}
+
+data Listing { id: Text, position: Int, adults: Adults } where 0 <= position < adults.size
+
+Listing is backend.Change {
+  // Changes are saved one at a time, so of two that come together, the second finds the first's
+  // draw.
+  fn save(self, user: User, edit db: State, edit tx: Tx) -> Text {
+    var home = access.household(db, user, @id)
+    if home.draw is some(first) {
+      by = account.name_of(db, first.made.user_id)
+      fail calls.invalid(
+        "{by} has already drawn {first.person()} here. A draw happens once, so your list wasn't used."
+      )
+    }
+
+    made = Stamp { user_id: tx.user_id, at: tx.now }
+    home.draw = Draw { adults: @adults, position: @position, made }
+    db.put_household(@id, home)
+    @adults[@position]
+  }
+}
+
+// The form has spare rows, so blank ones are left out.
+fn read_adults(typed: [Text]) -> Adults {
+  var adults = List<Nickname>(), keys = Set<Text>()
+  for text in typed {
+    trimmed = unicode.trim(text)
+    if trimmed.is_empty() { continue }
+    nickname =
+      Nickname.of(Text(trimmed)) else fail calls.invalid("Keep each nickname to 40 characters.")
+    if not keys.add(unicode.name_key(nickname)) {
+      fail calls.invalid("{nickname} is listed twice. Give each adult a nickname of their own.")
+    }
+
+    adults.push(nickname)
+  }
+
+  Adults.of(adults) else fail calls.invalid("List from 1 to 20 adults.")
+}
