@@ -1,5 +1,6 @@
 // The times of visits. They go by Delhi's clock, wherever the server or a phone thinks that it is.
 import time { Date }
+import zone
 
 // India has one time zone, and no summer time.
 const delhi_offset = 330m
@@ -37,3 +38,18 @@ pub fn latest(now: Moment) -> Slot {
 
 // Returns today and the seven days after it.
 pub fn coming_week(now: Moment) -> List<Date> { today(now).through(today(now + 24h * 7)) }
+
+// Returns a text such as "Sat 6 Mar".
+pub fn date_text(date: Date) -> Text { zone.format("%a %-d %b", date.start_of_day()) }
+
+// The same, unless the date has a nearer name, such as "Tomorrow".
+pub fn day_name(date: Date, todays_date: Date) -> Text {
+  match time.days_between(todays_date, date) {
+    -1 => "Yesterday"
+    0 => "Today"
+    1 => "Tomorrow"
+    else => date_text(date)
+  }
+}
+
+pub fn Slot.text(self) -> Text { "{date_text(@date)}, {@part.name}" }

@@ -6,3 +6,10 @@ pub table Status | label: Str {
   declined       | "Declined"
   unreachable    | "Unreachable"
 }
+
+// Why a visit was missed.
+pub table Reason | label: Str {
+  no_answer      | "Nobody answered"
+  out            | "The person we need was out"
+  bad_time       | "It was a bad time"
+}

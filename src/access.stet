@@ -3,7 +3,7 @@
 import calls
 import server/backend { User }
 import server/private_rows { Private }
-import ./household { Household }
+import ./household { Household, Miss }
 import ./roles
 import ./state { Area, State }
 
@@ -52,4 +52,8 @@ pub fn households(db: State, user: User) -> List<Listed> {
   }
 
   found
+}
+
+pub fn may_take_back(user: User, miss: Miss) -> Bool {
+  roles.is_coordinator(user.role) or miss.logged.user_id == user.id
 }

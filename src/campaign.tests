@@ -1,6 +1,7 @@
 // A small campaign for scenes to start from. A scene begins on Monday 1 March 2027, at 2:30 in the
 // afternoon in Delhi.
-import server/scenarios { TestClient }
+import server/scenarios { TestClient, wait }
+import ../share/slots { Part, march, march_at }
 import ./account { coordinator }
 import ./areas
 import ./doorstep { Doorstep }
@@ -8,6 +9,7 @@ import ./draws
 import ./households { Address, Place }
 import ./main { play }
 import ./people { invited }
+import ./visits
 
 // Asha and Ravi are the team for Okhla, which has one household. `office` is the coordinator.
 pub data Campaign {
@@ -42,3 +44,10 @@ pub const family: List<Text> = ["Dadi", "Pinky", "Chhotu"]
 pub fn draw(who: TestClient, id: Str) -> Text { who.send(Server.draws.draw(id, family)) }
 
 pub fn look(who: TestClient, id: Str) -> Doorstep { who.send(Server.doorstep.show(id)) }
+
+pub fn miss(who: TestClient, id: Str, day: Int, part: Part) {
+  who.send(Server.visits.log_miss(id, march(day, part), :no_answer, ""))
+}
+
+// Lets time pass until Delhi's clocks show this time, on this day of March.
+pub fn wait_until(day: Int, clock: Str) { wait(march_at(day, clock) - Clock.now(), jumps: 10) }

@@ -1,16 +1,30 @@
 // All that a volunteer sees of one household. It never has the answers.
-import server/backend { User }
-import ../share/terms { Status }
+import time { Date }
+import server/backend { Now, User }
+import ../share/slots { Slot }
+import ../share/terms { Reason, Status }
 import ./access
 import ./account
-import ./household { Stamp }
+import ./household { Miss, Stamp }
 import ./households { Place }
 import ./state { State }
+import ./suggestion
+import ./visits
 
 // A Stamp, with a name in place of the user's id.
 pub data Signature { name: Text, at: Moment }
 
 pub data Drawn { adults: List<Text>, person: Text, made: Signature }
+
+pub data Missed {
+  key id: Text,
+  slot: Slot,
+  reason: Reason,
+  note: Text,
+  is_after_draw: Bool,
+  logged: Signature,
+  may_take_back: Bool,
+}
 
 pub data Doorstep {
   id: Text,
@@ -18,10 +32,15 @@ pub data Doorstep {
   place: Place,
   added: Signature,
   drawn: Drawn?,
+  misses: List<Missed>,
   status: Status,
+  suggested: Slot?,
+  today: Date,
+  latest_slot: Slot,
+  loggable_dates: List<Date>,
 }
 
-export query show(user: User, db: State, id: Text) -> Doorstep {
+export query show(user: User, db: State, now: Now, id: Text) -> Doorstep {
   home = access.household(db, user, id)
   Doorstep {
     id,
@@ -33,8 +52,19 @@ export query show(user: User, db: State, id: Text) -> Doorstep {
       person: draw.person(),
       made: signature(db, draw.made),
     }),
+    misses: home.misses.map(miss => missed(db, user, miss)),
     status: home.status,
+    suggested: suggestion.next_visit(home.missed_slots(), now),
+    today: slots.today(now),
+    latest_slot: slots.latest(now),
+    loggable_dates: visits.loggable_dates(home, now),
   }
+}
+
+fn missed(db: State, user: User, miss: Miss) -> Missed {
+  Miss { id, slot, reason, note, is_after_draw, logged } = miss
+  may_take_back = access.may_take_back(user, miss)
+  Missed { id, slot, reason, note, is_after_draw, logged: signature(db, logged), may_take_back }
 }
 
 fn signature(db: State, stamp: Stamp) -> Signature {

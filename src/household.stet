@@ -1,5 +1,6 @@
 // A household as it's saved.
-import ../share/terms { Status }
+import ../share/slots { Slot }
+import ../share/terms { Reason, Status }
 import ./doors
 
 pub type Address = Text
@@ -19,14 +20,27 @@ pub data Draw { adults: Adults, position: Int, made: Stamp } where 0 <= position
 
 pub fn Draw.person(self) -> Nickname { @adults[@position] }
 
+// A visit that didn't end in an interview.
+pub data Miss {
+  id: Text,
+  slot: Slot,
+  reason: Reason,
+  note: Note,
+  is_after_draw: Bool,
+  logged: Stamp,
+}
+
 pub data Household {
   area_id: Text,
   address: Address,
   directions: Note = "",
   added: Stamp,
   draw: Draw? = none,
+  misses: List<Miss> = [],  // These are in the order that they happened.
   status: Status = :open,
 }
 
 // No two households have the same door.
 pub fn Household.door(self) -> (Text, Text) { (@area_id, doors.key_of(@address)) }
+
+pub fn Household.missed_slots(self) -> List<Slot> { @misses.map(miss => miss.slot) }

@@ -10,6 +10,7 @@ import ./households
 import ./people
 import ./reset
 import ./state { database }
+import ./visits
 
 // To keep one user from filling the server, add `calls_per_tenant` (`stet doc OVERLOAD`).
 pub fn config() -> http.Config {
@@ -27,6 +28,7 @@ pub fn add(edit router: backend.Router) {
   households.add_routes(edit router)
   people.add_routes(edit router)
   reset.add_routes(edit router)
+  visits.add_routes(edit router)
   backend.add_sign_out(edit router, database)
   router.background(() => account_mail.send_links(database))
 }

@@ -99,5 +99,16 @@ pub State is saved_state.Stored {
 
     kept_draws = tx.keeps_rule("a draw is never changed or removed", draws_stand)
     proved require kept_draws
+
+    true_visits = households.all_changes(before.households, (_, old_row, new_row) => {
+      was = old_row?.read(private_rows.read_as(old_row?.owner else ""))
+      now = new_row?.read(private_rows.read_as(new_row?.owner else "")) else return true
+      now.misses.all(miss => {
+        (was is some(earlier) and earlier.misses.has(miss))
+          or (miss.slot.has_begun(tx.now) and miss.logged.user_id == tx.user_id)
+      })
+    })
+
+    tx.guard_rule("nobody logs a visit ahead of time, or in someone else's name", true_visits)
   }
 }

@@ -1,6 +1,8 @@
 // These tests break each rule in `State.rules` on purpose. The mutations never do, so nothing else
 // would notice if a rule were weakened or removed.
 
+import ../share/slots { Part, march, march_at }
+
 fn b14() -> Household {
   Household {
     area_id: "okhla",
@@ -11,6 +13,19 @@ fn b14() -> Household {
 
 fn drawn(adults: household.Adults, position: Int) -> Household {
   Household { ..b14(), draw: household.Draw { adults, position, made: b14().added } }
+}
+
+fn with_misses(home: Household, visits: [(Int, Part)]) -> Household {
+  misses = visits.map(((day, part)) => household.Miss {
+    id: "{day}",
+    slot: march(day, part),
+    reason: :no_answer,
+    note: "",
+    is_after_draw: home.draw is not none,
+    logged: home.added,
+  })
+
+  Household { ..home, misses }
 }
 
 // Asha and Ravi are the team for Okhla, which has one household.
@@ -24,7 +39,7 @@ fn sample_state(home: Household = b14()) -> State {
 // Returns whether the rules let `user_id` make this edit. Meera is the coordinator.
 fn is_allowed(before: State, user_id: Str, make_edit: fn(edit State)) -> Bool {
   role: Role = if user_id == "meera" { :coordinator } else { :volunteer }
-  var after = copy before, tx = saved_state.fake_tx(user_id, Moment.epoch(), role.rank())
+  var after = copy before, tx = saved_state.fake_tx(user_id, march_at(8, "10:00"), role.rank())
   make_edit(edit after)
   saved_state.run_rules(before, after, edit tx)
   tx.broken_rule is none
@@ -63,4 +78,10 @@ test "a draw is never changed or removed, even by a coordinator" {
     each(b14(), drawn(["Dadi", "Pinky"], 1), drawn(["Pinky", "Dadi"], 0)),
   )
   expect not is_allowed(sample_state(first), who, db => db.households.remove("1"))
+}
+
+test "nobody logs a visit ahead of time, or in someone else's name" {
+  expect may_change("asha", b14(), with_misses(b14(), [(8, :morning)]))
+  expect not may_change("asha", b14(), with_misses(b14(), [(8, :afternoon)]))
+  expect not may_change("ravi", b14(), with_misses(b14(), [(8, :morning)]))
 }

@@ -1,0 +1,71 @@
+// Logging the visits that were missed.
+import calls
+import time { Date }
+import server/backend { Tx, User }
+import ../share/slots { Slot }
+import ../share/terms { Reason }
+import ./access
+import ./account
+import ./household { Household, Miss, Stamp }
+import ./households { Note }
+import ./state { State }
+
+// A lane may have no signal, so a visit can be logged later.
+const max_days_late = 7
+
+pub fn loggable_dates(home: Household, now: Moment) -> List<Date> {
+  slots.today(max(home.added.at, now - 24h * max_days_late)).through(slots.today(now))
+}
+
+export mutation log_miss(
+  user: User,
+  edit db: State,
+  edit tx: Tx,
+  id: Text,
+  slot: Slot,
+  reason: Reason,
+  note: Note,
+) {
+  var home = access.household(db, user, id)
+  check_time(home, slot, tx.now)
+
+  // A visit that's logged late may have come before a draw that has been made since.
+  is_after_draw = home.draw is some(draw) and slot.start() >= slots.latest(draw.made.at).start()
+  if home.misses.first_where(it => it.slot == slot and it.is_after_draw == is_after_draw)
+      is some(same) {
+    fail calls.invalid(
+      "{account.name_of(db, same.logged.user_id)} has already logged a visit for {slot.text()}."
+    )
+  }
+
+  logged = Stamp { user_id: tx.user_id, at: tx.now }
+  home.misses.push(Miss { id: tx.new_id(), slot, reason, note, is_after_draw, logged })
+  home.misses.sort_by(miss => miss.slot.start())
+  db.put_household(id, home)
+}
+
+fn check_time(home: Household, slot: Slot, now: Moment) {
+  if not slot.has_begun(now) {
+    fail calls.invalid("That {slot.part.name} hasn't begun yet. Log a visit after you've made it.")
+  }
+
+  if slot.date < slots.today(home.added.at) {
+    fail calls.invalid("That's before this household was added.")
+  }
+
+  if not loggable_dates(home, now).has(slot.date) {
+    fail calls.invalid("A visit has to be logged within {max_days_late} days.")
+  }
+}
+
+export mutation take_back(user: User, edit db: State, id: Text, miss_id: Text) {
+  var home = access.household(db, user, id)
+  position = home.misses.find_where(miss => miss.id == miss_id)
+    else fail calls.not_found("That visit has already been taken back.")
+  if not access.may_take_back(user, home.misses[position]) {
+    fail calls.forbidden("Only whoever logged a visit, or a coordinator, can take it back.")
+  }
+
+  _ = home.misses.remove(position)
+  db.put_household(id, home)
+}

@@ -1,0 +1,66 @@
+import tasks
+import server/scenarios
+import ../share/slots { march }
+import ./campaign { Campaign, draw, look, miss, play_campaign, wait_until }
+
+with scenarios
+
+test "a missed visit changes what's suggested, and taking it back undoes that" {
+  play_campaign((Campaign { asha, b14, .. }) => {
+    wait_until(1, "18:00")
+    miss(asha, b14, 1, :evening)
+    expect look(asha, b14).suggested == march(2, :morning)
+    asha.send(Server.visits.take_back(b14, look(asha, b14).misses[0].id))
+    expect look(asha, b14).suggested == march(1, :evening)
+  })
+}
+
+test "a visit can't be logged early, too late, or from before the household was added" {
+  play_campaign((Campaign { asha, b14, .. }) => {
+    expect miss(asha, b14, 1, :evening) fails e
+      and e.message.starts_with("That evening hasn't begun yet.")
+    sunday = Slot { date: Date.of(2027, 2, 28) else never, part: :evening }
+    expect asha.send(Server.visits.log_miss(b14, sunday, :out, "")) fails e
+      and e.message == "That's before this household was added."
+
+    wait_until(9, "00:10")
+    expect miss(asha, b14, 1, :evening) fails e
+      and e.message == "A visit has to be logged within 7 days."
+    miss(asha, b14, 2, :morning)
+  })
+}
+
+test "two volunteers who log the same visit together log it once" {
+  play_campaign((Campaign { asha, ravi, b14, .. }) => {
+    (pair, logging) = ([asha, ravi], Server.visits.log_miss(b14, march(1, :afternoon), :out, ""))
+    replies = tasks.map_index(2, i => pair[i].post_call(logging))
+    expect replies.count(
+      reply => reply.contains("has already logged a visit for Mon 1 Mar, afternoon.")
+    ) == 1
+    expect look(asha, b14).misses.size == 1
+  })
+}
+
+test "a visit comes after the draw by when it was made, and not by when it was logged" {
+  play_campaign((Campaign { asha, b14, .. }) => {
+    wait_until(3, "09:00")
+    miss(asha, b14, 3, :morning)
+    _ = draw(asha, b14)
+    miss(asha, b14, 3, :morning)
+    miss(asha, b14, 2, :evening)
+    expect look(asha, b14).misses.map(it => (Int(it.slot.date.day), it.is_after_draw))
+      == [(2, false), (3, false), (3, true)]
+  })
+}
+
+test "only whoever logged a visit, or a coordinator, can take it back" {
+  play_campaign((Campaign { office, asha, ravi, b14, .. }) => {
+    miss(asha, b14, 1, :afternoon)
+    expect [asha, ravi, office].map(who => look(who, b14).misses[0].may_take_back)
+      == [true, false, true]
+    taking_back = Server.visits.take_back(b14, look(asha, b14).misses[0].id)
+    expect ravi.send(taking_back) fails e and e.kind is :forbidden
+    office.send(taking_back)
+    expect asha.send(taking_back) fails e and e.message == "That visit has already been taken back."
+  })
+}
