@@ -3,9 +3,10 @@ import server/scenarios { anonymous }
 import server/two_worlds
 import ./account { coordinator }
 import ./areas { AreaName }
-import ./campaign { add_household }
+import ./campaign { add_household, look, miss }
 import ./main { play }
 import ./people { invited }
+import ./visits
 
 // This fails if a volunteer can see or change what's another team's, or use what's only for
 // coordinators. It finds each export by itself.
@@ -37,7 +38,10 @@ fn set_up_team(name: Str) -> Customer {
   expect signed_out.post("/_calls/sign_out", "").status() == 204
   area = office.send(Server.areas.add(AreaName.of("{name} nagar") else never))
   office.send(Server.areas.set_member(area, volunteer_id, true))
-  _ = add_household(volunteer, area, "1 {name} lane")
+  home = add_household(volunteer, area, "1 {name} lane")
+  miss(volunteer, home, 1, :morning)
+  miss(volunteer, home, 1, :afternoon)
+  volunteer.send(Server.visits.take_back(home, look(volunteer, home).misses[0].id))
   Customer {
     people: [volunteer],
     staff: [copy office],

@@ -1,4 +1,5 @@
 import tasks
+import test_tabs { css, role }
 import server/scenarios
 import ../share/slots { march }
 import ./campaign { Campaign, draw, look, miss, play_campaign, wait_until }
@@ -62,5 +63,50 @@ test "only whoever logged a visit, or a coordinator, can take it back" {
     expect ravi.send(taking_back) fails e and e.kind is :forbidden
     office.send(taking_back)
     expect asha.send(taking_back) fails e and e.message == "That visit has already been taken back."
+  })
+}
+
+// ## Through the page
+
+test "the form starts at the present time, and the screen then suggests another" with test_tabs {
+  play_campaign((Campaign { asha, b14, .. }) => {
+    tab = asha.open_tab("/households/{b14}")
+    tab.click("Log a missed visit")
+    tab.click("Log visit")
+    expect look(asha, b14).misses.map(it => it.slot) == [march(1, :afternoon)]
+    expect tab.texts(css(".next-visit h2")) == ["Try next Tomorrow, morning"]
+    expect tab.texts(role(:cell)) == ["Next", "Missed", "Untried", "Untried", "Untried", "Untried"]
+  })
+}
+
+test "the history and the grid have every visit, and one that's logged late says so"
+    with test_tabs {
+  play_campaign((Campaign { asha, ravi, b14, .. }) => {
+    miss(ravi, b14, 1, :morning)
+    wait_until(6, "18:00")
+    person = draw(ravi, b14)
+    miss(ravi, b14, 6, :evening)
+
+    tab = asha.open_tab("/households/{b14}")
+    tab.click("Log a missed visit")
+    tab.type("Day", "Yesterday")
+    tab.click("Morning")
+    tab.click("It was a bad time")
+    tab.type("Note for the next volunteer", "A wedding")
+    tab.click("Log visit")
+    expect tab.texts(css(".history li > div")) == [
+      "Added Mon 1 Mar · Asha",
+      "Nobody answered Mon 1 Mar, morning · Ravi",
+      "It was a bad time Fri 5 Mar, morning · Asha · logged late, on Sat 6 Mar A wedding",
+      "{person} was drawn Sat 6 Mar · Ravi",
+      "Nobody answered Sat 6 Mar, evening · Ravi",
+    ]
+    expect tab.count(css(".history button")) == 1
+    expect tab.texts(role(:cell))
+      == ["Missed ×2", "Untried", "Untried", "Untried", "Next", "Missed"]
+
+    tab.click("Take back Fri 5 Mar, morning")
+    tab.click("Take it back")
+    expect look(asha, b14).misses.size == 2
   })
 }

@@ -11,10 +11,9 @@
 }
 
 .drawn { border-color: var(--marigold); background: var(--marigold-wash) }
-.drawn h2 small { display: block; font-size: .9rem; font-weight: 500 }
 .drawn h2 strong { font-size: 2.5rem; line-height: 1.15; overflow-wrap: anywhere }
 
 /* The adults look like slips of paper, of which one has been picked. */
 .slips { display: flex; flex-wrap: wrap; gap: .5rem; margin: 0; padding: 0; list-style: none }
 .slips li { margin: 0; padding: .25rem .75rem; border: 1px dashed var(--input); border-radius: 3px; color: var(--muted-foreground) }
-.slips .chosen { border: 1px solid transparent; background: var(--marigold); color: #2b1a00; font-weight: 600; rotate: -3deg }
+.slips .chosen { border: 1px solid transparent; background: var(--marigold); color: var(--on-marigold); font-weight: 600; rotate: -3deg }

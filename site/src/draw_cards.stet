@@ -55,7 +55,7 @@ pub view ListingForm(id: Text) {
 
 pub view DrawnCard(drawn: Drawn, children: view()) {
   <article class="card stack drawn">
-    <h2><small>"Ask for"</small>" "<strong>{drawn.person}</strong></h2>
+    <h2><small class="eyebrow">"Ask for"</small>" "<strong>{drawn.person}</strong></h2>
     <ul class="slips" aria-label="Adults who were listed">
       for adult in drawn.adults { <li class.chosen={adult == drawn.person}>{adult}</li> }
     </ul>

@@ -1,7 +1,10 @@
 // One household, as a volunteer sees it on the doorstep.
-import ../../src/doorstep
+import ../../src/doorstep { Doorstep }
 import ./draw_cards { DrawnCard, ListingForm }
+import ./history { HistoryCard }
 import ./layout { Shell }
+import ./miss_form { MissButton }
+import ./next_visit { NextVisitCard }
 
 view HouseholdScreen(id: Text) at "/households/{id}" in Shell {
   live home = await Server.doorstep.show(id)
@@ -17,8 +20,24 @@ view HouseholdScreen(id: Text) at "/households/{id}" in Shell {
     </hgroup>
   </header>
   <div class="doorstep">
+    <div class="stack"><AtTheDoor home={@home}/></div>
     <div class="stack">
-      if @home.drawn is some(drawn) { <DrawnCard drawn={drawn}/> } else { <ListingForm id={id}/> }
+      <NextVisitCard home={@home}/>
+      <HistoryCard home={@home}/>
     </div>
   </div>
+}
+
+view AtTheDoor(home: Doorstep) {
+  if home.drawn is some(drawn) {
+    <DrawnCard drawn={drawn}>
+      <div class="row actions"><MissButton home={home}/></div>
+    </DrawnCard>
+  } else {
+    <ListingForm id={home.id}/>
+    <article class="card stack">
+      <h2>"Can't list the adults?"</h2>
+      <div class="row actions"><MissButton home={home}/></div>
+    </article>
+  }
 }
