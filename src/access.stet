@@ -39,6 +39,16 @@ pub fn household(db: State, user: User, id: Str) -> Household {
   fail calls.not_found("That household has been removed, or isn't in one of your areas.")
 }
 
+// The same, for work that's only done while a household is open.
+pub fn open_household(db: State, user: User, id: Str) -> Household {
+  home = household(db, user, id)
+  if home.status() != :open {
+    fail calls.invalid("This household has already been closed as {home.status().name}.")
+  }
+
+  home
+}
+
 pub data Listed { id: Text, area_name: Text, home: Household }
 
 // Returns every household that the user may see.

@@ -1,10 +1,11 @@
 import server/access_test { Customer }
-import server/scenarios { anonymous }
+import server/scenarios { TestClient, anonymous, wait }
 import server/two_worlds
 import ./account { coordinator }
 import ./areas { AreaName }
 import ./campaign { add_household, look, miss }
 import ./main { play }
+import ./outcomes { give_up }
 import ./people { invited }
 import ./visits
 
@@ -38,18 +39,33 @@ fn set_up_team(name: Str) -> Customer {
   expect signed_out.post("/_calls/sign_out", "").status() == 204
   area = office.send(Server.areas.add(AreaName.of("{name} nagar") else never))
   office.send(Server.areas.set_member(area, volunteer_id, true))
-  home = add_household(volunteer, area, "1 {name} lane")
-  miss(volunteer, home, 1, :morning)
-  miss(volunteer, home, 1, :afternoon)
-  volunteer.send(Server.visits.take_back(home, look(volunteer, home).misses[0].id))
+  survey(volunteer, area, name)
   Customer {
     people: [volunteer],
     staff: [copy office],
     staff_only: [
-      "/_calls/people/*", "/_calls/areas/add", "/_calls/areas/teams", "/_calls/areas/rename",
-      "/_calls/areas/set_member",
+      "/_calls/people/*", "/_calls/outcomes/reopen", "/_calls/areas/add", "/_calls/areas/teams",
+      "/_calls/areas/rename", "/_calls/areas/set_member",
     ],
     refused: [(signed_out, "/_calls/account/me")],
     leavers: [(leaver, office.new_call(Server.people.set_disabled(leaver_id, true)))],
   }
+}
+
+// Sends the requests that the test can't make up by itself. It takes from a Monday to the next.
+fn survey(volunteer: TestClient, area: Str, name: Str) {
+  (first, second) = (
+    add_household(volunteer, area, "1 {name} lane"),
+    add_household(volunteer, area, "2 {name} lane"),
+  )
+  monday = Int(look(volunteer, first).today.day)
+  wait(24h * 7, jumps: 10)
+  for home in [first, second] {
+    miss(volunteer, home, monday, :morning)
+    miss(volunteer, home, monday + 1, :evening)
+    miss(volunteer, home, monday + 5, :afternoon)
+  }
+
+  give_up(volunteer, first)
+  volunteer.send(Server.visits.take_back(second, look(volunteer, second).misses[0].id))
 }

@@ -51,3 +51,11 @@ pub fn miss(who: TestClient, id: Str, day: Int, part: Part) {
 
 // Lets time pass until Delhi's clocks show this time, on this day of March.
 pub fn wait_until(day: Int, clock: Str) { wait(march_at(day, clock) - Clock.now(), jumps: 10) }
+
+// Misses a morning, an evening and a weekend, which takes until Saturday.
+pub fn try_enough(who: TestClient, id: Str) {
+  wait_until(6, "15:00")
+  miss(who, id, 1, :morning)
+  miss(who, id, 2, :evening)
+  miss(who, id, 6, :afternoon)
+}

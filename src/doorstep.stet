@@ -5,8 +5,9 @@ import ../share/slots { Slot }
 import ../share/terms { Reason, Status }
 import ./access
 import ./account
-import ./household { Miss, Stamp }
+import ./household { Household, Miss, Stamp }
 import ./households { Place }
+import ./outcomes { Standing }
 import ./state { State }
 import ./suggestion
 import ./visits
@@ -26,6 +27,8 @@ pub data Missed {
   may_take_back: Bool,
 }
 
+pub data Changed { status: Status, made: Signature }
+
 pub data Doorstep {
   id: Text,
   area_name: Text,
@@ -33,7 +36,10 @@ pub data Doorstep {
   added: Signature,
   drawn: Drawn?,
   misses: List<Missed>,
-  status: Status,
+  standing: Standing,
+  status_changes: List<Changed>,
+  is_yet_to_be_asked_for: Bool,
+  is_tried_enough: Bool,
   suggested: Slot?,
   today: Date,
   latest_slot: Slot,
@@ -52,8 +58,14 @@ export query show(user: User, db: State, now: Now, id: Text) -> Doorstep {
       person: draw.person(),
       made: signature(db, draw.made),
     }),
-    misses: home.misses.map(miss => missed(db, user, miss)),
-    status: home.status,
+    misses: home.misses.map(miss => missed(db, user, home, miss)),
+    standing: outcomes.standing(id, home),
+    status_changes: home.status_changes.map(it => Changed {
+      status: it.status,
+      made: signature(db, it.made),
+    }),
+    is_yet_to_be_asked_for: home.is_yet_to_be_asked_for(),
+    is_tried_enough: home.is_tried_enough(),
     suggested: suggestion.next_visit(home.missed_slots(), now),
     today: slots.today(now),
     latest_slot: slots.latest(now),
@@ -61,9 +73,9 @@ export query show(user: User, db: State, now: Now, id: Text) -> Doorstep {
   }
 }
 
-fn missed(db: State, user: User, miss: Miss) -> Missed {
+fn missed(db: State, user: User, home: Household, miss: Miss) -> Missed {
   Miss { id, slot, reason, note, is_after_draw, logged } = miss
-  may_take_back = access.may_take_back(user, miss)
+  may_take_back = home.status() == :open and access.may_take_back(user, miss)
   Missed { id, slot, reason, note, is_after_draw, logged: signature(db, logged), may_take_back }
 }
 

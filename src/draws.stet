@@ -20,7 +20,7 @@ Listing is backend.Change {
   // Changes are saved one at a time, so of two that come together, the second finds the first's
   // draw.
   fn save(self, user: User, edit db: State, edit tx: Tx) -> Text {
-    var home = access.household(db, user, @id)
+    var home = access.open_household(db, user, @id)
     if home.draw is some(first) {
       by = account.name_of(db, first.made.user_id)
       fail calls.invalid(

@@ -1,4 +1,5 @@
 // A household as it's saved.
+import ../share/closing
 import ../share/slots { Slot }
 import ../share/terms { Reason, Status }
 import ./doors
@@ -30,6 +31,8 @@ pub data Miss {
   logged: Stamp,
 }
 
+pub data StatusChange { status: Status, made: Stamp }
+
 pub data Household {
   area_id: Text,
   address: Address,
@@ -37,10 +40,26 @@ pub data Household {
   added: Stamp,
   draw: Draw? = none,
   misses: List<Miss> = [],  // These are in the order that they happened.
-  status: Status = :open,
+  status_changes: List<StatusChange> = [],
 }
 
 // No two households have the same door.
 pub fn Household.door(self) -> (Text, Text) { (@area_id, doors.key_of(@address)) }
 
 pub fn Household.missed_slots(self) -> List<Slot> { @misses.map(miss => miss.slot) }
+
+pub fn Household.status(self) -> Status { @status_changes.last()?.status else :open }
+
+// Whoever is drawn has to be asked for at least once, however often the door was tried before that.
+pub fn Household.is_yet_to_be_asked_for(self) -> Bool {
+  @draw is not none and not @misses.any(miss => miss.is_after_draw)
+}
+
+pub fn Household.is_tried_enough(self) -> Bool {
+  // The rules and the mutations both call this, so only this claim would notice a mistake in it.
+  claim result
+    == (closing.is_covered(@misses.map(miss => miss.slot))
+      and (@draw is none or any miss in @misses { miss.is_after_draw }))
+
+  closing.is_covered(@missed_slots()) and not @is_yet_to_be_asked_for()
+}

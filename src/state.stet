@@ -100,6 +100,15 @@ pub State is saved_state.Stored {
     kept_draws = tx.keeps_rule("a draw is never changed or removed", draws_stand)
     proved require kept_draws
 
+    tried_enough = households.all_changes(before.households, (_, _, new_row) => {
+      now = new_row?.read(private_rows.read_as(new_row?.owner else "")) else return true
+      now.status() != :unreachable or now.is_tried_enough()
+    })
+
+    kept_trying =
+      tx.keeps_rule("a household is unreachable only if it has been tried enough", tried_enough)
+    proved require kept_trying
+
     true_visits = households.all_changes(before.households, (_, old_row, new_row) => {
       was = old_row?.read(private_rows.read_as(old_row?.owner else ""))
       now = new_row?.read(private_rows.read_as(new_row?.owner else "")) else return true

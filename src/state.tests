@@ -2,6 +2,7 @@
 // would notice if a rule were weakened or removed.
 
 import ../share/slots { Part, march, march_at }
+import ../share/terms { Status }
 
 fn b14() -> Household {
   Household {
@@ -26,6 +27,10 @@ fn with_misses(home: Household, visits: [(Int, Part)]) -> Household {
   })
 
   Household { ..home, misses }
+}
+
+fn closed(home: Household, status: Status) -> Household {
+  Household { ..home, status_changes: [household.StatusChange { status, made: home.added }] }
 }
 
 // Asha and Ravi are the team for Okhla, which has one household.
@@ -84,4 +89,16 @@ test "nobody logs a visit ahead of time, or in someone else's name" {
   expect may_change("asha", b14(), with_misses(b14(), [(8, :morning)]))
   expect not may_change("asha", b14(), with_misses(b14(), [(8, :afternoon)]))
   expect not may_change("ravi", b14(), with_misses(b14(), [(8, :morning)]))
+}
+
+test "a household is unreachable only if it has been tried enough" {
+  two = with_misses(b14(), [(1, :morning), (2, :evening)])
+  three = with_misses(b14(), [(1, :morning), (2, :evening), (6, :afternoon)])
+  who = each("asha", "meera")
+  expect may_change(who, three, closed(three, :unreachable))
+  expect not may_change(who, two, closed(two, :unreachable))
+  expect not may_change(who, closed(three, :unreachable), closed(two, :unreachable))
+
+  drawn_since = Household { ..three, draw: drawn(["Dadi"], 0).draw }
+  expect not may_change(who, drawn_since, closed(drawn_since, :unreachable))
 }

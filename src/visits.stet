@@ -26,7 +26,7 @@ export mutation log_miss(
   reason: Reason,
   note: Note,
 ) {
-  var home = access.household(db, user, id)
+  var home = access.open_household(db, user, id)
   check_time(home, slot, tx.now)
 
   // A visit that's logged late may have come before a draw that has been made since.
@@ -59,7 +59,7 @@ fn check_time(home: Household, slot: Slot, now: Moment) {
 }
 
 export mutation take_back(user: User, edit db: State, id: Text, miss_id: Text) {
-  var home = access.household(db, user, id)
+  var home = access.open_household(db, user, id)
   position = home.misses.find_where(miss => miss.id == miss_id)
     else fail calls.not_found("That visit has already been taken back.")
   if not access.may_take_back(user, home.misses[position]) {

@@ -4,18 +4,42 @@ import ../../share/slots
 import ../../src/doorstep { Doorstep, Missed, Signature }
 import ../../src/visits
 
+type Entry = milestone(Text, Signature) | miss(Missed)
+
 pub view HistoryCard(home: Doorstep) {
   <article class="card stack">
     <h2>"History"</h2>
     <ol class="history">
       <Milestone title="Added" signature={home.added}/>
-      for miss in home.misses if not miss.is_after_draw { <MissRow id={home.id} miss={miss}/> }
-      if home.drawn is some(drawn) {
-        <Milestone title="{drawn.person} was drawn" signature={drawn.made}/>
+      for i, entry in entries(home) key i {
+        match entry {
+          :milestone(title, signature) => <Milestone title={title} signature={signature}/>
+          :miss(miss) => <MissRow key={miss.id} id={home.id} miss={miss}/>
+        }
       }
-      for miss in home.misses if miss.is_after_draw { <MissRow id={home.id} miss={miss}/> }
     </ol>
   </article>
+}
+
+fn entries(home: Doorstep) -> List<Entry> {
+  var timed = List<(Moment, Entry)>()
+  if home.drawn is some(drawn) {
+    timed.push((drawn.made.at, :milestone("{drawn.person} was drawn", drawn.made)))
+  }
+
+  for miss in home.misses { timed.push((time_of(miss, home), :miss(miss))) }
+  for change in home.status_changes {
+    title = if change.status is :open { "Reopened" } else { "Closed as {change.status.name}" }
+    timed.push((change.made.at, :milestone(title, change.made)))
+  }
+
+  timed.sorted_by(((at, _)) => at).map(((_, entry)) => entry)
+}
+
+// A visit that was logged late goes where it happened.
+fn time_of(miss: Missed, home: Doorstep) -> Moment {
+  at = min(miss.logged.at, miss.slot.end())
+  if home.drawn is some(drawn) and miss.is_after_draw { max(at, drawn.made.at) } else { at }
 }
 
 view Milestone(title: Str, signature: Signature) {

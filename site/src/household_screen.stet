@@ -1,5 +1,7 @@
 // One household, as a volunteer sees it on the doorstep.
+import ../../src/account
 import ../../src/doorstep { Doorstep }
+import ./closing_cards { ClosedCard, ClosingCard }
 import ./draw_cards { DrawnCard, ListingForm }
 import ./history { HistoryCard }
 import ./layout { Shell }
@@ -8,6 +10,8 @@ import ./next_visit { NextVisitCard }
 
 view HouseholdScreen(id: Text) at "/households/{id}" in Shell {
   live home = await Server.doorstep.show(id)
+  live me = await Server.account.me()
+  live is_open = @home.standing.status is :open
 
   <title>{@home.place.address}</title>
   <header>
@@ -20,9 +24,18 @@ view HouseholdScreen(id: Text) at "/households/{id}" in Shell {
     </hgroup>
   </header>
   <div class="doorstep">
-    <div class="stack"><AtTheDoor home={@home}/></div>
     <div class="stack">
-      <NextVisitCard home={@home}/>
+      if @is_open {
+        <AtTheDoor home={@home}/>
+      } else {
+        <ClosedCard home={@home} is_coordinator={@me.is_coordinator}/>
+      }
+    </div>
+    <div class="stack">
+      if @is_open {
+        <NextVisitCard home={@home}/>
+        <ClosingCard home={@home}/>
+      }
       <HistoryCard home={@home}/>
     </div>
   </div>

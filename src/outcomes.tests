@@ -1,0 +1,109 @@
+import tasks
+import test_tabs { css }
+import server/scenarios { TestClient, wait }
+import ./campaign { Campaign, draw, look, miss, play_campaign, try_enough, wait_until }
+import ./visits
+
+with scenarios
+
+pub fn as_seen(who: TestClient, id: Str) -> Seen<Standing> { Seen.of(look(who, id).standing) }
+
+pub fn give_up(who: TestClient, id: Str) {
+  who.send(Server.outcomes.close_unreachable(as_seen(who, id)))
+}
+
+pub fn decline(who: TestClient, id: Str) {
+  who.send(Server.outcomes.close_declined(as_seen(who, id)))
+}
+
+test "closing is offered and accepted only once the checklist is full" with test_tabs {
+  play_campaign((Campaign { office, asha, b14, .. }) => {
+    person = draw(asha, b14)
+    wait_until(7, "13:00")
+    miss(asha, b14, 2, :evening)
+    miss(asha, b14, 6, :morning)
+    miss(asha, b14, 6, :afternoon)
+    tab = asha.open_tab("/households/{b14}")
+    expect tab.texts(css(".checklist li"))
+      == ["A morning Sat 6 Mar, morning", "An evening Tue 2 Mar, evening", "A weekend Still to do"]
+    expect tab.is_disabled("Close as unreachable")
+    expect give_up(office, b14) fails e and e.message.ends_with("all on different dates.")
+
+    tab.click("Log a missed visit")
+    tab.click("Log visit")
+    tab.click("Close as unreachable")
+    tab.click("Close it")
+    expect tab.has_text(css(".outcome"), "{person} couldn't be reached")
+    expect not tab.is_visible("Reopen") and tab.count(css(".history button")) == 0
+    expect asha.send(Server.outcomes.reopen(as_seen(asha, b14))) fails e and e.kind is :forbidden
+  })
+}
+
+test "a door that never opens can be closed with no draw" {
+  play_campaign((Campaign { asha, b14, .. }) => {
+    try_enough(asha, b14)
+    give_up(asha, b14)
+    expect look(asha, b14).standing.status is :unreachable
+  })
+}
+
+test "someone who is drawn after three missed visits still has to be asked for" {
+  play_campaign((Campaign { asha, b14, .. }) => {
+    try_enough(asha, b14)
+    _ = draw(asha, b14)
+    expect give_up(asha, b14) fails e and e.message.contains("asked for at least once")
+    miss(asha, b14, 6, :afternoon)
+    give_up(asha, b14)
+  })
+}
+
+test "if one person closes while another takes back a visit, just one of them succeeds" {
+  play_campaign((Campaign { asha, ravi, b14, .. }) => {
+    try_enough(asha, b14)
+    closing_it = Server.outcomes.close_unreachable(as_seen(ravi, b14))
+    taking_back = Server.visits.take_back(b14, look(asha, b14).misses[0].id)
+    closer = each(0, 1)
+    replies = tasks.map_index(2, i => if i == closer {
+      ravi.post_call(closing_it)
+    } else {
+      asha.post_call(taking_back)
+    })
+
+    expect replies.map(reply => reply.status()).sorted() == [200, 400]
+    home = look(asha, b14)
+    expect (home.standing.status, home.misses.size) is (:unreachable, 3) | (:open, 2)
+  })
+}
+
+test "a household that has declined takes no draw and no visit" with test_tabs {
+  play_campaign((Campaign { asha, ravi, b14, .. }) => {
+    tab = asha.open_tab("/households/{b14}")
+    tab.click("They declined")
+    tab.click("Close it")
+    refusal = "This household has already been closed as declined."
+    expect draw(ravi, b14) fails e and e.message == refusal
+    expect miss(ravi, b14, 1, :afternoon) fails e and e.message == refusal
+  })
+}
+
+test "a reopened household keeps its draw, and a late request doesn't close it again"
+    with test_tabs {
+  play_campaign((Campaign { office, asha, ravi, b14, .. }) => {
+    person = draw(asha, b14)
+    late = Server.outcomes.close_declined(as_seen(ravi, b14))
+    decline(asha, b14)
+    tab = office.open_tab("/households/{b14}")
+    tab.click("Reopen")
+    expect ravi.send(late) fails e and e.code == "changed_elsewhere"
+    expect draw(ravi, b14) fails e and e.message.contains("already drawn {person}")
+
+    wait(1m)
+    miss(ravi, b14, 1, :afternoon)
+    tab.reload()
+    expect tab.texts(css(".history li > div"))[2..] == [
+      "Closed as declined Mon 1 Mar · Asha",
+      "Reopened Mon 1 Mar · Coordinator",
+      "Nobody answered Mon 1 Mar, afternoon · Ravi",
+    ]
+  })
+}
