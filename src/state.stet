@@ -91,33 +91,47 @@ pub State is saved_state.Stored {
 
     tx.guard_rule("only its team or a coordinator changes a household", is_coordinator or only_team)
 
-    draws_stand = households.all_changes(before.households, (_, old_row, new_row) => {
-      was = old_row?.read(private_rows.read_as(old_row?.owner else "")) else return true
-      now = new_row?.read(private_rows.read_as(new_row?.owner else ""))
-      was.draw is none or now?.draw == was.draw
-    })
-
+    draws_stand = households.all_changes(
+      before.households,
+      (_, was, now) => keeps_draw(inside(was), inside(now)),
+    )
     kept_draws = tx.keeps_rule("a draw is never changed or removed", draws_stand)
     proved require kept_draws
 
-    tried_enough = households.all_changes(before.households, (_, _, new_row) => {
-      now = new_row?.read(private_rows.read_as(new_row?.owner else "")) else return true
-      now.status() != :unreachable or now.is_tried_enough()
+    tried_enough = households.all_changes(before.households, (_, was, now) => {
+      not is_given_up_early(inside(now)) or is_given_up_early(inside(was))
     })
 
     kept_trying =
       tx.keeps_rule("a household is unreachable only if it has been tried enough", tried_enough)
     proved require kept_trying
 
-    true_visits = households.all_changes(before.households, (_, old_row, new_row) => {
-      was = old_row?.read(private_rows.read_as(old_row?.owner else ""))
-      now = new_row?.read(private_rows.read_as(new_row?.owner else "")) else return true
-      now.misses.all(miss => {
-        (was is some(earlier) and earlier.misses.has(miss))
-          or (miss.slot.has_begun(tx.now) and miss.logged.user_id == tx.user_id)
-      })
-    })
-
+    true_visits = households.all_changes(
+      before.households,
+      (_, was, now) => logs_truly(inside(was), inside(now), tx),
+    )
     tx.guard_rule("nobody logs a visit ahead of time, or in someone else's name", true_visits)
   }
+}
+
+// ## The rules' parts
+// A household is none before it's added, and after it's removed.
+
+fn inside<T: Copy + Owned>(row: Private<T>?) -> T? {
+  stored = try row
+  stored.read(private_rows.read_as(stored.owner))
+}
+
+fn keeps_draw(was: Household?, now: Household?) -> Bool {
+  was?.draw is none or now?.draw == was?.draw
+}
+
+fn is_given_up_early(row: Household?) -> Bool {
+  row is some(home) and home.status() == :unreachable and not home.is_tried_enough()
+}
+
+fn logs_truly(was: Household?, now: Household?, tx: saved_state.Tx) -> Bool {
+  home = now else return true
+  added = home.misses.filter(miss => was?.misses.has(miss) != true)
+  added.all(miss => miss.slot.has_begun(tx.now) and miss.logged.user_id == tx.user_id)
 }

@@ -28,20 +28,34 @@ export mutation log_miss(
 ) {
   var home = access.open_household(db, user, id)
   check_time(home, slot, tx.now)
-
-  // A visit that's logged late may have come before a draw that has been made since.
-  is_after_draw = home.draw is some(draw) and slot.start() >= slots.latest(draw.made.at).start()
-  if home.misses.first_where(it => it.slot == slot and it.is_after_draw == is_after_draw)
-      is some(same) {
-    fail calls.invalid(
-      "{account.name_of(db, same.logged.user_id)} has already logged a visit for {slot.text()}."
-    )
+  logged = Stamp { user_id: tx.user_id, at: tx.now }
+  miss = Miss {
+    id: tx.new_id(),
+    slot,
+    reason,
+    note,
+    is_after_draw: is_after_draw(home, slot),
+    logged,
   }
 
-  logged = Stamp { user_id: tx.user_id, at: tx.now }
-  home.misses.push(Miss { id: tx.new_id(), slot, reason, note, is_after_draw, logged })
-  home.misses.sort_by(miss => miss.slot.start())
+  check_is_new(db, home, miss)
+  home.misses = in_order(home.misses + [miss])
   db.put_household(id, home)
+}
+
+fn in_order(misses: [Miss]) -> List<Miss> { misses.sorted_by(miss => miss.slot.start()) }
+
+// A visit that's logged late may have come before a draw that has been made since.
+fn is_after_draw(home: Household, slot: Slot) -> Bool {
+  home.draw is some(draw) and slot.start() >= slots.latest(draw.made.at).start()
+}
+
+fn check_is_new(db: State, home: Household, miss: Miss) {
+  same = home.misses.first_where(
+    it => it.slot == miss.slot and it.is_after_draw == miss.is_after_draw
+  ) else return
+  name = account.name_of(db, same.logged.user_id)
+  fail calls.invalid("{name} has already logged a visit for {miss.slot.text()}.")
 }
 
 fn check_time(home: Household, slot: Slot, now: Moment) {

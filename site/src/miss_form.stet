@@ -17,6 +17,7 @@ pub view MissButton(home: Doorstep) {
 
 view MissDialog(home: Doorstep, on.close) {
   <dialog.Dialog aria-label="Missed visit" on.close={on.close()}>
+    // allow(unchecked-edit): This form only adds a visit, and suggests the present time for it.
     <form
       on.submit={
         await Server.visits.log_miss(home.id, form)
