@@ -1,11 +1,11 @@
 // Who may see and do what. Queries and mutations get their rows from these functions, and don't
 // test the user themselves.
 import calls
-import server/backend { User }
+import server/backend { Staff, User }
 import server/private_rows { Private }
 import ./household { Household, Miss }
 import ./roles
-import ./state { Area, State }
+import ./state { Area, Interview, State }
 
 fn works_in(db: State, user: User, area_id: Str) -> Bool {
   roles.is_coordinator(user.role) or db.is_on_team(user.id, area_id)
@@ -66,4 +66,10 @@ pub fn households(db: State, user: User) -> List<Listed> {
 
 pub fn may_take_back(user: User, miss: Miss) -> Bool {
   roles.is_coordinator(user.role) or miss.logged.user_id == user.id
+}
+
+// Only the server makes a `Staff`, and only for a coordinator.
+pub fn interview(db: State, _: Staff, household_id: Str) -> Interview? {
+  stored = try db.interviews.get(household_id)
+  stored.read(private_rows.read_as(stored.owner))
 }

@@ -3,11 +3,13 @@ import server/scenarios { TestClient, anonymous, wait }
 import server/two_worlds
 import ./account { coordinator }
 import ./areas { AreaName }
-import ./campaign { add_household, look, miss }
+import ./campaign { Campaign, add_household, look, miss }
+import ./interviews { saying }
 import ./main { play }
 import ./outcomes { give_up }
 import ./people { invited }
 import ./visits
+import ./draws
 
 // This fails if a volunteer can see or change what's another team's, or use what's only for
 // coordinators. It finds each export by itself.
@@ -28,6 +30,22 @@ test "only a coordinator can tell what a volunteer's email address is" with scen
       () => office.post_call(Server.people.invite("Ann", "ann@example.com", :volunteer)),
       () => office.post_call(Server.people.invite("Ann", "amy@example.com", :volunteer)),
     )
+    _ = bo.post_call(Server.interviews.save("1", "Ann", true, saying(:traffic)))
+  })
+}
+
+test "a volunteer can't tell what a household answered" with scenarios {
+  set_time_limit(5m)
+  two_worlds.run(play, worlds => {
+    Campaign { office, asha, ravi, b14, .. } = campaign.set_up()
+    person = asha.send(Server.draws.draw(b14, ["Dadi"]))
+    _ = worlds.secretly_either(
+      owner: office,
+      outsiders: [ravi, anonymous()],
+      () => asha.post_call(Server.interviews.save(b14, person, true, saying(:traffic, "Lorries"))),
+      () => asha.post_call(Server.interviews.save(b14, person, true, saying(:garbage, "The dump"))),
+    )
+    _ = ravi.post_call(Server.interviews.save(b14, person, true, saying(:traffic, "Lorries")))
   })
 }
 
@@ -44,7 +62,8 @@ fn set_up_team(name: Str) -> Customer {
     people: [volunteer],
     staff: [copy office],
     staff_only: [
-      "/_calls/people/*", "/_calls/outcomes/reopen", "/_calls/areas/add", "/_calls/areas/teams",
+      "/_calls/people/*", "/_calls/outcomes/reopen", "/_calls/interviews/response",
+      "/_calls/interviews/erase", "/_calls/areas/add", "/_calls/areas/teams",
       "/_calls/areas/rename", "/_calls/areas/set_member",
     ],
     refused: [(signed_out, "/_calls/account/me")],
@@ -67,5 +86,6 @@ fn survey(volunteer: TestClient, area: Str, name: Str) {
   }
 
   give_up(volunteer, first)
+  interviews.interview(volunteer, add_household(volunteer, area, "3 {name} lane"))
   volunteer.send(Server.visits.take_back(second, look(volunteer, second).misses[0].id))
 }

@@ -21,15 +21,15 @@ pub data Campaign {
   b14: Text,
 }
 
-pub fn play_campaign(scene: fn(Campaign)) {
-  play(() => {
-    (office, (asha, asha_id), (ravi, ravi_id)) = (coordinator(), invited("Asha"), invited("Ravi"))
-    okhla = office.send(Server.areas.add("Okhla"))
-    office.send(Server.areas.set_member(okhla, asha_id, true))
-    office.send(Server.areas.set_member(okhla, ravi_id, true))
-    b14 = add_household(asha, okhla, "B-14")
-    scene(Campaign { office, asha, ravi, ravi_id, okhla, b14 })
-  })
+pub fn play_campaign(scene: fn(Campaign)) { play(() => scene(set_up())) }
+
+pub fn set_up() -> Campaign {
+  (office, (asha, asha_id), (ravi, ravi_id)) = (coordinator(), invited("Asha"), invited("Ravi"))
+  okhla = office.send(Server.areas.add("Okhla"))
+  office.send(Server.areas.set_member(okhla, asha_id, true))
+  office.send(Server.areas.set_member(okhla, ravi_id, true))
+  b14 = add_household(asha, okhla, "B-14")
+  Campaign { office, asha, ravi, ravi_id, okhla, b14 }
 }
 
 // Returns the household's id.

@@ -18,7 +18,11 @@ import ./routes
 import ./state { database }
 
 // Only these can look inside a private row. This doesn't cover a copy of what they return.
-claim never uses private_rows.read_as except [access.read_household, state.State.rules]
+claim never uses private_rows.read_as except [
+  access.read_household,
+  access.interview,
+  state.State.rules,
+]
 
 fn main() {
   system.private_file_modes()  // so that this machine's other users can't read what it saves

@@ -7,6 +7,7 @@ import ./areas
 import ./doorstep
 import ./draws
 import ./households
+import ./interviews
 import ./outcomes
 import ./people
 import ./reset
@@ -27,6 +28,7 @@ pub fn add(edit router: backend.Router) {
   doorstep.add_routes(edit router)
   draws.add_routes(edit router)
   households.add_routes(edit router)
+  interviews.add_routes(edit router)
   outcomes.add_routes(edit router)
   people.add_routes(edit router)
   reset.add_routes(edit router)

@@ -5,7 +5,8 @@ import server/members
 import server/private_rows { Private }
 import server/saved_state
 import server/store
-import ./household { Household }
+import ../share/questions { Answers }
+import ./household { Household, Note }
 import ./roles { Role }
 
 // A form shows the message that follows each `where`.
@@ -33,6 +34,8 @@ pub HouseholdIndexes is store.Indexes<Text, Private<Household>> {
   }
 }
 
+pub data Interview { respondent: Text, answers: Answers, comment: Note }
+
 // A private row's owner is its area. Only access.stet and the rules can look inside one.
 pub type State {
   // By user id. Show these to others, and not email addresses.
@@ -40,6 +43,7 @@ pub type State {
   pub areas: store.Table<Text, Area, store.InMemory, AreaIndexes> = store.Table(),
   pub households: store.Table<Text, Private<Household>, store.InMemory, HouseholdIndexes> =
     store.Table(),
+  pub interviews: store.Table<Text, Private<Interview>> = store.Table(),  // by household id
 }
 
 pub State is store.Tables
@@ -72,7 +76,7 @@ pub State is saved_state.Stored {
   // This runs after every change, whichever mutation made it. If a rule is broken, nothing is
   // saved. Each `proved require` has `stet prove` show that no mutation breaks that rule.
   fn rules(before: State, after: State, edit tx: saved_state.Tx) {
-    State { names, areas, households } = after
+    State { names, areas, households, interviews } = after
     is_coordinator = roles.is_coordinator(tx.role)
 
     only_own_name = names.all_changes(before.names, (id, _, _) => id == tx.user_id)
@@ -111,6 +115,17 @@ pub State is saved_state.Stored {
       (_, was, now) => logs_truly(inside(was), inside(now), tx),
     )
     tx.guard_rule("nobody logs a visit ahead of time, or in someone else's name", true_visits)
+
+    right_resident = interviews.all_changes(before.interviews, (id, was, now) => {
+      interview = inside(now) else return true
+      was is none and inside(households.get(id))?.draw?.person() == interview.respondent
+    })
+
+    kept_resident = tx.keeps_rule(
+      "answers are from the person who was drawn, and are never edited",
+      right_resident,
+    )
+    proved require kept_resident
   }
 }
 

@@ -3,6 +3,7 @@
 
 import ../share/slots { Part, march, march_at }
 import ../share/terms { Status }
+import ./interviews { saying }
 
 fn b14() -> Household {
   Household {
@@ -101,4 +102,19 @@ test "a household is unreachable only if it has been tried enough" {
 
   drawn_since = Household { ..three, draw: drawn(["Dadi"], 0).draw }
   expect not may_change(who, drawn_since, closed(drawn_since, :unreachable))
+}
+
+fn answers_from(respondent: Str, comment: Note = "") -> Private<Interview> {
+  Private("okhla", Interview { respondent, answers: saying(:traffic).answers, comment })
+}
+
+test "answers are from the person who was drawn, and are never edited" {
+  var before = sample_state(drawn(["Dadi", "Pinky"], 1))
+  who = each("asha", "meera")
+  expect is_allowed(before, who, db => db.interviews.put("1", answers_from("Pinky")))
+  expect not is_allowed(before, who, db => db.interviews.put("1", answers_from("Dadi")))
+  expect not is_allowed(sample_state(), who, db => db.interviews.put("1", answers_from("Pinky")))
+
+  before.interviews.put("1", answers_from("Pinky"))
+  expect not is_allowed(before, who, db => db.interviews.put("1", answers_from("Pinky", "More")))
 }
