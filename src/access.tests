@@ -45,6 +45,7 @@ test "a volunteer can't tell what a household answered" with scenarios {
       () => asha.post_call(Server.interviews.save(b14, person, true, saying(:traffic, "Lorries"))),
       () => asha.post_call(Server.interviews.save(b14, person, true, saying(:garbage, "The dump"))),
     )
+    expect miss(ravi, b14, 1, :morning) fails _
     _ = ravi.post_call(Server.interviews.save(b14, person, true, saying(:traffic, "Lorries")))
   })
 }

@@ -1,5 +1,6 @@
 import tasks
-import server/scenarios { TestClient }
+import test_tabs { BrowserTab, css }
+import server/scenarios { TestClient, wait }
 import ../share/questions { Answer, Choice, Question }
 import ./campaign { Campaign, draw, family, look, play_campaign, try_enough }
 import ./outcomes { as_seen, decline, give_up }
@@ -89,5 +90,60 @@ test "answers that skip a question, or aren't among its choices, are refused" {
     }
 
     expect asha.post("/_calls/interviews/save", sent).status() == 200
+  })
+}
+
+// ## Through the page
+
+const choices: [Str] = ["dust", "every_day", "many_hours", "some_days", "unsaid", "more_buses"]
+
+fn choose(tab: BrowserTab, chosen: [Str]) {
+  for i, choice in chosen {
+    tab.click(css("input[name='answers[{i}].choice'][value={choice}]"))
+  }
+}
+
+test "a volunteer takes down answers, which a coordinator reads and can erase" with test_tabs {
+  play_campaign((Campaign { office, asha, b14, .. }) => {
+    (person, tab) = (draw(asha, b14), asha.open_tab("/households/{b14}"))
+    tab.click("Start the interview")
+    tab.click("I'm speaking to {person}, who agrees")
+    choose(tab, choices[..5])
+    tab.click("Save answers")
+    expect tab.count(css(".field-error")) == 1 and look(asha, b14).standing.status is :open
+
+    choose(tab, choices)
+    tab.click("Hindi")
+    tab.type("क्या आप कुछ और बताना चाहेंगे?", "रात को कूड़ा जलता है")
+    tab.click("Save answers")
+    expect tab.has_text(css(".outcome"), "{person} has answered.")
+      and not tab.is_visible("Their answers")
+
+    desk = office.open_tab("/households/{b14}")
+    expect desk.texts(css("dd, blockquote")) == [
+      "Building work or road dust", "Every day", "Over 4 hours", "On some days",
+      "Can't say, or would rather not", "More buses and less traffic", "रात को कूड़ा जलता है",
+    ]
+    desk.click("Erase answers")
+    desk.click("Erase")
+    expect office.send(Server.interviews.response(b14)) is none
+    expect desk.texts(css(".outcome h2")) == ["Declined"]
+  })
+}
+
+test "answers stay in the form while there's no signal, and through a reload" with test_tabs {
+  play_campaign((Campaign { office, asha, b14, .. }) => {
+    (person, tab) = (draw(asha, b14), asha.open_tab("/households/{b14}/interview"))
+    choose(tab, choices)
+    tab.reload()
+    tab.click("I'm speaking to {person}, who agrees")
+    tab.set_network(:offline)
+    tab.click("Save answers")
+    wait(2m)
+    tab.set_network(:ok)
+    wait(1m)
+    tab.click("Save answers")
+    saved = office.send(Server.interviews.response(b14)) else panic("nothing was saved")
+    expect saved.answers.map(answer => answer.choice.name) == choices
   })
 }

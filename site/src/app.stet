@@ -6,6 +6,7 @@ import ./layout { Layout, Shell }
 import ./account_screen
 import ./areas_screen
 import ./household_screen
+import ./interview_screen
 import ./people_screen
 import ./reset_screens
 import ./sign_in { SignInForm }

@@ -67,10 +67,11 @@ pub view ClosedCard(home: Doorstep, is_coordinator: Bool) {
         }
       </p>
     </hgroup>
-    <div class="row actions">
-      if is_coordinator and @status != :interviewed {
-        <button on.click={await Server.outcomes.reopen(@decision.seen)}>"Reopen"</button>
-      }
-    </div>
+    if @status is :unreachable and home.drawn is not none {
+      <a class="button" href="/households/{home.id}/interview">"Interview them after all"</a>
+    }
+    if is_coordinator and @status != :interviewed {
+      <button on.click={await Server.outcomes.reopen(@decision.seen)}>"Reopen"</button>
+    }
   </article>
 }

@@ -7,6 +7,7 @@ import ./history { HistoryCard }
 import ./layout { Shell }
 import ./miss_form { MissButton }
 import ./next_visit { NextVisitCard }
+import ./response_card { ResponseCard }
 
 view HouseholdScreen(id: Text) at "/households/{id}" in Shell {
   live home = await Server.doorstep.show(id)
@@ -30,6 +31,9 @@ view HouseholdScreen(id: Text) at "/households/{id}" in Shell {
       } else {
         <ClosedCard home={@home} is_coordinator={@me.is_coordinator}/>
       }
+      if @me.is_coordinator and @home.standing.status is :interviewed {
+        <ResponseCard standing={@home.standing}/>
+      }
     </div>
     <div class="stack">
       if @is_open {
@@ -44,7 +48,10 @@ view HouseholdScreen(id: Text) at "/households/{id}" in Shell {
 view AtTheDoor(home: Doorstep) {
   if home.drawn is some(drawn) {
     <DrawnCard drawn={drawn}>
-      <div class="row actions"><MissButton home={home}/></div>
+      <div class="row actions">
+        <a class="button primary" href="/households/{home.id}/interview">"Start the interview"</a>
+        <MissButton home={home}/>
+      </div>
     </DrawnCard>
   } else {
     <ListingForm id={home.id}/>

@@ -1,0 +1,87 @@
+// The questions, to read aloud on the doorstep in English or in Hindi.
+import router
+import widgets/toasts
+import ../../share/questions { Question }
+import ../../src/doorstep
+import ../../src/interviews
+import ./layout { Shell }
+
+// This is at the top of the file so that it lasts from one interview to the next.
+var is_hindi = false
+
+view InterviewScreen(id: Text) at "/households/{id}/interview" in Shell {
+  live home = await Server.doorstep.show(id)
+
+  <title>"Interview at {@home.place.address}"</title>
+  <div class="stack interview">
+    <a href="/households/{id}">"← {@home.place.address}"</a>
+    if @home.standing.status is :interviewed | :declined {
+      <p class="alert">"This household has been closed as {@home.standing.status.name}."</p>
+    } else if @home.drawn is some(drawn) {
+      <div class="row">
+        <h1>"Interview {drawn.person}"</h1>
+        <div class="segmented end" role="group" aria-label="Language">
+          <button aria-pressed={not @is_hindi} on.click={@is_hindi = false}>"English"</button>
+          <button aria-pressed={@is_hindi} on.click={@is_hindi = true}>"Hindi"</button>
+        </div>
+      </div>
+      <InterviewForm id={id} person={drawn.person}/>
+    } else {
+      <p class="alert">"List the adults and draw one first."</p>
+    }
+  </div>
+}
+
+view InterviewForm(id: Text, person: Text) {
+  <form
+    on.submit={
+      await Server.interviews.save(id, person, form)
+      toasts.show("{person}'s answers have been saved.", kind: :success)
+      router.replace("/households/{id}")
+    }
+  >
+    <div class="card stack consent">
+      <p>
+        <Spoken
+          english="We're volunteers with a clean air campaign. May we ask you six questions about smoke and dust? Our coordinators will see your answers, with your address. You can skip any question, or stop at any time."
+          hindi="हम साफ़ हवा अभियान के स्वयंसेवक हैं। क्या हम आपसे धुएँ और धूल के बारे में छह सवाल पूछ सकते हैं? हमारे संयोजक आपके जवाब आपके पते के साथ देखेंगे। आप कोई भी सवाल छोड़ सकते हैं, या कभी भी रुक सकते हैं।"
+        />
+      </p>
+      <div class="choices">
+        <label>
+          <input type="checkbox" name="has_agreed" required/>"I'm speaking to {person}, who agrees"
+        </label>
+      </div>
+    </div>
+    for i, question in Question.all key question {
+      <QuestionCard position={i} question={question}/>
+    }
+    <label class="card">
+      <Spoken
+        english="Is there anything else you'd like to tell us?"
+        hindi="क्या आप कुछ और बताना चाहेंगे?"
+      />
+      <textarea name="comment" rows="3" maxlength="300"></textarea>
+    </label>
+    <div class="row actions"><button class="primary">"Save answers"</button></div>
+  </form>
+}
+
+view QuestionCard(position: Int, question: Question) {
+  <div class="card">
+    <fieldset class="choices" name="answers[{position}].choice">
+      <legend>"{position + 1}. "<Spoken english={question.english} hindi={question.hindi}/></legend>
+      <input type="hidden" name="answers[{position}].question" value={question.name}/>
+      for choice in question.choices() {
+        <label>
+          <input type="radio" name="answers[{position}].choice" value={choice.name} required/>
+          <Spoken english={choice.english} hindi={choice.hindi}/>
+        </label>
+      }
+    </fieldset>
+  </div>
+}
+
+view Spoken(english: Str, hindi: Str) {
+  if @is_hindi { <span lang="hi">{hindi}</span> } else { <span>{english}</span> }
+}
