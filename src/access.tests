@@ -3,6 +3,7 @@ import server/scenarios { TestClient, anonymous, wait }
 import server/two_worlds
 import ./account { coordinator }
 import ./areas { AreaName }
+import ./bookings { promise }
 import ./campaign { Campaign, add_household, look, miss }
 import ./interviews { saying }
 import ./main { play }
@@ -39,13 +40,15 @@ test "a volunteer can't tell what a household answered" with scenarios {
   two_worlds.run(play, worlds => {
     Campaign { office, asha, ravi, b14, .. } = campaign.set_up()
     person = asha.send(Server.draws.draw(b14, ["Dadi"]))
+    miss(ravi, b14, 1, :morning)
+    promise(ravi, b14, 2, :evening)
     _ = worlds.secretly_either(
       owner: office,
       outsiders: [ravi, anonymous()],
       () => asha.post_call(Server.interviews.save(b14, person, true, saying(:traffic, "Lorries"))),
       () => asha.post_call(Server.interviews.save(b14, person, true, saying(:garbage, "The dump"))),
     )
-    expect miss(ravi, b14, 1, :morning) fails _
+    expect miss(ravi, b14, 1, :afternoon) fails _
     _ = ravi.post_call(Server.interviews.save(b14, person, true, saying(:traffic, "Lorries")))
   })
 }
@@ -86,6 +89,10 @@ fn survey(volunteer: TestClient, area: Str, name: Str) {
     miss(volunteer, home, monday + 5, :afternoon)
   }
 
+  promise(volunteer, second, monday + 8, :evening)
+  volunteer.send(
+    Server.bookings.cancel(second, look(volunteer, second).next?.booked?.id else never)
+  )
   give_up(volunteer, first)
   interviews.interview(volunteer, add_household(volunteer, area, "3 {name} lane"))
   volunteer.send(Server.visits.take_back(second, look(volunteer, second).misses[0].id))

@@ -5,11 +5,11 @@ import ../share/slots { Slot }
 import ../share/terms { Reason, Status }
 import ./access
 import ./account
+import ./bookings { NextVisit }
 import ./household { Household, Miss, Stamp }
 import ./households { Place }
 import ./outcomes { Standing }
 import ./state { State }
-import ./suggestion
 import ./visits
 
 // A Stamp, with a name in place of the user's id.
@@ -40,10 +40,11 @@ pub data Doorstep {
   status_changes: List<Changed>,
   is_yet_to_be_asked_for: Bool,
   is_tried_enough: Bool,
-  suggested: Slot?,
+  next: NextVisit?,
   today: Date,
   latest_slot: Slot,
   loggable_dates: List<Date>,
+  bookable_dates: List<Date>,
 }
 
 export query show(user: User, db: State, now: Now, id: Text) -> Doorstep {
@@ -66,10 +67,11 @@ export query show(user: User, db: State, now: Now, id: Text) -> Doorstep {
     }),
     is_yet_to_be_asked_for: home.is_yet_to_be_asked_for(),
     is_tried_enough: home.is_tried_enough(),
-    suggested: suggestion.next_visit(home.missed_slots(), now),
+    next: bookings.next_visit(db, user, home, now),
     today: slots.today(now),
     latest_slot: slots.latest(now),
     loggable_dates: visits.loggable_dates(home, now),
+    bookable_dates: bookings.bookable_dates(now),
   }
 }
 

@@ -31,6 +31,9 @@ pub data Miss {
   logged: Stamp,
 }
 
+// A volunteer's promise to make the next visit.
+pub data Booking { id: Text, slot: Slot, user_id: Text }
+
 pub data StatusChange { status: Status, made: Stamp }
 
 pub data Household {
@@ -40,6 +43,7 @@ pub data Household {
   added: Stamp,
   draw: Draw? = none,
   misses: List<Miss> = [],  // These are in the order that they happened.
+  booking: Booking? = none,
   status_changes: List<StatusChange> = [],
 }
 
@@ -49,6 +53,12 @@ pub fn Household.door(self) -> (Text, Text) { (@area_id, doors.key_of(@address))
 pub fn Household.missed_slots(self) -> List<Slot> { @misses.map(miss => miss.slot) }
 
 pub fn Household.status(self) -> Status { @status_changes.last()?.status else :open }
+
+// A booking that nobody kept lapses, so that the household isn't forgotten.
+pub fn Household.booking_at(self, now: Moment) -> Booking? {
+  booking = try @booking
+  if booking.slot.is_over(now) { none } else { booking }
+}
 
 // Whoever is drawn has to be asked for at least once, however often the door was tried before that.
 pub fn Household.is_yet_to_be_asked_for(self) -> Bool {

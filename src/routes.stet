@@ -4,6 +4,7 @@ import server/http
 import ./account
 import ./account_mail
 import ./areas
+import ./bookings
 import ./doorstep
 import ./draws
 import ./households
@@ -25,6 +26,7 @@ pub fn config() -> http.Config {
 pub fn add(edit router: backend.Router) {
   account.add_routes(edit router)
   areas.add_routes(edit router)
+  bookings.add_routes(edit router)
   doorstep.add_routes(edit router)
   draws.add_routes(edit router)
   households.add_routes(edit router)

@@ -40,6 +40,7 @@ export mutation log_miss(
 
   check_is_new(db, home, miss)
   home.misses = in_order(home.misses + [miss])
+  if home.booking?.slot == slot { home.booking = none }
   db.put_household(id, home)
 }
 

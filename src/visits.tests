@@ -10,9 +10,9 @@ test "a missed visit changes what's suggested, and taking it back undoes that" {
   play_campaign((Campaign { asha, b14, .. }) => {
     wait_until(1, "18:00")
     miss(asha, b14, 1, :evening)
-    expect look(asha, b14).suggested == march(2, :morning)
+    expect look(asha, b14).next?.slot == march(2, :morning)
     asha.send(Server.visits.take_back(b14, look(asha, b14).misses[0].id))
-    expect look(asha, b14).suggested == march(1, :evening)
+    expect look(asha, b14).next?.slot == march(1, :evening)
   })
 }
 

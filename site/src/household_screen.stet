@@ -37,7 +37,7 @@ view HouseholdScreen(id: Text) at "/households/{id}" in Shell {
     </div>
     <div class="stack">
       if @is_open {
-        <NextVisitCard home={@home}/>
+        if @home.next is some(next) { <NextVisitCard home={@home} next={next}/> }
         <ClosingCard home={@home}/>
       }
       <HistoryCard home={@home}/>
