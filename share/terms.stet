@@ -13,3 +13,16 @@ pub table Reason | label: Str {
   out            | "The person we need was out"
   bad_time       | "It was a bad time"
 }
+
+// How far a household has got. The first four stages are open.
+pub table Stage | label: Str {
+  not_visited   | "Not visited"
+  not_listed    | "No draw yet"
+  drawn         | "Drawn"
+  tried_enough  | "Can be closed"
+  interviewed   | "Interviewed"
+  declined      | "Declined"
+  unreachable   | "Unreachable"
+}
+
+pub fn Stage.is_open(self) -> Bool { self is :not_visited | :not_listed | :drawn | :tried_enough }

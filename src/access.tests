@@ -42,6 +42,7 @@ test "a volunteer can't tell what a household answered" with scenarios {
     person = asha.send(Server.draws.draw(b14, ["Dadi"]))
     miss(ravi, b14, 1, :morning)
     promise(ravi, b14, 2, :evening)
+    ravi.send(Server.bookings.cancel(b14, look(ravi, b14).next?.booked?.id else never))
     _ = worlds.secretly_either(
       owner: office,
       outsiders: [ravi, anonymous()],

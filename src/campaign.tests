@@ -7,7 +7,9 @@ import ./areas
 import ./doorstep { Doorstep }
 import ./draws
 import ./households { Address, Place }
+import ./interviews { interview, saying }
 import ./main { play }
+import ./outcomes { decline, give_up }
 import ./people { invited }
 import ./visits
 
@@ -58,4 +60,30 @@ pub fn try_enough(who: TestClient, id: Str) {
   miss(who, id, 1, :morning)
   miss(who, id, 2, :evening)
   miss(who, id, 6, :afternoon)
+}
+
+// Adds households at every stage, and a second area with no team. It ends on Saturday afternoon.
+pub fn fill_in(started: Campaign) {
+  Campaign { office, asha, ravi, okhla, .. } = started
+  [a1, a2, a3, a4, a5, b8, b9] = ["A-1", "A-2", "A-3", "A-4", "A-5", "B-8", "B-9"].map(
+    address => add_household(asha, okhla, address)
+  ) else never
+  _ = asha.send(Server.draws.draw(a1, ["Amma"]))
+  _ = asha.send(Server.draws.draw(a2, ["Bunty"]))
+  _ = ravi.send(Server.draws.draw(b9, ["Chachi"]))
+  interview(asha, a1, saying(:garbage))
+  decline(ravi, a3)
+
+  rohini = office.send(Server.areas.add("Rohini"))
+  _ = add_household(office, rohini, "9")
+  interview(office, add_household(office, rohini, "Z-1"), saying(:garbage, "It burns all night."))
+
+  try_enough(asha, a4)
+  give_up(asha, a4)
+  try_enough(asha, a5)
+  miss(ravi, b8, 5, :evening)
+  miss(ravi, b9, 1, :afternoon)
+  miss(ravi, b9, 2, :morning)
+  miss(asha, a2, 1, :afternoon)
+  interview(ravi, a2, saying(:traffic, "The lorries never stop."))
 }

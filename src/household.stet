@@ -1,7 +1,7 @@
 // A household as it's saved.
 import ../share/closing
 import ../share/slots { Slot }
-import ../share/terms { Reason, Status }
+import ../share/terms { Reason, Stage, Status }
 import ./doors
 
 pub type Address = Text
@@ -72,4 +72,18 @@ pub fn Household.is_tried_enough(self) -> Bool {
       and (@draw is none or any miss in @misses { miss.is_after_draw }))
 
   closing.is_covered(@missed_slots()) and not @is_yet_to_be_asked_for()
+}
+
+pub fn Household.stage(self) -> Stage {
+  claim result.is_open() == (@status() == :open)
+
+  match @status() {
+    :interviewed => :interviewed
+    :declined => :declined
+    :unreachable => :unreachable
+    :open if @is_tried_enough() => :tried_enough
+    :open if @draw is not none => :drawn
+    :open if @misses.is_empty() => :not_visited
+    :open => :not_listed
+  }
 }

@@ -5,6 +5,7 @@ import ./account
 import ./account_mail
 import ./areas
 import ./bookings
+import ./directory
 import ./doorstep
 import ./draws
 import ./households
@@ -27,6 +28,7 @@ pub fn add(edit router: backend.Router) {
   account.add_routes(edit router)
   areas.add_routes(edit router)
   bookings.add_routes(edit router)
+  directory.add_routes(edit router)
   doorstep.add_routes(edit router)
   draws.add_routes(edit router)
   households.add_routes(edit router)

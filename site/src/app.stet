@@ -5,6 +5,7 @@ import site
 import ./layout { Layout, Shell }
 import ./account_screen
 import ./areas_screen
+import ./directory_screen
 import ./household_screen
 import ./interview_screen
 import ./people_screen

@@ -1,0 +1,11 @@
+/* An open household darkens as it's worked on. */
+.not_visited { --stage: light-dark(#d9d4cb, #57534b) }
+.not_listed { --stage: #f8d98f }
+.drawn { --stage: var(--marigold) }
+.tried_enough { --stage: #c2620f }
+.interviewed { --stage: light-dark(#17708f, #55b4d6) }
+.declined { --stage: #a873a5 }
+.unreachable { --stage: light-dark(#504b45, #a8a29a) }
+
+.stage-label { display: inline-flex; gap: .45rem; align-items: center; white-space: nowrap }
+.stage-label::before { content: ""; flex: none; width: .7rem; height: .9rem; border-radius: .35rem .35rem 1px 1px; background: var(--stage) }

@@ -1,0 +1,69 @@
+import test_tabs { css }
+import server/scenarios { wait }
+import ./campaign { Campaign, fill_in, play_campaign }
+import ./areas
+
+with scenarios
+
+test "a volunteer's list has their areas' households in walking order, with how far each has got"
+    with test_tabs {
+  play_campaign(started => {
+    fill_in(started)
+    tab = started.asha.open_tab("/households")
+    expect tab.texts(css("tbody tr")) == [
+      "A-1 Okhla Interviewed Amma 0",
+      "A-2 Okhla Interviewed Bunty 1",
+      "A-3 Okhla Declined 0",
+      "A-4 Okhla Unreachable 3",
+      "A-5 Okhla Can be closed 3",
+      "B-8 Okhla No draw yet 1",
+      "B-9 Okhla Drawn Chachi 2",
+      "B-14 Okhla Not visited 0",
+    ]
+  })
+}
+
+test "the list can be searched, filtered and sorted" with test_tabs {
+  play_campaign(started => {
+    fill_in(started)
+    tab = started.office.open_tab("/households")
+    for (query, addresses) in [
+      ("search=b14", "B-14"),
+      ("search=chachi", "B-9"),
+      ("filter=area:Rohini", "9 Z-1"),
+      ("filter=stage:interviewed,area:Okhla&sort=-missed", "A-2 A-1"),
+      ("filter=stage:not_visited&sort=address", "9 B-14"),
+    ] {
+      tab.visit("/households?{query}")
+      expect tab.texts(css(".row-link")).join(" ") == addresses
+    }
+  })
+}
+
+test "adding a door that's already there opens the household that has it" with test_tabs {
+  play_campaign((Campaign { ravi, b14, .. }) => {
+    tab = ravi.open_tab("/households")
+    tab.click("Add household")
+    tab.type("House number and floor", "#")
+    tab.click("Add and open")
+    expect tab.is_visible("An address needs a number or a name.")
+    tab.type("House number and floor", "b 14")
+    tab.click("Add and open")
+    expect tab.address() == "/households/{b14}"
+    expect tab.is_visible("That door was already on the list. Here it is.")
+  })
+}
+
+test "a pasted list goes into the area that's chosen" with test_tabs {
+  play_campaign((Campaign { office, .. }) => {
+    _ = office.send(Server.areas.add("Rohini"))
+    tab = office.open_tab("/households?filter=area:Rohini")
+    tab.click("Add household")
+    tab.type("In which area?", "Rohini")
+    tab.click("Paste a list")
+    tab.type("Addresses, one to a line", "C-1\nC-2\nc1")
+    tab.click("Add them all")
+    expect tab.is_visible("Added 2 households. The list already had the other 1.")
+    expect tab.texts(css(".row-link")) == ["C-1", "C-2"]
+  })
+}
