@@ -33,6 +33,7 @@ pub data Doorstep {
   id: Text,
   area_name: Text,
   place: Place,
+  is_visited: Bool,
   added: Signature,
   drawn: Drawn?,
   misses: List<Missed>,
@@ -52,7 +53,8 @@ export query show(user: User, db: State, now: Now, id: Text) -> Doorstep {
   Doorstep {
     id,
     area_name: access.area(db, user, home.area_id).name,
-    place: Place { address: home.address, directions: home.directions },
+    place: households.place_of(home),
+    is_visited: home.is_visited(),
     added: signature(db, home.added),
     drawn: home.draw.map(draw => Drawn {
       adults: draw.adults.map(name => Text(name)),

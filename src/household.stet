@@ -52,6 +52,11 @@ pub fn Household.door(self) -> (Text, Text) { (@area_id, doors.key_of(@address))
 
 pub fn Household.missed_slots(self) -> List<Slot> { @misses.map(miss => miss.slot) }
 
+// Until someone has knocked, a household may still turn out to be a slip of the keyboard.
+pub fn Household.is_visited(self) -> Bool {
+  @draw is not none or not @misses.is_empty() or not @status_changes.is_empty()
+}
+
 pub fn Household.status(self) -> Status { @status_changes.last()?.status else :open }
 
 // A booking that nobody kept lapses, so that the household isn't forgotten.

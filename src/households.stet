@@ -1,5 +1,5 @@
-// Adding the doors to knock on.
-import calls
+// Adding the doors to knock on, and correcting them.
+import calls { Edit, Seen }
 import unicode
 import server/backend { Tx, User }
 import server/private_rows { Private }
@@ -12,6 +12,10 @@ pub type Address = household.Address
 pub type Note = household.Note
 
 pub data Place { address: Address, directions: Note = "" }
+
+pub fn place_of(home: Household) -> Place {
+  Place { address: home.address, directions: home.directions }
+}
 
 // If the door was already there, `id` is the household that has it.
 pub data Added { id: Text, is_new: Bool }
@@ -61,6 +65,42 @@ fn add_once(edit db: State, edit tx: Tx, area_id: Str, place: Place) -> Added {
   id = tx.new_id()
   db.households.insert(id, Private(area_id, home))
   Added { id, is_new: true }
+}
+
+export mutation correct(user: User, edit db: State, id: Text, change: Edit<Place>) -> Place {
+  home = access.household(db, user, id)
+  place = change.over(place_of(home))
+  corrected = Household {
+    ..home,
+    address: checked_address(place.address),
+    directions: place.directions,
+  }
+
+  if corrected.door() != home.door() {
+    if home.is_visited() {
+      fail calls.invalid(
+        "This door has been visited, so it can't be changed to another. Put a correction in the directions.",
+        field: "address",
+      )
+    }
+
+    if db.households.find(it => it.door, corrected.door()) is not none {
+      fail calls.invalid("That door is already on the list.", field: "address")
+    }
+  }
+
+  db.put_household(id, corrected)
+  place_of(corrected)
+}
+
+export mutation remove(user: User, edit db: State, id: Text, seen: Seen<Place>) {
+  home = access.household(db, user, id)
+  if home.is_visited() {
+    fail calls.invalid("This door has been visited, so it can't be removed.")
+  }
+
+  seen.check_unchanged(place_of(home))
+  db.households.remove(id)
 }
 
 fn checked_address(text: Str) -> Address {

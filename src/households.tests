@@ -1,6 +1,7 @@
 import tasks
+import test_tabs { css }
 import server/scenarios
-import ./campaign { Campaign, play_campaign }
+import ./campaign { Campaign, add_household, draw, look, play_campaign }
 import ./people { invited }
 import ./areas
 
@@ -39,5 +40,43 @@ test "someone who isn't on the team can't add to an area, or learn what's in it"
     expect stranger.send(Server.households.add(okhla, Place { address: "B-14" })) fails e
       and e.kind is :not_found
     expect stranger.send(Server.households.add_many(okhla, "B-14")) fails e and e.kind is :not_found
+  })
+}
+
+test "an address can be corrected before any visit, but not to a neighbour's" with test_tabs {
+  play_campaign((Campaign { asha, okhla, b14, .. }) => {
+    _ = add_household(asha, okhla, "B-15")
+    tab = asha.open_tab("/households/{b14}")
+    tab.click("Edit")
+    tab.type("House number and floor", "b15")
+    tab.click("Save")
+    expect tab.is_visible("That door is already on the list.")
+    tab.type("House number and floor", "B-41")
+    tab.type("How to find it", "Blue gate")
+    tab.click("Save")
+    expect tab.texts(css("main > header hgroup")) == ["B-41 Okhla · Blue gate"]
+
+    tab.click("Edit")
+    tab.click("Remove")
+    tab.click("Remove it")
+    expect tab.address() == "/households"
+    expect look(asha, b14) fails e and e.kind is :not_found
+  })
+}
+
+test "a door that has a draw can't be freed for a second one, but its directions can change" {
+  play_campaign((Campaign { office, b14, .. }) => {
+    (person, was) = (draw(office, b14), Place { address: "B-14" })
+    expect office.send(Server.households.remove(b14, Seen.of(was))) fails e
+      and e.message.ends_with("it can't be removed.")
+    moving = Server.households.correct(b14, Edit.of(was, Place { address: "B-14 old" }))
+    expect office.send(moving) fails e and e.message.starts_with("This door has been visited")
+    _ = office.send(Server.households.correct(b14, Edit.of(was, Place {
+      ..was,
+      directions: "Upstairs",
+    })))
+
+    expect look(office, b14).place.directions == "Upstairs"
+      and look(office, b14).drawn?.person == person
   })
 }

@@ -102,6 +102,14 @@ pub State is saved_state.Stored {
     kept_draws = tx.keeps_rule("a draw is never changed or removed", draws_stand)
     proved require kept_draws
 
+    // Otherwise its door could be added again, for a second draw.
+    doors_stay = households.all_changes(
+      before.households,
+      (_, was, now) => keeps_door(inside(was), inside(now)),
+    )
+    kept_doors = tx.keeps_rule("a household that has been visited keeps its door", doors_stay)
+    proved require kept_doors
+
     tried_enough = households.all_changes(before.households, (_, was, now) => {
       not is_given_up_early(inside(now)) or is_given_up_early(inside(was))
     })
@@ -139,6 +147,11 @@ fn inside<T: Copy + Owned>(row: Private<T>?) -> T? {
 
 fn keeps_draw(was: Household?, now: Household?) -> Bool {
   was?.draw is none or now?.draw == was?.draw
+}
+
+fn keeps_door(was: Household?, now: Household?) -> Bool {
+  home = was else return true
+  not home.is_visited() or now?.door() == home.door()
 }
 
 fn is_given_up_early(row: Household?) -> Bool {

@@ -118,3 +118,13 @@ test "answers are from the person who was drawn, and are never edited" {
   before.interviews.put("1", answers_from("Pinky"))
   expect not is_allowed(before, who, db => db.interviews.put("1", answers_from("Pinky", "More")))
 }
+
+test "a household that has been visited keeps its door" {
+  expect may_change("meera", b14(), Household { ..b14(), address: "B-41" })
+
+  visited = each(drawn(["Dadi"], 0), with_misses(b14(), [(1, :morning)]), closed(b14(), :declined))
+  expect may_change("meera", visited, Household { ..visited, address: "House B 14" })
+  expect not may_change("meera", visited, Household { ..visited, address: "B-41" })
+  expect not may_change("meera", visited, Household { ..visited, area_id: "rohini" })
+  expect not is_allowed(sample_state(visited), "meera", db => db.households.remove("1"))
+}

@@ -7,6 +7,7 @@ import ./history { HistoryCard }
 import ./layout { Shell }
 import ./miss_form { MissButton }
 import ./next_visit { NextVisitCard }
+import ./place_form { EditButton }
 import ./response_card { ResponseCard }
 
 view HouseholdScreen(id: Text) at "/households/{id}" in Shell {
@@ -23,6 +24,7 @@ view HouseholdScreen(id: Text) at "/households/{id}" in Shell {
         if not @home.place.directions.is_blank() { " · {@home.place.directions}" }
       </p>
     </hgroup>
+    <EditButton home={@home}/>
   </header>
   <div class="doorstep">
     <div class="stack">
