@@ -12,6 +12,7 @@ import ./households
 import ./interviews
 import ./outcomes
 import ./people
+import ./plan
 import ./reset
 import ./state { database }
 import ./visits
@@ -35,6 +36,7 @@ pub fn add(edit router: backend.Router) {
   interviews.add_routes(edit router)
   outcomes.add_routes(edit router)
   people.add_routes(edit router)
+  plan.add_routes(edit router)
   reset.add_routes(edit router)
   visits.add_routes(edit router)
   backend.add_sign_out(edit router, database)

@@ -9,6 +9,7 @@ import ./directory_screen
 import ./household_screen
 import ./interview_screen
 import ./people_screen
+import ./plan_screen
 import ./reset_screens
 import ./sign_in { SignInForm }
 

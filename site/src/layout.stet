@@ -31,6 +31,7 @@ pub view Shell(children: view()) in Layout {
     <header>
       <a class="brand" href="/"><Icon name={icons.door_open}/>"Ask the Right Resident"</a>
       <nav>
+        <NavLink section="visits"><Icon name={icons.footprints}/>"Visits"</NavLink>
         <NavLink section="households"><Icon name={icons.house}/>"Households"</NavLink>
         if @me.is_coordinator {
           <NavLink section="areas"><Icon name={icons.map}/>"Areas"</NavLink>

@@ -1,0 +1,74 @@
+import test_tabs { css }
+import server/scenarios { becomes_true }
+import ../share/slots { march }
+import ./bookings { promise }
+import ./campaign { Campaign, fill_in, miss, play_campaign, wait_until }
+import ./interviews { interview }
+import ./people { invited }
+import ./visits
+
+with scenarios
+
+test "each open household that has been visited is planned once, at an untried time"
+    with test_tabs {
+  play_campaign(started => {
+    fill_in(started)
+    tab = started.asha.open_tab("/visits")
+    expect tab.texts(css(".days button")) == [
+      "Today 2", "Tomorrow 1", "Mon 8 Mar 0", "Tue 9 Mar 0", "Wed 10 Mar 0", "Thu 11 Mar 0",
+      "Fri 12 Mar 0", "Sat 13 Mar 0",
+    ]
+    expect tab.texts(css(".evening .stop")) == ["B-9 Ask for Chachi Okhla · 2 missed"]
+    expect tab.texts(css(".afternoon .stop")) == ["B-8 List the adults Okhla · 1 missed"]
+    tab.click("Tomorrow 1")
+    expect tab.texts(css(".morning .stop")) == ["A-5 List the adults Okhla · 3 missed"]
+    tab.click("1 can be closed")
+    expect tab.texts(css(".row-link")) == ["A-5"]
+  })
+}
+
+test "the plan can be narrowed to one area" with test_tabs {
+  play_campaign(started => {
+    fill_in(started)
+    tab = started.office.open_tab("/visits")
+    expect tab.is_visible("2 not visited")
+    tab.type("Area", "Rohini")
+    expect tab.count(css(".stop")) == 0
+    tab.click("1 not visited")
+    expect tab.texts(css(".row-link")) == ["9"]
+  })
+}
+
+test "a booking shows as its volunteer's own, and teammates see who is going" with test_tabs {
+  play_campaign((Campaign { asha, ravi, b14, .. }) => {
+    asha.send(Server.visits.log_miss(b14, march(1, :morning), :out, "Back on the 19th"))
+    miss(asha, b14, 1, :afternoon)
+    (hers, his) = (asha.open_tab("/visits"), ravi.open_tab("/visits"))
+    promise(asha, b14, 20, :evening)
+    expect becomes_true(
+      5s,
+      () => hers.is_visible("You're going") and his.is_visible("Asha is going"),
+    )
+    expect hers.texts(css(".mine li")) == ["B-14, Okhla List the adults Sat 20 Mar, evening"]
+    expect his.texts(css(".stop q")) == ["Back on the 19th"]
+    expect his.is_visible("Sat 20 Mar 1") and his.count(css(".mine")) == 0
+  })
+}
+
+test "a household stays in the plan, however long it's left, until it's reached" {
+  play_campaign((Campaign { asha, b14, .. }) => {
+    miss(asha, b14, 1, :afternoon)
+    promise(asha, b14, 2, :evening)
+    wait_until(17, "22:00")
+    later = asha.send(Server.plan.show("", march(2, :evening).date))
+    expect later.stops.map(stop => stop.next) == [NextVisit { slot: march(18, :morning) }]
+    interview(asha, b14)
+    expect asha.send(Server.plan.show("", none)).days.all(day => day.stop_count == 0)
+  })
+}
+
+test "a volunteer who is on no team is told what to wait for" with test_tabs {
+  play_campaign(_ => {
+    expect invited("Zoya").0.open_tab("/visits").has_text(css(".empty"), "You have no area yet.")
+  })
+}
