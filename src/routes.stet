@@ -13,6 +13,7 @@ import ./interviews
 import ./outcomes
 import ./people
 import ./plan
+import ./progress
 import ./reset
 import ./state { database }
 import ./visits
@@ -37,6 +38,7 @@ pub fn add(edit router: backend.Router) {
   outcomes.add_routes(edit router)
   people.add_routes(edit router)
   plan.add_routes(edit router)
+  progress.add_routes(edit router)
   reset.add_routes(edit router)
   visits.add_routes(edit router)
   backend.add_sign_out(edit router, database)

@@ -1,7 +1,9 @@
 // The page. Each screen is a view with an address. To add one, write it in a file of its own and
 // import that file here.
 import calls { CallError }
+import router
 import site
+import ../../src/account
 import ./layout { Layout, Shell }
 import ./account_screen
 import ./areas_screen
@@ -10,6 +12,7 @@ import ./household_screen
 import ./interview_screen
 import ./people_screen
 import ./plan_screen
+import ./progress_screen
 import ./reset_screens
 import ./sign_in { SignInForm }
 
@@ -30,4 +33,10 @@ view ErrorPage(error: CallError) at else in Layout {
   }
 }
 
-view Home() at "/" in Shell { <h1>"Ask the Right Resident"</h1> }
+view Home() at "/" in Shell {
+  live me = await Server.account.me()
+
+  task go_to_first_screen {
+    if @me.is_coordinator { router.replace("/progress") } else { router.replace("/visits") }
+  }
+}

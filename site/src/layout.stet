@@ -31,6 +31,9 @@ pub view Shell(children: view()) in Layout {
     <header>
       <a class="brand" href="/"><Icon name={icons.door_open}/>"Ask the Right Resident"</a>
       <nav>
+        if @me.is_coordinator {
+          <NavLink section="progress"><Icon name={icons.gauge}/>"Progress"</NavLink>
+        }
         <NavLink section="visits"><Icon name={icons.footprints}/>"Visits"</NavLink>
         <NavLink section="households"><Icon name={icons.house}/>"Households"</NavLink>
         if @me.is_coordinator {

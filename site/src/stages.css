@@ -9,3 +9,6 @@
 
 .stage-label { display: inline-flex; gap: .45rem; align-items: center; white-space: nowrap }
 .stage-label::before { content: ""; flex: none; width: .7rem; height: .9rem; border-radius: .35rem .35rem 1px 1px; background: var(--stage) }
+
+.street { display: flex; flex-wrap: wrap; gap: 6px 4px }
+.door { width: 18px; height: 27px; border-radius: 9px 9px 2px 2px; background: radial-gradient(circle at 75% 60%, var(--card) 1.2px, transparent 1.8px), var(--stage); print-color-adjust: exact }
