@@ -15,6 +15,7 @@ import ./people
 import ./plan
 import ./progress
 import ./reset
+import ./results
 import ./state { database }
 import ./visits
 
@@ -40,6 +41,7 @@ pub fn add(edit router: backend.Router) {
   plan.add_routes(edit router)
   progress.add_routes(edit router)
   reset.add_routes(edit router)
+  results.add_routes(edit router)
   visits.add_routes(edit router)
   backend.add_sign_out(edit router, database)
   router.background(() => account_mail.send_links(database))

@@ -14,6 +14,7 @@ import ./people_screen
 import ./plan_screen
 import ./progress_screen
 import ./reset_screens
+import ./results_screen
 import ./sign_in { SignInForm }
 
 // The page's settings, which an ordinary app leaves as they are.

@@ -33,6 +33,7 @@ pub view Shell(children: view()) in Layout {
       <nav>
         if @me.is_coordinator {
           <NavLink section="progress"><Icon name={icons.gauge}/>"Progress"</NavLink>
+          <NavLink section="answers"><Icon name={icons.chart_bar}/>"Answers"</NavLink>
         }
         <NavLink section="visits"><Icon name={icons.footprints}/>"Visits"</NavLink>
         <NavLink section="households"><Icon name={icons.house}/>"Households"</NavLink>

@@ -1,0 +1,16 @@
+.chart h2 { min-height: 2lh; font-size: 1rem }
+.chart dl { display: grid; grid-template-columns: 1fr; gap: .6rem; margin: .75rem 0 0 }
+.chart dl > div { display: block }
+.chart dt { color: inherit; font-size: .9rem; font-weight: 400 }
+.chart dd { display: grid; grid-template-columns: 1fr 3rem 2.5rem; align-items: center; margin: 0; font-size: .875rem; text-align: end }
+.chart small { color: var(--muted-foreground) }
+
+.at-once { --bar: var(--primary) }
+.on-return { --bar: var(--marigold) }
+.track { height: .6rem; border-radius: 1rem; background: var(--muted) }
+.bar { display: block; height: 100%; border-radius: inherit; background: var(--bar, var(--primary)); print-color-adjust: exact }
+.key::before { content: ""; display: inline-block; width: .7rem; height: .7rem; margin-inline-end: .4rem; border-radius: 50%; background: var(--bar) }
+
+figure { margin: 0; padding-inline-start: 1rem; border-inline-start: 3px solid var(--marigold) }
+blockquote { margin: 0; padding: 0; border: 0; color: inherit; overflow-wrap: anywhere }
+figcaption { font-size: .875rem }
