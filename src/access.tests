@@ -67,9 +67,10 @@ fn set_up_team(name: Str) -> Customer {
     people: [volunteer],
     staff: [copy office],
     staff_only: [
-      "/_calls/people/*", "/_calls/progress/*", "/_calls/results/*", "/_calls/outcomes/reopen", "/_calls/interviews/response",
-      "/_calls/interviews/erase", "/_calls/areas/add", "/_calls/areas/teams",
-      "/_calls/areas/rename", "/_calls/areas/set_member",
+      "/_calls/people/*", "/answers.csv", "/_calls/progress/*", "/_calls/results/*",
+      "/_calls/outcomes/reopen", "/_calls/interviews/response", "/_calls/interviews/erase",
+      "/_calls/areas/add", "/_calls/areas/teams", "/_calls/areas/rename",
+      "/_calls/areas/set_member",
     ],
     refused: [(signed_out, "/_calls/account/me")],
     leavers: [(leaver, office.new_call(Server.people.set_disabled(leaver_id, true)))],

@@ -1,6 +1,7 @@
 // The server's routes.
 import server/backend
 import server/http
+import server/verbs { Verbs }
 import ./account
 import ./account_mail
 import ./areas
@@ -16,6 +17,7 @@ import ./plan
 import ./progress
 import ./reset
 import ./results
+import ./sheet
 import ./state { database }
 import ./visits
 
@@ -43,6 +45,7 @@ pub fn add(edit router: backend.Router) {
   reset.add_routes(edit router)
   results.add_routes(edit router)
   visits.add_routes(edit router)
+  router.read("GET /answers.csv", sheet.download)
   backend.add_sign_out(edit router, database)
   router.background(() => account_mail.send_links(database))
 }

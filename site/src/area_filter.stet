@@ -14,6 +14,8 @@ pub view AreaFilter(choices: List<Area>, edit name: Text) {
 
 // Returns the address of the list of households that are at this stage.
 pub fn stage_link(stage: Stage, area_name: Str = "") -> Href {
-  query = Query {}.with_filter("stage", stage.name, true).with_filter("area", area_name, not area_name.is_empty())
+  query = Query {}
+    .with_filter("stage", stage.name, true)
+    .with_filter("area", area_name, not area_name.is_empty())
   "/households?filter={query.filter}"
 }

@@ -1,5 +1,4 @@
 // A volunteer's first screen, which says where to go back to, and when.
-import icons { Icon }
 import time { Date }
 import ../../share/slots { Part }
 import ../../src/areas
@@ -18,7 +17,9 @@ view PlanScreen(edit area: Text = "", edit date: Date? = none) at "/visits" in S
   <header>
     <hgroup>
       <h1>"Return visits"</h1>
-      <p>"Each door is planned for a time that it hasn't been tried, unless someone has booked another."</p>
+      <p>
+        "Each door is planned for a time that it hasn't been tried, unless someone has booked another."
+      </p>
     </hgroup>
     if not @my_areas.is_empty() { <AddButton my_areas={@my_areas}/> }
   </header>
@@ -28,13 +29,22 @@ view PlanScreen(edit area: Text = "", edit date: Date? = none) at "/visits" in S
   }
   <div class="row">
     <AreaFilter choices={@my_areas} name={edit @area}/>
-    <a class="button" href={stage_link(:not_visited, @area)}>"{@week.not_visited_count} not visited"</a>
-    <a class="button" href={stage_link(:tried_enough, @area)}>"{@week.tried_enough_count} can be closed"</a>
+    <a class="button" href={stage_link(:not_visited, @area)}>
+      "{@week.not_visited_count} not visited"
+    </a>
+    <a class="button" href={stage_link(:tried_enough, @area)}>
+      "{@week.tried_enough_count} can be closed"
+    </a>
   </div>
   if not @week.mine.is_empty() { <MyBookings week={@week}/> }
   <div class="days" role="group" aria-label="Day">
     for day in @week.days key "{day.date}" {
-      <button class="plain" class.quiet={day.stop_count == 0} aria-pressed={day.date == @week.shown_date} on.click={@date = day.date}>
+      <button
+        class="plain"
+        class.quiet={day.stop_count == 0}
+        aria-pressed={day.date == @week.shown_date}
+        on.click={@date = day.date}
+      >
         "{slots.day_name(day.date, @week.today)} "
         <strong>"{day.stop_count}"</strong>
       </button>
@@ -57,7 +67,9 @@ view MyBookings(week: Plan) {
             <a href="/households/{stop.home.id}">"{stop.home.address}, {stop.home.area}"</a>
             <small>" {errand(stop)}"</small>
           </div>
-          <strong>"{slots.day_name(stop.next.slot.date, week.today)}, {stop.next.slot.part.name}"</strong>
+          <strong>
+            "{slots.day_name(stop.next.slot.date, week.today)}, {stop.next.slot.part.name}"
+          </strong>
         </li>
       }
     </ul>
@@ -74,7 +86,9 @@ view PartColumn(part: Part, stops: List<Stop>) {
         <span>" {errand(stop)} "</span>
         <small>"{stop.home.area} · {stop.home.missed} missed "</small>
         if not stop.note.is_empty() { <q>{stop.note}</q> }
-        if stop.next.booked is some(booked) { <span class="badge primary">" {who_is_going(booked)}"</span> }
+        if stop.next.booked is some(booked) {
+          <span class="badge primary">" {who_is_going(booked)}"</span>
+        }
       </a>
     }
   </div>

@@ -1,6 +1,6 @@
 // A coordinator's first screen, which says how many households remain open, and where.
-import extra/data_table
 import locale
+import extra/data_table
 import ../../src/progress { AreaProgress, Tally, Work }
 import ./area_filter { stage_link }
 import ./layout { Shell }
@@ -20,7 +20,9 @@ view ProgressScreen() at "/progress" in Shell {
     <h2>"Every door, by area"</h2>
     <div class="row legend">
       for item in @campaign.overall.stages {
-        <a class="button small" href={stage_link(item.stage)}><StageLabel stage={item.stage}/>" "<strong>"{item.count}"</strong></a>
+        <a class="button small" href={stage_link(item.stage)}>
+          <StageLabel stage={item.stage}/>" "<strong>"{item.count}"</strong>
+        </a>
       }
     </div>
     <div class="tiles">
@@ -39,7 +41,10 @@ view FirstSteps() {
     <ol>
       <li><a href="/people">"Invite your volunteers"</a>", who each get a link by email."</li>
       <li><a href="/areas">"Add your areas"</a>", and choose a team for each."</li>
-      <li><a href="/households">"Paste in the addresses"</a>", or let volunteers add doors as they walk."</li>
+      <li>
+        <a href="/households">"Paste in the addresses"</a>
+        ", or let volunteers add doors as they walk."
+      </li>
     </ol>
   </article>
 }
@@ -80,9 +85,15 @@ view WorkTable(people: List<Work>) {
     data_table.column("declined", "Declined"),
     data_table.column("interviewed", "Interviews"),
   ]
-  live table = data_table.table(people, work => work.user_id, @columns, default_sort: "-interviewed,name")
+  live table =
+    data_table.table(people, work => work.user_id, @columns, default_sort: "-interviewed,name")
 
-  <data_table.Table table={@table} label="Work by person" empty="Nobody has knocked yet." cards={false}>
+  <data_table.Table
+    table={@table}
+    label="Work by person"
+    empty="Nobody has knocked yet."
+    cards={false}
+  >
     view cell(work, field) {
       match field {
         "average" => if work.draws > 0 { {(F64(work.adults) / F64(work.draws)).to_fixed(1)} }

@@ -8,7 +8,12 @@ pub view StageLabel(stage: Stage) {
 
 // Draws a door for each household, with the closed ones first.
 pub view Street(stages: List<StageCount>) {
-  live present = stages.filter(item => item.count > 0).sorted_by(item => if item.stage.is_open() { (1, -Int(item.stage)) } else { (0, Int(item.stage)) })
+  live present = stages.filter(item => item.count > 0).sorted_by(item => if item.stage.is_open() {
+    (1, -Int(item.stage))
+  } else {
+    (0, Int(item.stage))
+  })
+
   live description = @present.map(item => "{item.stage.label}: {item.count}").join(", ")
 
   <div class="street" role="img" aria-label={@description}>

@@ -1,0 +1,34 @@
+// The answers as a spreadsheet. That tends to get passed around, so it has no column for addresses
+// or nicknames. It does have the number of adults, which an analyst needs to weight each answer.
+import csv
+import server/backend { Staff }
+import server/http { Request }
+import server/sheets
+import ../share/questions { Question }
+import ./results { Answered }
+import ./state { database }
+
+pub fn download(staff: Staff, request: Request) -> http.Response {
+  database.read(request, db => {
+    var sheet = csv.Writer.for_people(',', [:words])
+    sheet.write_row(headings())
+    for answered in results.all_answered(db, staff) { sheet.write_row(row_for(answered)) }
+    sheets.download("answers.csv", sheet)
+  })
+}
+
+fn headings() -> List<Text> {
+  var row: List<Text> = ["Area", "Adults", "Missed visits"]
+  for question in Question.all { row.push(question.english) }
+  row.push("Comment")
+  row
+}
+
+fn row_for(answered: Answered) -> List<Text> {
+  Answered { listed, interview } = answered
+  draw = listed.home.draw else panic("an interview comes after a draw")
+  var row: List<Text> = [listed.area_name, "{draw.adults.size}", "{listed.home.misses.size}"]
+  for answer in interview.answers { row.push(answer.choice.english) }
+  row.push(interview.comment)
+  row
+}
