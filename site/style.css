@@ -28,10 +28,8 @@ fieldset[name=code] { display: contents }
 .fine-print { display: flex; gap: .5rem; color: var(--muted-foreground); font-size: .875rem }
 .fine-print svg { flex: none; margin-top: .15em }
 
-.doorstep { display: grid; gap: 1rem; align-items: start }
-.doorstep > .stack { --gap: 1rem; min-width: 0 }
-.actions > * { flex: 1 1 auto; min-height: 2.75rem }
-@media (min-width: 56rem) { .doorstep { grid-template-columns: 1fr 1fr } }
+.actions { display: flex; flex-wrap: wrap; gap: .5rem }
+.actions > :is(a, button) { flex: 1 1 auto; min-height: 2.75rem }
 
 /* Radio buttons are drawn as tiles, which are easy to hit with a thumb. */
 .choices { display: grid; gap: .5rem; min-width: 0 }

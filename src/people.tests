@@ -31,9 +31,11 @@ test "a coordinator invites another, demotes them, and disables them" with scena
     ann = signed_in("ann")
     expect ann.send(Server.people.list()).size == 2
     wait(5s)
-    office.click("Make ann@example.com volunteer")
+    office.click("Change ann@example.com")
+    office.click("Make volunteer")
     expect ann.send(Server.people.list()) fails e and e.kind is :forbidden
-    office.click("Disable ann@example.com")
+    office.click("Change ann@example.com")
+    office.click("Disable")
     expect ann.send(Server.people.list()) fails e and e.kind is :signed_out
   })
 }

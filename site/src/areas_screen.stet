@@ -20,7 +20,7 @@ view AreasScreen() at "/areas" in Shell {
     <a class="button" href="/people"><Icon name={icons.user_plus}/>"Invite volunteers"</a>
   </header>
   <form
-    class="row"
+    class="row short-form"
     on.submit={
       _ = await Server.areas.add(form)
       form.reset()

@@ -34,7 +34,7 @@ pub view ClosingCard(home: Doorstep) {
       }
       if home.is_yet_to_be_asked_for { <Check label="One since the draw" done={none}/> }
     </ul>
-    <div class="row actions">
+    <div class="actions">
       <button disabled={not home.is_tried_enough} on.click={await close_unreachable()}>
         "Close as unreachable"
       </button>
@@ -67,11 +67,14 @@ pub view ClosedCard(home: Doorstep, is_coordinator: Bool) {
         }
       </p>
     </hgroup>
-    if @status is :unreachable and home.drawn is not none {
-      <a class="button" href="/households/{home.id}/interview">"Interview them after all"</a>
-    }
-    if is_coordinator and @status != :interviewed {
-      <button on.click={await Server.outcomes.reopen(@decision.seen)}>"Reopen"</button>
-    }
+    <div class="actions">
+      <a class="button primary" href="/visits">"On to the next door"</a>
+      if @status is :unreachable and home.drawn is not none {
+        <a class="button" href="/households/{home.id}/interview">"Interview them after all"</a>
+      }
+      if is_coordinator and @status != :interviewed {
+        <button on.click={await Server.outcomes.reopen(@decision.seen)}>"Reopen"</button>
+      }
+    </div>
   </article>
 }

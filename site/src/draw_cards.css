@@ -17,3 +17,6 @@
 .slips { display: flex; flex-wrap: wrap; gap: .5rem; margin: 0; padding: 0; list-style: none }
 .slips li { margin: 0; padding: .25rem .75rem; border: 1px dashed var(--input); border-radius: 3px; color: var(--muted-foreground) }
 .slips .chosen { border: 1px solid transparent; background: var(--marigold); color: var(--on-marigold); font-weight: 600; rotate: -3deg }
+
+@media (prefers-reduced-motion: no-preference) { .chosen { animation: pick .6s ease-out } }
+@keyframes pick { 0% { rotate: 0deg; background: transparent } 50% { translate: 0 -.5rem } }

@@ -13,7 +13,6 @@ import ./response_card { ResponseCard }
 view HouseholdScreen(id: Text) at "/households/{id}" in Shell {
   live home = await Server.doorstep.show(id)
   live me = await Server.account.me()
-  live is_open = @home.standing.status is :open
 
   <title>{@home.place.address}</title>
   <header>
@@ -26,31 +25,28 @@ view HouseholdScreen(id: Text) at "/households/{id}" in Shell {
     </hgroup>
     <EditButton home={@home}/>
   </header>
+  if @home.standing.status is :open {
+    <OpenHousehold home={@home}/>
+  } else {
+    <ClosedHousehold home={@home} is_coordinator={@me.is_coordinator}/>
+  }
+}
+
+view OpenHousehold(home: Doorstep) {
   <div class="doorstep">
-    <div class="stack">
-      if @is_open {
-        <AtTheDoor home={@home}/>
-      } else {
-        <ClosedCard home={@home} is_coordinator={@me.is_coordinator}/>
-      }
-      if @me.is_coordinator and @home.standing.status is :interviewed {
-        <ResponseCard standing={@home.standing}/>
-      }
+    <div class="stack"><AtTheDoor home={home}/></div>
+    <div class="stack beside">
+      if home.next is some(next) { <NextVisitCard home={home} next={next}/> }
+      <ClosingCard home={home}/>
     </div>
-    <div class="stack">
-      if @is_open {
-        if @home.next is some(next) { <NextVisitCard home={@home} next={next}/> }
-        <ClosingCard home={@home}/>
-      }
-      <HistoryCard home={@home}/>
-    </div>
+    <HistoryCard home={home}/>
   </div>
 }
 
 view AtTheDoor(home: Doorstep) {
   if home.drawn is some(drawn) {
     <DrawnCard drawn={drawn}>
-      <div class="row actions">
+      <div class="actions">
         <a class="button primary" href="/households/{home.id}/interview">"Start the interview"</a>
         <MissButton home={home}/>
       </div>
@@ -59,7 +55,17 @@ view AtTheDoor(home: Doorstep) {
     <ListingForm id={home.id}/>
     <article class="card stack">
       <h2>"Can't list the adults?"</h2>
-      <div class="row actions"><MissButton home={home}/></div>
+      <div class="actions"><MissButton home={home}/></div>
     </article>
   }
+}
+
+view ClosedHousehold(home: Doorstep, is_coordinator: Bool) {
+  <div class="doorstep">
+    <ClosedCard home={home} is_coordinator={is_coordinator}/>
+    if is_coordinator and home.standing.status is :interviewed {
+      <div class="beside"><ResponseCard standing={home.standing}/></div>
+    }
+    <HistoryCard home={home}/>
+  </div>
 }

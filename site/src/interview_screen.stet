@@ -63,7 +63,7 @@ view InterviewForm(id: Text, person: Text) {
       />
       <textarea name="comment" rows="3" maxlength="300"></textarea>
     </label>
-    <div class="row actions"><button class="primary">"Save answers"</button></div>
+    <div class="actions"><button class="primary">"Save answers"</button></div>
   </form>
 }
 

@@ -15,7 +15,7 @@ pub view NextVisitCard(home: Doorstep, next: NextVisit) {
       " {slots.day_name(next.slot.date, home.today)}, {next.slot.part.name}"
     </h2>
     <TriedGrid missed={home.misses.map(miss => miss.slot)} next={next.slot}/>
-    <div class="row actions">
+    <div class="actions">
       if next.booked is some(booked) {
         <button on.click={await Server.bookings.cancel(home.id, booked.id)}>
           "Cancel the booking"

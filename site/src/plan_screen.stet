@@ -17,9 +17,7 @@ view PlanScreen(edit area: Text = "", edit date: Date? = none) at "/visits" in S
   <header>
     <hgroup>
       <h1>"Return visits"</h1>
-      <p>
-        "Each door is planned for a time that it hasn't been tried, unless someone has booked another."
-      </p>
+      <p>"Where to go back to, and the best time to try."</p>
     </hgroup>
     if not @my_areas.is_empty() { <AddButton my_areas={@my_areas}/> }
   </header>

@@ -85,15 +85,9 @@ view WorkTable(people: List<Work>) {
     data_table.column("declined", "Declined"),
     data_table.column("interviewed", "Interviews"),
   ]
-  live table =
-    data_table.table(people, work => work.user_id, @columns, default_sort: "-interviewed,name")
+  live table = data_table.table(people, work => work.user_id, @columns, default_sort: "name")
 
-  <data_table.Table
-    table={@table}
-    label="Work by person"
-    empty="Nobody has knocked yet."
-    cards={false}
-  >
+  <data_table.Table table={@table} label="Work by person" empty="Nobody has knocked yet.">
     view cell(work, field) {
       match field {
         "average" => if work.draws > 0 { {(F64(work.adults) / F64(work.draws)).to_fixed(1)} }

@@ -7,7 +7,7 @@
 .declined { --stage: #a873a5 }
 .unreachable { --stage: light-dark(#504b45, #a8a29a) }
 
-.stage-label { display: inline-flex; gap: .45rem; align-items: center; white-space: nowrap }
+.stage-label { display: inline-flex; gap: .45rem; align-items: center; vertical-align: top; white-space: nowrap }
 .stage-label::before { content: ""; flex: none; width: .7rem; height: .9rem; border-radius: .35rem .35rem 1px 1px; background: var(--stage) }
 
 .street { display: flex; flex-wrap: wrap; gap: 6px 4px }
