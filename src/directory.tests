@@ -44,10 +44,10 @@ test "adding a door that's already there opens the household that has it" with t
   play_campaign((Campaign { ravi, b14, .. }) => {
     tab = ravi.open_tab("/households")
     tab.click("Add household")
-    tab.type("House number and floor", "#")
+    tab.type("House, lane and floor", "#")
     tab.click("Add and open")
     expect tab.is_visible("An address needs a number or a name.")
-    tab.type("House number and floor", "b 14")
+    tab.type("House, lane and floor", "b 14")
     tab.click("Add and open")
     expect tab.address() == "/households/{b14}"
     expect tab.is_visible("That door was already on the list. Here it is.")

@@ -10,11 +10,23 @@ pub fn key_of(address: Str) -> Text {
     // An H by itself names a block, but in "H.No." it only stands for "house".
     is_filler =
       word is "house" | "flat" | "no" | "number" or (word == "h" and words.get(i + 1) == "no")
-    if is_filler { continue }
-    kept.push(if word.to_int() is some(number) { "{number}" } else { word })
+    ends_ordinal = word is "st" | "nd" | "rd" | "th" and kept.last()?.to_int() is not none
+    if is_filler or ends_ordinal { continue }
+    kept.push(
+      if word.to_int() is some(number) { "{number}" } else { usual_spelling(word) else word }
+    )
   }
 
   kept.join(" ")
+}
+
+table usual_spelling(word: Str) -> Str? {
+  "first"  => "1"
+  "second" => "2"
+  "third"  => "3"
+  "fourth" => "4"
+  "flr"    => "floor"
+  else     => none
 }
 
 // Splits at punctuation and spaces, and also between a letter and a digit. Digits of any script

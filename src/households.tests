@@ -48,10 +48,10 @@ test "an address can be corrected before any visit, but not to a neighbour's" wi
     _ = add_household(asha, okhla, "B-15")
     tab = asha.open_tab("/households/{b14}")
     tab.click("Edit")
-    tab.type("House number and floor", "b15")
+    tab.type("House, lane and floor", "b15")
     tab.click("Save")
     expect tab.is_visible("That door is already on the list.")
-    tab.type("House number and floor", "B-41")
+    tab.type("House, lane and floor", "B-41")
     tab.type("How to find it", "Blue gate")
     tab.click("Save")
     expect tab.texts(css("main > header hgroup")) == ["B-41 Okhla · Blue gate"]

@@ -74,9 +74,9 @@ view OneDoorForm(area_id: Text, on.close) {
     }
   >
     <Field
-      label="House number and floor"
+      label="House, lane and floor"
       name="address"
-      placeholder="B-14, 2nd floor"
+      placeholder="B-14, Gali 3, 2nd floor"
       required
       autocomplete="off"
       autofocus

@@ -40,7 +40,7 @@ view PlaceDialog(home: Doorstep, on.close) {
       }
     >
       <h2>"Edit household"</h2>
-      <Field label="House number and floor" value={edit @draft.address} required/>
+      <Field label="House, lane and floor" value={edit @draft.address} required/>
       <Field label="How to find it" value={edit @draft.directions}/>
       <footer>
         if not home.is_visited {
