@@ -134,6 +134,25 @@ pub State is saved_state.Stored {
       right_resident,
     )
     proved require kept_resident
+
+    stays_closed = households.all_changes(
+      before.households,
+      (_, was, now) => keeps_outcome(inside(was), inside(now)),
+    )
+    tx.guard_rule(
+      "only a coordinator reopens a household, or erases its answers",
+      is_coordinator or stays_closed,
+    )
+
+    answers_agree = households.all_changes(
+      before.households,
+      (id, _, _) => has_answers_if_interviewed(after, id),
+    )
+      and interviews.all_changes(
+        before.interviews,
+        (id, _, _) => has_answers_if_interviewed(after, id),
+      )
+    tx.guard_rule("a household counts as interviewed just when it has answers", answers_agree)
   }
 }
 
@@ -162,4 +181,16 @@ fn logs_truly(was: Household?, now: Household?, tx: saved_state.Tx) -> Bool {
   home = now else return true
   added = home.misses.filter(miss => was?.misses.has(miss) != true)
   added.all(miss => miss.slot.has_begun(tx.now) and miss.logged.user_id == tx.user_id)
+}
+
+// Someone who was unreachable may still turn up and be interviewed.
+fn keeps_outcome(was: Household?, now: Household?) -> Bool {
+  match (was?.status(), now?.status()) {
+    (none, _) | (some(:open), _) | (some(:unreachable), some(:interviewed)) => true
+    (old_status, new_status) => old_status == new_status
+  }
+}
+
+fn has_answers_if_interviewed(db: State, id: Str) -> Bool {
+  db.interviews.has(id) == (inside(db.households.get(id))?.status() == :interviewed)
 }

@@ -104,27 +104,43 @@ test "a household is unreachable only if it has been tried enough" {
   expect not may_change(who, drawn_since, closed(drawn_since, :unreachable))
 }
 
-fn answers_from(respondent: Str, comment: Note = "") -> Private<Interview> {
-  Private("okhla", Interview { respondent, answers: saying(:traffic).answers, comment })
+// Saves answers and closes the household, without any of the mutation's checks.
+fn force_interview(edit db: State, home: Household, respondent: Str, comment: Note = "") {
+  interview = Interview { respondent, answers: saying(:traffic).answers, comment }
+  db.interviews.put("1", Private("okhla", interview))
+  db.put_household("1", closed(home, :interviewed))
 }
 
 test "answers are from the person who was drawn, and are never edited" {
-  var before = sample_state(drawn(["Dadi", "Pinky"], 1))
-  who = each("asha", "meera")
-  expect is_allowed(before, who, db => db.interviews.put("1", answers_from("Pinky")))
-  expect not is_allowed(before, who, db => db.interviews.put("1", answers_from("Dadi")))
-  expect not is_allowed(sample_state(), who, db => db.interviews.put("1", answers_from("Pinky")))
+  (who, home) = (each("asha", "meera"), drawn(["Dadi", "Pinky"], 1))
+  var before = sample_state(home)
+  expect is_allowed(before, who, db => force_interview(edit db, home, "Pinky"))
+  expect not is_allowed(before, who, db => force_interview(edit db, home, "Dadi"))
+  expect not is_allowed(sample_state(), who, db => force_interview(edit db, b14(), "Pinky"))
 
-  before.interviews.put("1", answers_from("Pinky"))
-  expect not is_allowed(before, who, db => db.interviews.put("1", answers_from("Pinky", "More")))
+  force_interview(edit before, home, "Pinky")
+  expect not is_allowed(before, who, db => force_interview(edit db, home, "Pinky", "And more"))
 }
 
-test "a household that has been visited keeps its door" {
-  expect may_change("meera", b14(), Household { ..b14(), address: "B-41" })
+test "only a coordinator reopens a household, or erases its answers" {
+  (who, home) = (each("asha", "meera"), drawn(["Dadi"], 0))
+  expect may_change(who, closed(home, :declined), closed(home, :open)) == (who == "meera")
 
-  visited = each(drawn(["Dadi"], 0), with_misses(b14(), [(1, :morning)]), closed(b14(), :declined))
-  expect may_change("meera", visited, Household { ..visited, address: "House B 14" })
-  expect not may_change("meera", visited, Household { ..visited, address: "B-41" })
-  expect not may_change("meera", visited, Household { ..visited, area_id: "rohini" })
-  expect not is_allowed(sample_state(visited), "meera", db => db.households.remove("1"))
+  var before = sample_state(home)
+  force_interview(edit before, home, "Dadi")
+  is_erased = is_allowed(before, who, db => {
+    db.interviews.remove("1")
+    db.put_household("1", closed(home, :declined))
+  })
+
+  expect is_erased == (who == "meera")
+}
+
+test "a household counts as interviewed just when it has answers" {
+  home = drawn(["Dadi"], 0)
+  expect not may_change("meera", home, closed(home, :interviewed))
+
+  var before = sample_state(home)
+  force_interview(edit before, home, "Dadi")
+  expect not is_allowed(before, "meera", db => db.interviews.remove("1"))
 }
