@@ -26,9 +26,9 @@ pub fn next_visit(db: State, user: User, home: Household, now: Moment) -> NextVi
   }
 }
 
-pub fn bookable_dates(now: Moment) -> List<Date> {
-  slots.today(now).through(slots.today(now + 24h * max_days_ahead))
-}
+fn last_date(now: Moment) -> Date { slots.today(now + 24h * max_days_ahead) }
+
+pub fn bookable_dates(now: Moment) -> List<Date> { slots.today(now).through(last_date(now)) }
 
 export mutation book(user: User, edit db: State, edit tx: Tx, id: Text, slot: Slot) {
   var home = access.open_household(db, user, id)
@@ -40,7 +40,7 @@ export mutation book(user: User, edit db: State, edit tx: Tx, id: Text, slot: Sl
 
 fn check_time(slot: Slot, now: Moment) {
   if slot.is_over(now) { fail calls.invalid("That {slot.part.name} is already over.") }
-  if not bookable_dates(now).has(slot.date) {
+  if slot.date > last_date(now) {
     fail calls.invalid("A visit can be booked up to {max_days_ahead} days ahead.")
   }
 }

@@ -38,16 +38,27 @@ export mutation add_many(
 ) -> List<Added> {
   _ = access.area(db, user, area_id)
   var added = List<Added>()
-  for i, line in addresses.lines() {
+  for address in read_addresses(addresses) {
+    invariant db.only_adds_open_households(old db)
+
+    added.push(add_once(edit db, edit tx, area_id, Place { address }))
+  }
+
+  added
+}
+
+fn read_addresses(text: Str) -> List<Address> {
+  var addresses = List<Address>()
+  for i, line in text.lines() {
     if line.is_blank() { continue }
     address = usable_address(line) else fail calls.invalid(
       "Line {i + 1} isn't an address of up to 120 characters.",
       field: "addresses",
     )
-    added.push(add_once(edit db, edit tx, area_id, Place { address }))
+    addresses.push(address)
   }
 
-  added
+  addresses
 }
 
 fn add_once(edit db: State, edit tx: Tx, area_id: Str, place: Place) -> Added {

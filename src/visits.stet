@@ -68,7 +68,7 @@ fn check_time(home: Household, slot: Slot, now: Moment) {
     fail calls.invalid("That's before this household was added.")
   }
 
-  if not loggable_dates(home, now).has(slot.date) {
+  if slot.date < slots.today(now - 24h * max_days_late) {
     fail calls.invalid("A visit has to be logged within {max_days_late} days.")
   }
 }

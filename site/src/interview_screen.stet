@@ -33,6 +33,7 @@ view InterviewScreen(id: Text) at "/households/{id}/interview" in Shell {
 }
 
 view InterviewForm(id: Text, person: Text) {
+  // allow(unchecked-edit): This form starts blank, and saved answers are never replaced.
   <form
     on.submit={
       await Server.interviews.save(id, person, form)

@@ -92,7 +92,7 @@ test "nobody logs a visit ahead of time, or in someone else's name" {
   expect not may_change("ravi", b14(), with_misses(b14(), [(8, :morning)]))
 }
 
-test "a household is unreachable only if it has been tried enough" {
+test "a household is unreachable only if it was tried enough" {
   two = with_misses(b14(), [(1, :morning), (2, :evening)])
   three = with_misses(b14(), [(1, :morning), (2, :evening), (6, :afternoon)])
   who = each("asha", "meera")
@@ -111,7 +111,7 @@ fn force_interview(edit db: State, home: Household, respondent: Str, comment: No
   db.put_household("1", closed(home, :interviewed))
 }
 
-test "answers are from the person who was drawn, and are never edited" {
+test "answers are from whoever was drawn, and aren't edited" {
   (who, home) = (each("asha", "meera"), drawn(["Dadi", "Pinky"], 1))
   var before = sample_state(home)
   expect is_allowed(before, who, db => force_interview(edit db, home, "Pinky"))
