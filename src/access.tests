@@ -1,16 +1,22 @@
+import calls { Edit, Seen }
 import server/access_test { Customer }
+import server/request_search
 import server/scenarios { TestClient, anonymous, wait }
 import server/two_worlds
+import ../share/slots { march }
 import ./account { coordinator }
 import ./areas { AreaName }
 import ./bookings { promise }
 import ./campaign { Campaign, add_household, look, miss }
 import ./interviews { saying }
 import ./main { play }
-import ./outcomes { give_up }
+import ./outcomes { as_seen, decline, give_up }
 import ./people { invited }
 import ./visits
 import ./draws
+import ./doorstep
+import ./households
+import ./plan
 
 // This fails if a volunteer can see or change what's another team's, or use what's only for
 // coordinators. It finds each export by itself.
@@ -50,8 +56,42 @@ test "a volunteer can't tell what a household answered" with scenarios {
       () => asha.post_call(Server.interviews.save(b14, person, true, saying(:garbage, "The dump"))),
     )
     expect miss(ravi, b14, 1, :afternoon) fails _
+    expect give_up(ravi, b14) fails _
+    expect decline(ravi, b14) fails _
     _ = ravi.post_call(Server.interviews.save(b14, person, true, saying(:traffic, "Lorries")))
   })
+}
+
+test "a volunteer who is taken off a team can do nothing more with its households" with scenarios {
+  campaign.play_campaign((Campaign { office, ravi, ravi_id, okhla, b14, .. }) => {
+    person = campaign.draw(ravi, b14)
+    campaign.try_enough(ravi, b14)
+    promise(ravi, b14, 7, :evening)
+    home = look(ravi, b14)
+    office.send(Server.areas.set_member(okhla, ravi_id, false))
+
+    replies = [
+      ravi.post_call(Server.doorstep.show(b14)),
+      ravi.post_call(Server.households.correct(b14, Edit.of(home.place, home.place))),
+      ravi.post_call(Server.households.remove(b14, Seen.of(home.place))),
+      ravi.post_call(Server.visits.log_miss(b14, march(6, :morning), :out, "")),
+      ravi.post_call(Server.visits.take_back(b14, home.misses[0].id)),
+      ravi.post_call(Server.bookings.book(b14, march(8, :morning))),
+      ravi.post_call(Server.bookings.cancel(b14, home.next?.booked?.id else never)),
+      ravi.post_call(Server.outcomes.close_unreachable(Seen.of(home.standing))),
+      ravi.post_call(Server.outcomes.close_declined(Seen.of(home.standing))),
+      ravi.post_call(Server.interviews.save(b14, person, true, saying(:dust))),
+    ]
+
+    expect replies.all(reply => reply.status() == 404)
+    expect ravi.send(Server.plan.show("", none)).mine.is_empty()
+  })
+}
+
+// A request that only the rules stop would show someone an error that they couldn't understand.
+test "no request breaks a rule or panics" (seed: request_search.Seed) with scenarios {
+  set_time_limit(5m)
+  request_search.run(play, seed, set_up_team)
 }
 
 // This is called for each of two teams, on one server.
