@@ -44,11 +44,9 @@ test "only a coordinator can tell what a volunteer's email address is" with scen
 test "a volunteer can't tell what a household answered" with scenarios {
   set_time_limit(5m)
   two_worlds.run(play, worlds => {
-    Campaign { office, asha, ravi, b14, .. } = campaign.set_up()
+    Campaign { office, asha, ravi, okhla, b14, .. } = campaign.set_up()
     person = asha.send(Server.draws.draw(b14, ["Dadi"]))
-    miss(ravi, b14, 1, :morning)
-    promise(ravi, b14, 2, :evening)
-    ravi.send(Server.bookings.cancel(b14, look(ravi, b14).next?.booked?.id else never))
+    survey(ravi, okhla, "main")
     _ = worlds.secretly_either(
       owner: office,
       outsiders: [ravi, anonymous()],
@@ -136,6 +134,7 @@ fn survey(volunteer: TestClient, area: Str, name: Str) {
     Server.bookings.cancel(second, look(volunteer, second).next?.booked?.id else never)
   )
   give_up(volunteer, first)
+  decline(volunteer, add_household(volunteer, area, "4 {name} lane"))
   interviews.interview(volunteer, add_household(volunteer, area, "3 {name} lane"))
   volunteer.send(Server.visits.take_back(second, look(volunteer, second).misses[0].id))
 }

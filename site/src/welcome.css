@@ -1,4 +1,4 @@
-main { --sky: light-dark(#d6ebf4, #10252e); display: grid; gap: 2rem 4rem; place-content: center; align-items: center; min-height: 100dvh; padding: 1.5rem; background: linear-gradient(var(--sky), var(--marigold-wash)) }
+main { display: grid; gap: 2rem 4rem; place-content: center; align-items: center; min-height: 100dvh; padding: 1.5rem; background: linear-gradient(#55b4d633, #f2a9261a) }
 @media (min-width: 56rem) { main { grid-template-columns: minmax(0, 28rem) 24rem } }
 
 h1 { font-size: clamp(2rem, 5vw, 3.25rem); line-height: 1.05 }
