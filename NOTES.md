@@ -11,7 +11,7 @@ The draw
 - A household's draw happens once. If two volunteers submit together, one list is drawn from, and the other volunteer is told who was drawn.
 - The server draws, and every listed adult has the same chance.
 - Nobody can be substituted. Neither the list nor the draw can be changed, even by a coordinator, and answers are only saved for the person who was drawn.
-- A door is in its area once, however its address is spelled. Once it has a draw or a visit it can't be removed or given another address, so it can't be added again for a second draw.
+- A door is in its area once. Once it has a draw or a visit it can't be removed or changed to another door, so it can't be added again for a second draw.
 - A household gives one set of answers, and nobody can edit them.
 
 Giving up
@@ -25,6 +25,7 @@ Who may see and do what
 - A **coordinator** can do all of that in every area. Only a coordinator sees the answers and the campaign's progress, sets up areas and teams, invites and disables people, reopens a household, and erases answers.
 
 ## Other rules
+- Addresses are one door if they differ only in case, spaces, punctuation, words such as "H.No.", or how a number or a floor is written. Adding a door that's there opens its household. An address in other words, or in another order, is taken for another door.
 - The suggested time is a kind that hasn't been tried, of six: a morning, an afternoon or an evening, on a weekday or a weekend. Among those it prefers one that counts toward closing, then a new part of the day, then the soonest. It's within a week, and never on a date that already has a missed visit.
 - A volunteer can book the next visit, up to 30 days ahead, and that replaces the suggestion. A household has one booking, which anyone on the team can cancel. It lapses when its time is over, when a visit is logged for that time, or when the household is closed.
 - A missed visit can be logged up to 7 days late, but not for a date before the household was added. The history shows that it was logged late.
@@ -34,3 +35,5 @@ Who may see and do what
 - Someone who turns up after being closed as unreachable can still be interviewed. A household that declined has to be reopened first.
 - A reopened household keeps its draw and its visits.
 - Erasing a household's answers, as when they take back their consent, closes it as declined.
+- An interview "took a return visit" if its household has any missed visit. Percentages aren't weighted.
+- The spreadsheet has no column for addresses or nicknames. It has each household's number of adults, for weighting.
