@@ -56,6 +56,7 @@ test "a volunteer can't tell what a household answered" with scenarios {
     expect miss(ravi, b14, 1, :afternoon) fails _
     expect give_up(ravi, b14) fails _
     expect decline(ravi, b14) fails _
+    expect ravi.send(Server.outcomes.reopen(as_seen(ravi, b14))) fails e and e.kind is :forbidden
     _ = ravi.post_call(Server.interviews.save(b14, person, true, saying(:traffic, "Lorries")))
   })
 }

@@ -54,11 +54,14 @@ test "of two interviews that are saved together, one is kept" {
   })
 }
 
-test "someone who was unreachable can still answer" {
+test "someone who was unreachable can still answer" with test_tabs {
   play_campaign((Campaign { asha, b14, .. }) => {
     _ = draw(asha, b14)
     try_enough(asha, b14)
     give_up(asha, b14)
+    tab = asha.open_tab("/households/{b14}")
+    tab.click("Interview them after all")
+    expect tab.is_visible("Save answers")
     interview(asha, b14)
     expect look(asha, b14).standing.status is :interviewed
   })

@@ -47,11 +47,14 @@ test "a door that never opens can be closed with no draw" {
   })
 }
 
-test "someone who is drawn after three missed visits still has to be asked for" {
+test "someone who is drawn after three missed visits still has to be asked for" with test_tabs {
   play_campaign((Campaign { asha, b14, .. }) => {
     try_enough(asha, b14)
     _ = draw(asha, b14)
     expect give_up(asha, b14) fails e and e.message.contains("asked for at least once")
+    tab = asha.open_tab("/households/{b14}")
+    expect tab.texts(css(".checklist li:not(.done)")) == ["One since the draw Still to do"]
+    expect tab.is_disabled("Close as unreachable")
     miss(asha, b14, 6, :afternoon)
     give_up(asha, b14)
   })

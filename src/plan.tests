@@ -41,8 +41,10 @@ test "the plan can be narrowed to one area" with test_tabs {
 
 test "a booking shows as its volunteer's own, and teammates see who is going" with test_tabs {
   play_campaign((Campaign { asha, ravi, b14, .. }) => {
-    asha.send(Server.visits.log_miss(b14, march(1, :morning), :out, "Back on the 19th"))
-    miss(asha, b14, 1, :afternoon)
+    wait_until(1, "18:00")
+    asha.send(Server.visits.log_miss(b14, march(1, :morning), :out, "Try after lunch"))
+    asha.send(Server.visits.log_miss(b14, march(1, :afternoon), :out, "Back on the 19th"))
+    miss(asha, b14, 1, :evening)
     (hers, his) = (asha.open_tab("/visits"), ravi.open_tab("/visits"))
     promise(asha, b14, 20, :evening)
     expect becomes_true(
