@@ -1,10 +1,7 @@
 # Notes
 
 ## Open questions
-- **Do missed visits from before the draw count toward "unreachable"?** They do here, since a door that never opens has to be closed somehow. But once someone is drawn, at least one missed visit has to come after the draw, so that nobody is given up on without being asked for.
-- **What if the household says no?** The brief has no word for that. Here it's closed as *declined* at any time, and is counted apart from *unreachable*.
-- **Which hours are the morning and the evening?** Here the morning is 6 to noon, the afternoon is noon to 5, and the evening is 5 to 9, by Delhi's clock. The weekend is Saturday and Sunday, and holidays don't count.
-- **What are the questions?** The six in share/questions.stet are ours. Please have the campaign check them, and their Hindi.
+None.
 
 ## Rules that must always hold
 The draw
@@ -16,7 +13,7 @@ The draw
 
 Giving up
 - A household is closed as unreachable only after three missed visits on three different dates: one on a morning, one on an evening and one on a weekend. A Saturday morning counts as the morning or as the weekend, but not as both.
-- Nobody who was drawn is given up on without a missed visit since the draw.
+- Missed visits from before the draw count toward those three, but nobody who was drawn is given up on without a missed visit since the draw.
 - A visit can't be logged for a time that hasn't begun, or in someone else's name.
 
 Who may see and do what
@@ -26,6 +23,9 @@ Who may see and do what
 
 ## Other rules
 - Addresses are one door if they differ only in case, spaces, punctuation, words such as "H.No.", or how a number or a floor is written. Adding a door that's there opens its household. An address in other words, or in another order, is taken for another door.
+- The morning is 6 to noon, the afternoon is noon to 5, and the evening is 5 to 9, by Delhi's clock. The weekend is Saturday and Sunday, and holidays don't count.
+- A household that says no is closed as *declined*, at any time, and is counted apart from *unreachable*.
+- An interview asks the six questions in share/questions.stet.
 - The suggested time is a kind that hasn't been tried, of six: a morning, an afternoon or an evening, on a weekday or a weekend. Among those it prefers one that counts toward closing, then a new part of the day, then the soonest. It's within a week, and never on a date that already has a missed visit.
 - A volunteer can book the next visit, up to 30 days ahead, and that replaces the suggestion. A household has one booking, which anyone on the team can cancel. It lapses when its time is over, when a visit is logged for that time, or when the household is closed.
 - A missed visit can be logged up to 7 days late, but not for a date before the household was added. The history shows that it was logged late.

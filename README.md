@@ -1,6 +1,6 @@
 # Ask the Right Resident
 
-A doorstep survey of smoke and dust, for a Delhi clean air campaign. Whoever opens the door is often the one who stays home most, so a volunteer lists the adults and the server draws one. The app then plans return visits, each at an untried time, until that person is reached. The questions are in English and Hindi. A coordinator sees how many households remain open, what people answered, and what going back changed.
+A doorstep survey of smoke and dust, for a Delhi clean air campaign. Whoever opens the door is often the one who stays home most, so a volunteer lists the adults and the server draws one. The app then plans return visits, each at an untried time, until that person is reached. The questions are in English and Hindi, but no speaker has checked the Hindi. A coordinator sees how many households remain open, what people answered, and what going back changed.
 
 [NOTES.md](NOTES.md) has the rules and the open questions.
 
