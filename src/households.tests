@@ -1,6 +1,6 @@
 import tasks
 import test_tabs { css }
-import server/scenarios
+import server/scenarios { TestClient }
 import ./campaign { Campaign, add_household, draw, look, play_campaign }
 import ./people { invited }
 import ./areas
@@ -78,5 +78,82 @@ test "a door that has a draw can't be freed for a second one, but its directions
 
     expect look(office, b14).place.directions == "Upstairs"
       and look(office, b14).drawn?.person == person
+  })
+}
+
+// Plays the campaign with no household in Okhla.
+fn play_empty_area(scene: fn(Campaign)) {
+  play_campaign(started => {
+    started.asha.send(Server.households.remove(started.b14, Seen.of(Place { address: "B-14" })))
+    scene(started)
+  })
+}
+
+fn listed_addresses(who: TestClient) -> List<Text> {
+  who.open_tab("/households").texts(css(".row-link"))
+}
+
+test "a teammate who spells a door another way opens its household, and gets no second draw"
+    with test_tabs {
+  play_empty_area((Campaign { asha, ravi, okhla, .. }) => {
+    first = add_household(asha, okhla, "RZ-14")
+    person = draw(asha, first)
+    for address in ["R.Z.-14", "r z 14"] {
+      again = add_household(ravi, okhla, address)
+      expect draw(ravi, again) fails e and e.message.starts_with("Asha has already drawn {person}")
+      expect again == first
+    }
+
+    expect listed_addresses(ravi) == ["RZ-14"]
+  })
+}
+
+test "a pasted list keeps each door under the spelling that came first" with test_tabs {
+  play_empty_area((Campaign { asha, okhla, .. }) => {
+    lines = "5 JJ Colony\n5 J.J. Colony\n4 Ram Nagar\n4 Ramnagar\nH.No. 27\nHNo 27"
+    _ = asha.send(Server.households.add_many(okhla, lines))
+    expect listed_addresses(asha) == ["4 Ram Nagar", "5 JJ Colony", "H.No. 27"]
+  })
+}
+
+test "each floor of a house is one household, however it's written" with test_tabs {
+  play_empty_area((Campaign { asha, okhla, .. }) => {
+    floors: List<List<Text>> = [
+      ["C-9, ground floor", "C-9 GF", "C-9, G.F."],
+      ["C-9 FF", "C-9 Ist floor"],
+      ["C-9, 2nd floor", "C-9 IInd floor", "C-9 SF"],
+      ["C-9, 5th floor", "C-9, fifth floor"],
+      ["C-9"],
+    ]
+    for spellings in floors {
+      expect Set.of(spellings.map(address => add_household(asha, okhla, address))).size == 1
+    }
+
+    expect listed_addresses(asha).size == 5
+  })
+}
+
+test "doors whose addresses only look alike are different households" with test_tabs {
+  play_empty_area((Campaign { asha, okhla, .. }) => {
+    for address in ["B-14/2", "B-142", "B-1/42", "B-14", "B-14A", "H-27", "27", "I-14", "1-14"] {
+      _ = add_household(asha, okhla, address)
+    }
+
+    expect listed_addresses(asha).size == 9
+  })
+}
+
+test "a door can be respelled and keep its draw, but no other door can take that spelling" {
+  play_empty_area((Campaign { asha, okhla, .. }) => {
+    (rz14, rz15) = (add_household(asha, okhla, "RZ-14"), add_household(asha, okhla, "RZ-15"))
+    person = draw(asha, rz14)
+
+    taking = Edit.of(Place { address: "RZ-15" }, Place { address: "R.Z. 14" })
+    expect asha.send(Server.households.correct(rz15, taking)) fails e
+      and e.message == "That door is already on the list."
+
+    respelling = Edit.of(Place { address: "RZ-14" }, Place { address: "R.Z.-14" })
+    _ = asha.send(Server.households.correct(rz14, respelling))
+    expect look(asha, rz14).place.address == "R.Z.-14" and look(asha, rz14).drawn?.person == person
   })
 }
