@@ -1,3 +1,5 @@
+import random { Rng }
+
 test "the usual ways to write an address are one door" {
   written =
     each("B-14", "b14", " B 14 ", "B–014", "H.No. B-14", "House no B/14", "#B-१४", "B-1\u{200b}4")
@@ -13,4 +15,116 @@ test "neighbours are different doors" {
     "B-14", "B-14/2", "B-142", "B-1/42", "B-14A", "H-14", "14", "B-14, 1st floor", "बी-14", "बा-14",
   ]
   expect Set.of(addresses.map(address => key_of(address))).size == addresses.size
+}
+
+// The tests below start from a door, and write its address in ways that volunteers might.
+
+// Some of these look like a floor, a numeral or a part of "H.No.".
+const blocks: List<Text> = ["B", "F", "G", "H", "I", "N", "O", "S", "V", "X", "AH", "JJ", "RZ"]
+
+// These hide such things too, by themselves or when they're run together with their neighbours.
+const streets: List<Text> = [
+  "", "Ram Nagar", "JJ Colony", "Govindpuri", "Shaheen Bagh", "Manohar Park", "Batla House",
+  "DDA Flats", "Staff Quarters", "Lata Garden", "Thokar Lane", "Phase I", "Phase II",
+]
+
+const floors: List<List<Text>> = [
+  [""],
+  ["ground floor", "ground flr", "GF"],
+  ["1st floor", "1 floor", "first floor", "one floor", "I floor", "Ist flr", "FF"],
+  ["2nd floor", "2 floor", "second floor", "two floor", "II floor", "IInd flr", "SF"],
+  ["3rd floor", "3 floor", "third floor", "three floor", "III floor", "IIIrd flr"],
+  ["4th floor", "4 floor", "fourth floor", "four floor", "IV floor", "IVth flr"],
+  ["5th floor", "5 floor", "fifth floor", "five floor", "V floor", "Vth flr"],
+  ["6th flr", "6 flr", "sixth flr", "six flr", "VI flr", "VIth floor"],
+  ["7th flr", "7 flr", "seventh flr", "seven flr", "VII flr", "VIIth floor"],
+  ["8th flr", "8 flr", "eighth flr", "eight flr", "VIII flr", "VIIIth floor"],
+  ["9th flr", "9 flr", "ninth flr", "nine flr", "IX flr", "IXth floor"],
+  ["10th flr", "10 flr", "tenth flr", "ten flr", "X flr", "Xth floor"],
+  ["11th floor", "11 floor"],
+  ["12th floor", "12 floor"],
+]
+
+const numbers: List<Text> = ["1", "2", "3", "14", "14/2", "142", "1/42", "14A", "14H", "14I"]
+
+// "B-14", "Block B, 14" or "Pocket B, 14".
+type Layout = hyphen | block | pocket
+
+// `floor` is a position in `floors`.
+data Door { layout: Layout, block: Text, number: Text, street: Text, floor: Int }
+
+fn pick<T: Copy>(edit rng: Rng, items: [T]) -> T { items[rng.below(items.size)] }
+
+fn any_door(edit rng: Rng) -> Door {
+  Door {
+    layout: pick(edit rng, Layout.all),
+    block: pick(edit rng, blocks),
+    number: pick(edit rng, numbers),
+    street: pick(edit rng, streets),
+    floor: rng.below(floors.size),
+  }
+}
+
+// The order of an address's parts.
+type Order = house_floor_street | house_street_floor | street_house_floor | floor_house_street
+
+fn write(edit rng: Rng, door: Door, order: Order) -> Text {
+  label = pick(edit rng, ["", "H.No. ", "HNo ", "h no-", "House No. ", "FlatNo ", "Number ", "#"])
+  block = respace(edit rng, door.block)
+  house: Text = match door.layout {
+    :hyphen => "{label}{block}-{door.number}"
+    :block | :pocket => "{door.layout.name} {block}, {label}{door.number}"
+  }
+
+  (floor, street) = (pick(edit rng, floors[door.floor]), respace(edit rng, door.street))
+  parts = match order {
+    :house_floor_street => [house, floor, street]
+    :house_street_floor => [house, street, floor]
+    :street_house_floor => [street, house, floor]
+    :floor_house_street => [floor, house, street]
+  }
+
+  parts.join(pick(edit rng, [", ", " ", "/"]))
+}
+
+// Chooses afresh what stands between each two letters, which is most often nothing.
+fn respace(edit rng: Rng, text: Str) -> Text {
+  var respaced = "", follows_letter = false
+  for character in text.chars {
+    if character == ' ' and follows_letter { continue }
+    if follows_letter and unicode.is_letter(character) {
+      respaced.add(pick(edit rng, ["", "", "", "", " ", ".", ", ", "–"]))
+    }
+
+    respaced.push_char(character)
+    follows_letter = unicode.is_letter(character)
+  }
+
+  respaced
+}
+
+test "a door has one key, however its address is written" (seed: u32, order: Order) {
+  var rng = random.new(seed)
+  for _ in 0..50 {
+    door = any_door(edit rng)
+    (one, another) = (write(edit rng, door, order), write(edit rng, door, order))
+    expect key_of(one) == key_of(another)
+  }
+}
+
+// These have no Roman numeral and no "H.No.", which are known by where a word begins.
+const phrases: List<Text> = [
+  "A", "F", "G", "N", "O", "S", "1", "2", "14", "Block", "Gali No", "House", "Flat", "Number",
+  "Guest House", "Noor Nagar", "Street", "1st", "2nd", "3rd", "5th", "Second", "fifth", "ground",
+  "floor", "flr", "GF", "FF", "SF", "राम नगर",
+]
+
+test "spaces and punctuation between letters make no difference" (seed: u32) {
+  var rng = random.new(seed)
+  for _ in 0..50 {
+    var address = ""
+    for _ in 0..5 { address.add("{pick(edit rng, phrases)} ") }
+    respaced = respace(edit rng, address)
+    expect key_of(respaced) == key_of(address)
+  }
 }
