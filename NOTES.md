@@ -8,7 +8,7 @@ The draw
 - A household's draw happens once. If two volunteers submit together, one list is drawn from, and the other volunteer is told who was drawn.
 - The server draws, and every listed adult has the same chance.
 - Nobody can be substituted. Neither the list nor the draw can be changed, even by a coordinator, and answers are only saved for the person who was drawn.
-- A door is in its area once. Once it has a draw or a visit it can't be removed or changed to another door, so it can't be added again for a second draw.
+- A door is in its area once, and gets one draw, in whichever of the ways below its address is written. Once it has a draw or a visit it can't be removed or changed to another door, so it can't be added again for a second draw.
 - A household gives one set of answers, and nobody can edit them.
 
 Giving up
@@ -22,7 +22,9 @@ Who may see and do what
 - A **coordinator** can do all of that in every area. Only a coordinator sees the answers and the campaign's progress, sets up areas and teams, invites and disables people, reopens a household, and erases answers.
 
 ## Other rules
-- Addresses are one door if they differ only in case, spaces, punctuation, words such as "H.No.", or how a number or a floor is written. Adding a door that's there opens its household. An address in other words, or in another order, is taken for another door.
+- Addresses are one door if they differ only in case, in spaces and punctuation that aren't between two digits, in "H.No.", "HNo", "House", "Flat", "No" or "Number", or in how a number or a floor is written. This holds for adding one address, adding many and correcting one. README.md gives the limits.
+- The first to the tenth floor may be written in digits, words or Roman numerals. GF, FF and SF are the ground, first and second floors. A letter such as I or V that doesn't name a floor is only a letter.
+- Adding a door that's there opens its household, which keeps the spelling that came first. An address can be corrected to another spelling of its door, even after the draw.
 - The morning is 6 to noon, the afternoon is noon to 5, and the evening is 5 to 9, by Delhi's clock. The weekend is Saturday and Sunday, and holidays don't count.
 - A household that says no is closed as *declined*, at any time, and is counted apart from *unreachable*.
 - An interview asks the six questions in share/questions.stet.

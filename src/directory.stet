@@ -28,7 +28,7 @@ pub fn summary(listed: Listed) -> Summary {
 
 // Sorts by area and then by address, with B-9 before B-10, which is roughly the order to walk in.
 pub fn walking_order(row: Summary) -> (Text, Text) {
-  (text_order.sort_key(row.area), text_order.sort_key(doors.key_of(row.address)))
+  (text_order.sort_key(row.area), text_order.sort_key(doors.wording_of(row.address)))
 }
 
 export query list(user: User, db: State, query: Query) -> ServerPage<Summary> {
@@ -41,7 +41,7 @@ export query list(user: User, db: State, query: Query) -> ServerPage<Summary> {
   rows.sort_by(walking_order)
   order = query.order("area")
   match order.field {
-    "address" => text_order.sort_by(edit rows, row => doors.key_of(row.address))
+    "address" => text_order.sort_by(edit rows, row => doors.wording_of(row.address))
     "stage" => rows.sort_by(row => Int(row.stage))
     "missed" => rows.sort_by(row => row.missed)
     else => {}
@@ -54,5 +54,5 @@ export query list(user: User, db: State, query: Query) -> ServerPage<Summary> {
 // A search for "b14" finds "B-14".
 fn mentions(row: Summary, word: Str) -> Bool {
   text_search.contains("{row.address} {row.area} {row.person}", word)
-    or doors.key_of(row.address).contains(doors.key_of(word))
+    or doors.wording_of(row.address).contains(doors.wording_of(word))
 }

@@ -2,6 +2,7 @@ import test_tabs { css }
 import server/scenarios { wait }
 import ./campaign { Campaign, fill_in, play_campaign }
 import ./areas
+import ./households
 
 with scenarios
 
@@ -36,6 +37,23 @@ test "the list can be searched, filtered and sorted" with test_tabs {
     ] {
       tab.visit("/households?{query}")
       expect tab.texts(css(".row-link")).join(" ") == addresses
+    }
+  })
+}
+
+test "searching and sorting go by an address's words, and not by its door's key" with test_tabs {
+  play_campaign((Campaign { asha, okhla, .. }) => {
+    lines = "C-9, 3rd floor\nC-9 IInd floor\nC-9, first floor\n4 Okhla Road\n4 Noor Nagar"
+    _ = asha.send(Server.households.add_many(okhla, lines))
+    tab = asha.open_tab("/households")
+    expect tab.texts(css(".row-link")) == [
+      "4 Noor Nagar", "4 Okhla Road", "B-14", "C-9, first floor", "C-9 IInd floor",
+      "C-9, 3rd floor",
+    ]
+
+    for (word, address) in [("noor", "4 Noor Nagar"), ("second", "C-9 IInd floor")] {
+      tab.visit("/households?search={word}")
+      expect tab.texts(css(".row-link")) == [address]
     }
   })
 }

@@ -2,32 +2,139 @@
 // home would get two draws.
 import unicode
 
-// Returns the words and numbers of an address, without what varies in how people write them.
+// Two addresses are one door if they have the same key. Its letters are run together, but its
+// numbers stay apart.
 pub fn key_of(address: Str) -> Text {
+  var key = ""
+  for word in wording_of(address).words() {
+    if is_number(word) {
+      key.add(" {word} ")
+    } else {
+      for letter in word.chars { add_letter(edit key, letter) }
+    }
+  }
+
+  key.words().list().join(" ")
+}
+
+// "Guesthouse" has to come out as "Guest House" does, so endings are shortened even inside a word.
+fn add_letter(edit key: Text, letter: Char) {
+  key.push_char(letter)
+  while shortenings.first_where(((long, _)) => key.ends_with(long)) is some((long, short)) {
+    key.truncate(key.size - long.size)
+    key.add(short)
+  }
+}
+
+// While a key is being made, each number has a space on both sides. Floors are shortened to GF, FF
+// and SF, and not the other way, so that nothing has to guess what the FF in "Staff" means.
+const shortenings: List<(Text, Text)> = [
+  ("floor", "flr"), ("groundflr", "gf"), (" 1 flr", "ff"), (" 2 flr", "sf"),
+]
+  + fillers.map(filler => (Text(filler), Text("")))
+  + ordinal_endings.map(ending => (Text(" {ending}"), Text(" ")))
+  + Numeral.all.map(numeral => (Text(numeral.ordinal), Text(" {numeral.digits} ")))
+
+const fillers: List<Text> = ["house", "flat", "no", "number"]
+const ordinal_endings: List<Text> = ["st", "nd", "rd", "th"]
+
+table Numeral | digits: Str | ordinal: Str | roman: Str {
+  one         | "1"         | "first"      | "i"
+  two         | "2"         | "second"     | "ii"
+  three       | "3"         | "third"      | "iii"
+  four        | "4"         | "fourth"     | "iv"
+  five        | "5"         | "fifth"      | "v"
+  six         | "6"         | "sixth"      | "vi"
+  seven       | "7"         | "seventh"    | "vii"
+  eight       | "8"         | "eighth"     | "viii"
+  nine        | "9"         | "ninth"      | "ix"
+  ten         | "10"        | "tenth"      | "x"
+}
+
+// Returns the words and numbers of an address, without most of what varies in how people write
+// them. The words stay apart and whole, for sorting and searching.
+pub fn wording_of(address: Str) -> Text {
   words = words_of(unicode.name_key(address))
   var kept = List<Text>()
-  for i, word in words {
-    // An H by itself names a block, but in "H.No." it only stands for "house".
-    is_filler =
-      word is "house" | "flat" | "no" | "number" or (word == "h" and words.get(i + 1) == "no")
-    ends_ordinal = word is "st" | "nd" | "rd" | "th" and kept.last()?.to_int() is not none
-    if is_filler or ends_ordinal { continue }
-    kept.push(
-      if word.to_int() is some(number) { "{number}" } else { usual_spelling(word) else word }
-    )
+  for i, written in words {
+    var word: Str = written
+    if begins_h_no(words[i..]) { word = word.trim_prefix("h") }
+    if floor_numeral(words, i) is some((numeral, size)) {
+      kept.push(numeral.digits)
+      word = word[size..]
+    }
+
+    ends_ordinal = ordinal_endings.has(word) and kept.last() is some(last) and is_number(last)
+    if word.is_empty() or fillers.has(word) or ends_ordinal { continue }
+    kept.push(usual_spelling(word))
   }
 
   kept.join(" ")
 }
 
-table usual_spelling(word: Str) -> Str? {
-  "first"  => "1"
-  "second" => "2"
-  "third"  => "3"
-  "fourth" => "4"
-  "flr"    => "floor"
-  else     => none
+fn usual_spelling(word: Str) -> Text {
+  if word.to_int() is some(number) { return "{number}" }
+  if word == "flr" { return "floor" }
+  Numeral.all.first_where(numeral => numeral.ordinal == word).map(it => it.digits) else word
 }
+
+// "H.No. 27" and "HNoB-14" begin with an H that only stands for "house", but "H, Noor Nagar"
+// doesn't.
+fn begins_h_no(words: [Text]) -> Bool {
+  if not words[0].starts_with("h") { return false }
+  var letters = ""
+  for word in words {
+    if is_number(word) {
+      return letters.strip_prefix("hno") is some(block) and block.size <= 2
+    }
+
+    letters.add(word)
+    if letters == "hno" { return true }
+  }
+
+  false
+}
+
+// If the word at `i` begins with a floor's number, as in "IInd floor", "two floor" or "floor II",
+// this returns that number and how many letters it takes.
+fn floor_numeral(words: [Text], i: Int) -> (Numeral, Int)? {
+  word = words[i]
+
+  // In "Block I, floor 2", the I is only a letter.
+  if word.size == 1 and i > 0 and i == words.size - 3 and ends_with_floor_number(words) {
+    return none
+  }
+
+  for numeral in Numeral.all {
+    for spelling in [numeral.roman, numeral.name] {
+      if not word.starts_with(spelling) { continue }
+      is_before = begins_floor(words[i..].join("")[spelling.size..])
+      is_after = word == spelling and i == words.size - 1 and ends_with_floor_number(words)
+      if is_before or is_after { return (numeral, spelling.size) }
+    }
+  }
+
+  none
+}
+
+fn begins_floor(letters: Str) -> Bool {
+  rest = if ordinal_endings.has(letters.first_bytes(2)) { letters[2..] } else { letters }
+  rest.starts_with("floor") or rest.starts_with("flr")
+}
+
+// "C-9, floor II" does, but "2nd floor, I" doesn't, since that floor has its number already.
+fn ends_with_floor_number(words: [Text]) -> Bool {
+  [.., before, "floor" | "flr", last] = words else return false
+  not is_ordinal(before) and Numeral.all.any(it => [it.digits, it.roman, it.name].has(last))
+}
+
+// "2nd" comes here as "nd", since words are split after a digit.
+fn is_ordinal(word: Str) -> Bool {
+  word == "ground"
+    or Numeral.all.any(it => word == it.ordinal or ordinal_endings.has(word.trim_prefix(it.roman)))
+}
+
+fn is_number(word: Str) -> Bool { word.get(0) is some('0'..='9') }
 
 // Splits at punctuation and spaces, and also between a letter and a digit. Digits of any script
 // become 0 to 9.

@@ -7,7 +7,7 @@ test "the usual ways to write an address are one door" {
 }
 
 test "the usual ways to write a floor are one door" {
-  expect key_of(each("B-14, 2nd floor", "b14 Second Floor", "B 14 2 flr.")) == "b 14 2 floor"
+  expect key_of(each("B-14, 2nd floor", "b14 Second Floor", "B 14 2 flr.")) == "b 14 sf"
 }
 
 test "neighbours are different doors" {
@@ -15,6 +15,27 @@ test "neighbours are different doors" {
     "B-14", "B-14/2", "B-142", "B-1/42", "B-14A", "H-14", "14", "B-14, 1st floor", "बी-14", "बा-14",
   ]
   expect Set.of(addresses.map(address => key_of(address))).size == addresses.size
+}
+
+fn is_one_door(one: Str, another: Str) -> Bool { key_of(one) == key_of(another) }
+
+test is_one_door {
+  "HNoRZ14", "H. N. O. R.Z. 14"                     => true
+  "H.No. RZF-14", "RZF-14"                          => true
+  "14-H, Noor Nagar", "14 Noor Nagar"               => false
+  "Shaheen Bagh, No. 14", "Shaheen Bagh, H.No. 14"  => true
+  "B14AGF", "B-14A, ground floor"                   => true
+  "C9IIndFloor", "C-9, II nd floor"                 => true
+  "C-9, floor II", "C-9, floor 2"                   => true
+  "C-9, II floor, 3", "C-9, 2nd floor, 3"           => true
+  "V floor, 9", "5th floor, 9"                      => true
+  "C-9, 2nd floor, I", "C-9, 2nd floor, 1"          => false
+  "C-9, IInd floor, V", "C-9, second floor, V"      => true
+  "C-9, ground floor, I", "C-9 GF, I"               => true
+  "14 Block I, floor 2", "14 Block 1, floor 2"      => false
+  "Phase I, II floor", "Phase II, I floor"          => false
+  "V-14", "5-14"                                    => false
+  "1/99999999999999999999", "199999999999999999999" => false
 }
 
 // The tests below start from a door, and write its address in ways that volunteers might.
@@ -115,8 +136,8 @@ test "a door has one key, however its address is written" (seed: u32, order: Ord
 // These have no Roman numeral and no "H.No.", which are known by where a word begins.
 const phrases: List<Text> = [
   "A", "F", "G", "N", "O", "S", "1", "2", "14", "Block", "Gali No", "House", "Flat", "Number",
-  "Guest House", "Noor Nagar", "Street", "1st", "2nd", "3rd", "5th", "Second", "fifth", "ground",
-  "floor", "flr", "GF", "FF", "SF", "राम नगर",
+  "Guest House", "Noor Nagar", "Street", "1st", "2nd", "3rd", "5th Lane", "Second", "fifth floor",
+  "ground", "floor", "flr", "GF", "FF", "SF", "राम नगर",
 ]
 
 test "spaces and punctuation between letters make no difference" (seed: u32) {
