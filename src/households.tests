@@ -133,6 +133,13 @@ test "each floor of a house is one household, however it's written" with test_ta
   })
 }
 
+test "the H of Block H is its name, even when a No. follows it" {
+  play_empty_area((Campaign { asha, okhla, .. }) => {
+    ids = ["Block H, No. 14", "Block H, 14", "Block 14"].map(it => add_household(asha, okhla, it))
+    expect ids[0] == ids[1] and ids[0] != ids[2]
+  })
+}
+
 test "doors whose addresses only look alike are different households" with test_tabs {
   play_empty_area((Campaign { asha, okhla, .. }) => {
     for address in ["B-14/2", "B-142", "B-1/42", "B-14", "B-14A", "H-27", "27", "I-14", "1-14"] {
