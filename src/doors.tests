@@ -41,7 +41,9 @@ test is_one_door {
 // The tests below start from a door, and write its address in ways that volunteers might.
 
 // Some of these look like a floor, a numeral or a part of "H.No.".
-const blocks: List<Text> = ["B", "F", "G", "H", "I", "N", "O", "S", "V", "X", "AH", "JJ", "RZ"]
+const blocks: List<Text> = [
+  "B", "F", "G", "H", "I", "N", "O", "S", "V", "X", "AH", "JJ", "ND", "RD", "RZ", "ST",
+]
 
 // These hide such things too, by themselves or when they're run together with their neighbours.
 const streets: List<Text> = [
@@ -65,6 +67,8 @@ const floors: List<List<Text>> = [
   ["11th floor", "11 floor"],
   ["12th floor", "12 floor"],
 ]
+
+const labels: List<Text> = ["", "H.No. ", "HNo ", "h no-", "House No. ", "FlatNo ", "Number ", "#"]
 
 const numbers: List<Text> = ["1", "2", "3", "14", "14/2", "142", "1/42", "14A", "14H", "14I"]
 
@@ -90,7 +94,7 @@ fn any_door(edit rng: Rng) -> Door {
 type Order = house_floor_street | house_street_floor | street_house_floor | floor_house_street
 
 fn write(edit rng: Rng, door: Door, order: Order) -> Text {
-  label = pick(edit rng, ["", "H.No. ", "HNo ", "h no-", "House No. ", "FlatNo ", "Number ", "#"])
+  label = pick(edit rng, labels)
   block = respace(edit rng, door.block)
   house: Text = match door.layout {
     :hyphen => "{label}{block}-{door.number}"
@@ -130,6 +134,43 @@ test "a door has one key, however its address is written" (seed: u32, order: Ord
     door = any_door(edit rng)
     (one, another) = (write(edit rng, door, order), write(edit rng, door, order))
     expect key_of(one) == key_of(another)
+  }
+}
+
+// Each of a door's spellings has to have the same key, which no door in `keys` has.
+fn expect_own_key(edit keys: Map<Text, Text>, spellings: [Text]) {
+  key = key_of(spellings[0])
+  expect spellings.filter(address => key_of(address) != key) == []
+  expect keys.get_or_insert(key, spellings[0]) == spellings[0]
+}
+
+test "every block of one or two letters is a different door, whichever label is beside it" {
+  letters = "ABCDEFGHIJKLMNOPQRSTUVWXYZ".char_list().map(letter => Text("{letter}"))
+  pairs = letters.flat_map(first => letters.map(second => first + second))
+  var keys = Map<Text, Text>()
+  for address in ["Block 14", "Pocket 14", "Gali 7, 14"] { expect_own_key(edit keys, [address]) }
+
+  // NO can't be told from "No.", nor "Gali 7, TH" from "Gali 7th".
+  for block in letters + pairs.filter(pair => pair != "NO") {
+    for kind in ["Block", "Pocket"] {
+      expect_own_key(edit keys, (labels + ["No. "]).flat_map(label => {
+        [Text("{kind} {block}, {label}14"), "{kind}-{block} {label}14", "{kind}{block} {label}14"]
+      }))
+    }
+
+    if block == "TH" { continue }
+    expect_own_key(edit keys, labels.map(label => Text("Gali 7, {label}{block}-14")))
+  }
+}
+
+test "doors with a different block, number or floor have different keys" (seed: u32, order: Order) {
+  var rng = random.new(seed), keys = Map<Text, Text>()
+  door = any_door(edit rng)
+  neighbours = blocks.map(block => Door { ..door, block })
+    + numbers.map(number => Door { ..door, number })
+    + List.filled_by(floors.size, floor => Door { ..door, floor })
+  for neighbour in Set.of(neighbours) {
+    expect_own_key(edit keys, [write(edit rng, neighbour, order)])
   }
 }
 
