@@ -1,7 +1,7 @@
 # Notes
 
 ## Open questions
-None.
+- **Should "C Block, H.No. 14" be the same door as "C Block, 14"?** Here it's another door, and can get a draw of its own, because an H straight after "Block" is always that block's name.
 
 ## Rules that must always hold
 The draw
@@ -9,6 +9,7 @@ The draw
 - The server draws, and every listed adult has the same chance.
 - Nobody can be substituted. Neither the list nor the draw can be changed, even by a coordinator, and answers are only saved for the person who was drawn.
 - A door is in its area once, and gets one draw, in whichever of the ways below its address is written. Once it has a draw or a visit it can't be removed or changed to another door, so it can't be added again for a second draw.
+- A different house number, block or floor is a different household.
 - A household gives one set of answers, and nobody can edit them.
 
 Giving up
@@ -23,6 +24,7 @@ Who may see and do what
 
 ## Other rules
 - Addresses are one door if they differ only in case, in spaces and punctuation that aren't between two digits, in "H.No.", "HNo", "House", "Flat", "No" or "Number", or in how a number or a floor is written. This holds for adding one address, adding many and correcting one. README.md gives the limits.
+- Straight after "Block" or "Pocket", an H is that block's or pocket's name.
 - The first to the tenth floor may be written in digits, words or Roman numerals. GF, FF and SF are the ground, first and second floors. A letter such as I or V that doesn't name a floor is only a letter.
 - Adding a door that's there opens its household, which keeps the spelling that came first. An address can be corrected to another spelling of its door, even after the draw.
 - The morning is 6 to noon, the afternoon is noon to 5, and the evening is 5 to 9, by Delhi's clock. The weekend is Saturday and Sunday, and holidays don't count.

@@ -32,11 +32,20 @@ const shortenings: List<(Text, Text)> = [
   ("floor", "flr"), ("groundflr", "gf"), (" 1 flr", "ff"), (" 2 flr", "sf"),
 ]
   + fillers.map(filler => (Text(filler), Text("")))
-  + ordinal_endings.map(ending => (Text(" {ending}"), Text(" ")))
+  + ordinal_endings.map(it => (Text("{digit_before(it)} {it}"), Text("{digit_before(it)} ")))
+  + ordinal_endings.map(it => (Text(" {it}flr"), Text(" flr")))  // "2rd floor" is only a slip.
   + Numeral.all.map(numeral => (Text(numeral.ordinal), Text(" {numeral.digits} ")))
 
 const fillers: List<Text> = ["house", "flat", "no", "number"]
 const ordinal_endings: List<Text> = ["st", "nd", "rd", "th"]
+
+// After another digit, as in "Gali 7, ND-14", these letters are a name. Any digit may have a "th".
+table digit_before(ending: Str) -> Str {
+  "st" => "1"
+  "nd" => "2"
+  "rd" => "3"
+  else => ""
+}
 
 table Numeral | digits: Str | ordinal: Str | roman: Str {
   one         | "1"         | "first"      | "i"
@@ -58,13 +67,13 @@ pub fn wording_of(address: Str) -> Text {
   var kept = List<Text>()
   for i, written in words {
     var word: Str = written
-    if begins_h_no(words[i..]) { word = word.trim_prefix("h") }
+    if begins_h_no(words[i..]) and not awaits_block_name(kept) { word = word.trim_prefix("h") }
     if floor_numeral(words, i) is some((numeral, size)) {
       kept.push(numeral.digits)
       word = word[size..]
     }
 
-    ends_ordinal = ordinal_endings.has(word) and kept.last() is some(last) and is_number(last)
+    ends_ordinal = ordinal_endings.has(word) and kept.last() is some(last) and suits(word, last)
     if word.is_empty() or fillers.has(word) or ends_ordinal { continue }
     kept.push(usual_spelling(word))
   }
@@ -93,6 +102,15 @@ fn begins_h_no(words: [Text]) -> Bool {
   }
 
   false
+}
+
+fn awaits_block_name(words: [Text]) -> Bool {
+  letters = words.join("")
+  letters.ends_with("block") or letters.ends_with("pocket")
+}
+
+fn suits(ending: Str, word: Str) -> Bool {
+  is_number(word) and word.ends_with(digit_before(ending))
 }
 
 // If the word at `i` begins with a floor's number, as in "IInd floor", "two floor" or "floor II",

@@ -20,6 +20,10 @@ test "neighbours are different doors" {
 fn is_one_door(one: Str, another: Str) -> Bool { key_of(one) == key_of(another) }
 
 test is_one_door {
+  "Block HNo 14", "Block H, 14"                     => true
+  "C Block, House No. 14", "C Block, 14"            => true
+  "4, 21st Street", "4, 21 Street"                  => true
+  "C-9, 2rd floor", "C-9 SF"                        => true
   "HNoRZ14", "H. N. O. R.Z. 14"                     => true
   "H.No. RZF-14", "RZF-14"                          => true
   "14-H, Noor Nagar", "14 Noor Nagar"               => false
