@@ -104,6 +104,7 @@ fn begins_h_no(words: [Text]) -> Bool {
   false
 }
 
+// The next letter is then a name, as in "Block H, No. 14".
 fn awaits_block_name(words: [Text]) -> Bool {
   letters = words.join("")
   letters.ends_with("block") or letters.ends_with("pocket")
@@ -117,6 +118,10 @@ fn suits(ending: Str, word: Str) -> Bool {
 // this returns that number and how many letters it takes.
 fn floor_numeral(words: [Text], i: Int) -> (Numeral, Int)? {
   word = words[i]
+
+  // This only saves time. "Floor" is at most one word back, or three on, as in "II n.d. floor".
+  nearby = words[max(i - 1, 0)..min(i + 4, words.size)]
+  if not nearby.any(it => it.has('f')) { return none }
 
   // In "Block I, floor 2", the I is only a letter.
   if word.size == 1 and i > 0 and i == words.size - 3 and ends_with_floor_number(words) {
