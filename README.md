@@ -28,7 +28,7 @@ These are proved of the functions that decide.
 - A saved household is opened only for its area's team or a coordinator. The compiler checks that queries have no other way to look inside a household, and only the coordinator's way to look inside answers.
 
 ## What's only tested
-All the rest, including the draw's fairness, bookings, every count and chart, the spreadsheet and the page. The tests have people act at once, lose replies, and crash the server during a draw. The other rules in src/rules.stet, such as who may reopen a household, are checked on every change but aren't proved.
+All the rest, including the draw's fairness, bookings, every count and chart, the spreadsheet and the page. The tests have people act at once, lose replies, and crash the server during a draw. They also write generated doors in many ways, and expect each to be one door, apart from its neighbours. The other rules in src/rules.stet, such as who may reopen a household, are checked on every change but aren't proved.
 
 No program can know that a volunteer listed everyone, really knocked, or spoke to the right person. The coordinator sees each volunteer's adults per list and refusals, and which visits were logged late. Saving needs a connection.
 
@@ -36,7 +36,7 @@ No program can know that a volunteer listed everyone, really knocked, or spoke t
 The app has only an address's text to go by. Where that can't settle it, these rules do.
 - An address in other words, or in another order, is another door. So "floor 2" isn't "2nd floor".
 - A floor's Roman numeral, or a word such as "two", is read only if it begins a word and has no space or dot inside it. That keeps "Phase I, II floor" apart from "Phase II, I floor", but "B-14AII floor" isn't a second floor. It has to come straight before "floor", or else straight after it at the address's end. So the I is a letter in "Block I, floor 2", but a floor in "Block I, floor 2, Ram Nagar".
-- The H of "H.No." has to begin a word too, so that "Shaheen Bagh, No. 14" keeps its H. "B-14H, No. 3" is read as "B-14, H.No. 3". Its "No" has to end a word, or run into a block of up to two letters, as in "HNoRZ-14".
+- The H of "H.No." has to begin a word too, so that "Shaheen Bagh, No. 14" keeps its H. "B-14H, No. 3" is read as "B-14, H.No. 3", and "Block A.H., No. 14" as "Block A, H.No. 14". Its "No" has to end a word, or run into a block of up to two letters, as in "HNoRZ-14".
 - Straight after "Block" or "Pocket", and after no other word, that H is a name. So "C Block, H.No. 14" isn't "C Block, 14", though "C Block, House No. 14" is.
 - Letters that could end the number before them are taken to. So "Gali 2, ND-14" is read as "Gali 2nd, 14", but "Gali 7, ND-14" keeps its block. TH can end any number.
 - Since spaces don't count, "house", "flat", "no" and "number" are left out even inside a name. So "Guesthouse" is "Guest House", but "Manohar" is also "Mahar". A block called GF, FF or SF can't be told from that floor, nor one called NO from "No.".
