@@ -135,8 +135,9 @@ test "each floor of a house is one household, however it's written" with test_ta
 
 test "the H of Block H is its name, even when a No. follows it" {
   play_empty_area((Campaign { asha, okhla, .. }) => {
-    ids = ["Block H, No. 14", "Block H, 14", "Block 14"].map(it => add_household(asha, okhla, it))
-    expect ids[0] == ids[1] and ids[0] != ids[2]
+    addresses = ["Block H, No. 14", "Block H, 14", "Block H, H.No. 14", "Block 14"]
+    ids = addresses.map(it => add_household(asha, okhla, it))
+    expect ids[0] == ids[1] and ids[0] == ids[2] and ids[0] != ids[3]
   })
 }
 
@@ -162,5 +163,84 @@ test "a door can be respelled and keep its draw, but no other door can take that
     respelling = Edit.of(Place { address: "RZ-14" }, Place { address: "R.Z.-14" })
     _ = asha.send(Server.households.correct(rz14, respelling))
     expect look(asha, rz14).place.address == "R.Z.-14" and look(asha, rz14).drawn?.person == person
+  })
+}
+
+test "a door whose block's name comes first gets one draw, with or without an H.No."
+    with test_tabs {
+  play_empty_area((Campaign { asha, ravi, okhla, .. }) => {
+    first = add_household(asha, okhla, "C Block, H.No. 14")
+    person = draw(asha, first)
+    for address in ["C Block, 14", "C Block, House No. 14", "C-Block HNo 14", "c block h no 14"] {
+      again = add_household(ravi, okhla, address)
+      expect draw(ravi, again) fails e and e.message.starts_with("Asha has already drawn {person}")
+      expect again == first
+    }
+
+    expect listed_addresses(ravi) == ["C Block, H.No. 14"]
+  })
+}
+
+test "a pasted list has each door once, whatever name comes before its Block or Pocket"
+    with test_tabs {
+  play_empty_area((Campaign { asha, okhla, .. }) => {
+    lines = """
+      RZ Block, H.No. 3
+      R.Z. Block, 3
+      C-2 Block, H.No. 14
+      C2 Block 14
+      A Pocket, H.No. 7
+      A Pocket, 7
+      Jahangirpuri, H Block, H.No. 14
+      Jahangirpuri H-Block 14
+      """
+    _ = asha.send(Server.households.add_many(okhla, lines))
+    expect listed_addresses(asha) == [
+      "A Pocket, H.No. 7",
+      "C-2 Block, H.No. 14",
+      "Jahangirpuri, H Block, H.No. 14",
+      "RZ Block, H.No. 3",
+    ]
+  })
+}
+
+test "Pocket H keeps its name after a sector's number, or a name that a block has taken"
+    with test_tabs {
+  play_empty_area((Campaign { asha, okhla, .. }) => {
+    ids = [
+      "Sector 7, Pocket H, No. 14", "Sector 7, Pocket H, 14", "Sector 7, Pocket 14",
+      "Block C, Pocket H, No. 14", "Block C, Pocket H, 14", "Block C, Pocket 14",
+    ].map(it => add_household(asha, okhla, it))
+    expect ids[1] == ids[0] and ids[4] == ids[3]
+    expect listed_addresses(asha).size == 4
+  })
+}
+
+test "the neighbours of a door whose block's name comes first are other households" with test_tabs {
+  play_empty_area((Campaign { asha, okhla, .. }) => {
+    for address in [
+      "C Block, H.No. 14", "C Block, H-14", "D Block, H.No. 14", "C Block, H.No. 15",
+    ] {
+      _ = add_household(asha, okhla, address)
+    }
+
+    expect listed_addresses(asha).size == 4
+  })
+}
+
+test "a door can gain an H.No. and keep its draw, but its neighbour can't take that spelling" {
+  play_empty_area((Campaign { asha, okhla, .. }) => {
+    c14 = add_household(asha, okhla, "C Block, 14")
+    person = draw(asha, c14)
+    c15 = add_household(asha, okhla, "C Block, 15")
+    labelled = Place { address: "C Block, H.No. 14" }
+
+    taking = Edit.of(Place { address: "C Block, 15" }, labelled)
+    expect asha.send(Server.households.correct(c15, taking)) fails e
+      and e.message == "That door is already on the list."
+
+    respelling = Edit.of(Place { address: "C Block, 14" }, labelled)
+    _ = asha.send(Server.households.correct(c14, respelling))
+    expect look(asha, c14).place == labelled and look(asha, c14).drawn?.person == person
   })
 }
