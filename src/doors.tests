@@ -76,8 +76,8 @@ const labels: List<Text> = ["", "H.No. ", "HNo ", "h no-", "House No. ", "FlatNo
 
 const numbers: List<Text> = ["1", "2", "3", "14", "14/2", "142", "1/42", "14A", "14H", "14I"]
 
-// "B-14", "Block B, 14" or "Pocket B, 14".
-type Layout = hyphen | block | pocket
+// "B-14", "Block B, 14", "Pocket B, 14", "B Block, 14" or "B Pocket, 14".
+type Layout = hyphen | block | pocket | name_block | name_pocket
 
 // `floor` is a position in `floors`.
 data Door { layout: Layout, block: Text, number: Text, street: Text, floor: Int }
@@ -103,9 +103,15 @@ fn write(edit rng: Rng, door: Door, order: Order) -> Text {
   house: Text = match door.layout {
     :hyphen => "{label}{block}-{door.number}"
     :block | :pocket => "{door.layout.name} {block}, {label}{door.number}"
+    :name_block => "{block} {respace(edit rng, "Block")}, {label}{door.number}"
+    :name_pocket => "{block} {respace(edit rng, "Pocket")}, {label}{door.number}"
   }
 
-  (floor, street) = (pick(edit rng, floors[door.floor]), respace(edit rng, door.street))
+  floor = pick(edit rng, floors[door.floor])
+
+  // A name that comes first is known by where its word begins, so the street sheds no letter to it.
+  is_name_first = door.layout is :name_block | :name_pocket
+  street = if is_name_first { door.street } else { respace(edit rng, door.street) }
   parts = match order {
     :house_floor_street => [house, floor, street]
     :house_street_floor => [house, street, floor]
@@ -148,14 +154,18 @@ fn expect_own_key(edit keys: Map<Text, Text>, spellings: [Text]) {
   expect keys.get_or_insert(key, spellings[0]) == spellings[0]
 }
 
-test "every block of one or two letters is a different door, whichever label is beside it" {
+// Every name of one or two letters.
+fn short_names() -> List<Text> {
   letters = "ABCDEFGHIJKLMNOPQRSTUVWXYZ".char_list().map(letter => Text("{letter}"))
-  pairs = letters.flat_map(first => letters.map(second => first + second))
+  letters + letters.flat_map(first => letters.map(second => first + second))
+}
+
+test "every block of one or two letters is a different door, whichever label is beside it" {
   var keys = Map<Text, Text>()
   for address in ["Block 14", "Pocket 14", "Gali 7, 14"] { expect_own_key(edit keys, [address]) }
 
   // NO can't be told from "No.", nor "Gali 7, TH" from "Gali 7th".
-  for block in letters + pairs.filter(pair => pair != "NO") {
+  for block in short_names().filter(name => name != "NO") {
     for kind in ["Block", "Pocket"] {
       expect_own_key(edit keys, (labels + ["No. "]).flat_map(label => {
         [Text("{kind} {block}, {label}14"), "{kind}-{block} {label}14", "{kind}{block} {label}14"]
@@ -164,6 +174,41 @@ test "every block of one or two letters is a different door, whichever label is 
 
     if block == "TH" { continue }
     expect_own_key(edit keys, labels.map(label => Text("Gali 7, {label}{block}-14")))
+  }
+}
+
+// A door has one key with every label, and H-14 is its neighbour.
+fn expect_own_doors(edit keys: Map<Text, Text>, places: [Text]) {
+  for number in ["14", "H-14"] {
+    expect_own_key(edit keys, places.flat_map(place => {
+      (labels + ["No. "]).map(label => Text("{place}, {label}{number}"))
+    }))
+  }
+}
+
+test "every name that comes before Block or Pocket has its own doors, whichever label follows" {
+  var keys = Map<Text, Text>()
+
+  // These can't be told from "No." or from a floor.
+  for name in short_names().filter(name => not ["NO", "GF", "FF", "SF"].has(name)) {
+    for kind in ["Block", "Pocket"] { expect_own_doors(edit keys, ["{name} {kind}"]) }
+  }
+}
+
+// None of these ends in a name that's free for the next Block or Pocket to take.
+const lead_ins: List<Text> = [
+  "", "Ram Nagar", "DDA", "Sector 7", "Gali No. 5", "H.No. 5", "B-14/2", "21st", "GF", "F.F.", "SF",
+  "II floor", "Block 5", "Block RZ", "Block R.Z.", "PocketR.Z.", "Block C-2", "C Block",
+  "C-2 Pocket", "Block RZ, A Pocket",
+]
+
+test "a label makes no difference to a door, on whichever side its block's name is" {
+  (lead_in, kind) = (lead_ins[each(0..lead_ins.size)], each("Block", "Pocket"))
+  names: List<List<Text>> = [["C"], ["F"], ["H"], ["AH", "A.H."], ["C-2", "C2"], ["RZ 2", "R.Z.-2"]]
+  var keys = Map<Text, Text>()
+  for spellings in names {
+    expect_own_doors(edit keys, spellings.map(name => Text("{lead_in}, {name} {kind}")))
+    expect_own_doors(edit keys, ["{lead_in}, {kind} {spellings[0]}"])
   }
 }
 
