@@ -1,7 +1,7 @@
 # Notes
 
 ## Open questions
-- **Should "C Block, H.No. 14" be the same door as "C Block, 14"?** Here it's another door, and can get a draw of its own, because an H straight after "Block" is always that block's name.
+- **Should the letters that name a phase or a sector be kept from naming a block or pocket?** Here they can name one, since only an earlier "Block" or "Pocket" takes a name. So "Phase II, Pocket H, No. 14" is read as "Phase II, Pocket 14", and "Phase II, Pocket H, 14" can get a draw of its own. "Sector C" and "Sector 18A" do the same.
 
 ## Rules that must always hold
 The draw
@@ -24,7 +24,8 @@ Who may see and do what
 
 ## Other rules
 - Addresses are one door if they differ only in case, in spaces and punctuation that aren't between two digits, in "H.No.", "HNo", "House", "Flat", "No" or "Number", or in how a number or a floor is written. This holds for adding one address, adding many and correcting one. README.md gives the limits.
-- Straight after "Block" or "Pocket", an H is that block's or pocket's name.
+- Where a block's or pocket's name comes just before "Block" or "Pocket", an "H.No." after that word only means "house number", however it's spaced or punctuated. Otherwise an H straight after that word is its name. An H that no "No" follows is always kept.
+- Such a name is one or two letters that aren't part of a longer word, with or without a number after them, as in "C", "R.Z." or "C-2". It doesn't count if it already names an earlier block or pocket, as in "Block C, Pocket H, No. 14". Nor do GF, FF, SF and "No", which keep their meanings.
 - The first to the tenth floor may be written in digits, words or Roman numerals. GF, FF and SF are the ground, first and second floors. A letter such as I or V that doesn't name a floor is only a letter.
 - Adding a door that's there opens its household, which keeps the spelling that came first. An address can be corrected to another spelling of its door, even after the draw.
 - The morning is 6 to noon, the afternoon is noon to 5, and the evening is 5 to 9, by Delhi's clock. The weekend is Saturday and Sunday, and holidays don't count.

@@ -63,7 +63,9 @@ table Numeral | digits: Str | ordinal: Str | roman: Str {
 // Returns the words and numbers of an address, without most of what varies in how people write
 // them. The words stay apart and whole, for sorting and searching.
 pub fn wording_of(address: Str) -> Text {
-  words = words_of(unicode.name_key(address))
+  // An "H.No." has to begin a word, so "C BlockHNo 14" is given a space.
+  text = unicode.name_key(address).replace("blockh", "block h").replace("pocketh", "pocket h")
+  words = words_of(text)
   var kept = List<Text>()
   for i, written in words {
     var word: Str = written
@@ -104,11 +106,52 @@ fn begins_h_no(words: [Text]) -> Bool {
   false
 }
 
-// The next letter is then a name, as in "Block H, No. 14".
+// The next letter is then a name, as in "Block H, No. 14". It isn't in "C Block, H.No. 14", where
+// the block has its name already.
 fn awaits_block_name(words: [Text]) -> Bool {
-  letters = words.join("")
-  letters.ends_with("block") or letters.ends_with("pocket")
+  wording = words.join(" ").replace("block", "block ").replace("pocket", "pocket ")
+  var rest: Str = wording
+
+  // An earlier block that awaits a name takes it, so "Block C, Pocket" gets the answer for "Block".
+  loop {
+    rest = strip_spaced(rest, "block") else strip_spaced(rest, "pocket") else return false
+    rest = strip_name(rest) else return true
+  }
 }
+
+// Returns what comes before `ending`, whose letters may have spaces between them.
+fn strip_spaced(wording: Str, ending: Str) -> Str? {
+  var rest = wording.trim_end()
+  for i in reverse 0..ending.size { rest = (try rest.strip_suffix(ending[i..i + 1])).trim_end() }
+
+  rest
+}
+
+// Returns what comes before a name at the end, such as "c", "rz", "r z" or "c 2".
+fn strip_name(wording: Str) -> Str? {
+  (rest, last) = cut_last_word(wording.trim_end_chars(ascii_digits))
+  (earlier, first) = cut_last_word(rest)
+  if is_initial(first) and is_initial(last) {
+    // "G.F." is a floor, but the end of "M.I.G., F" isn't.
+    stands_alone = not is_initial(cut_last_word(earlier).1)
+    return if stands_alone and never_names.has(first + last) { none } else { earlier }
+  }
+
+  if is_number(last) or never_names.has(last) { return none }
+  if last.char_count() is 1 | 2 { rest } else { none }
+}
+
+// "GF, Block H, No. 14" has to stay the same door as "ground floor, Block H, No. 14".
+const never_names: List<Text> = ["gf", "ff", "sf", "no"]
+const ascii_digits = ascii_set("0123456789")
+
+fn cut_last_word(wording: Str) -> (Str, Str) {
+  trimmed = wording.trim_end()
+  space = trimmed.find_last(' ') else return ("", trimmed)
+  (trimmed[..space], trimmed[space + 1..])
+}
+
+fn is_initial(word: Str) -> Bool { word.char_count() == 1 and not is_number(word) }
 
 fn suits(ending: Str, word: Str) -> Bool {
   is_number(word) and word.ends_with(digit_before(ending))
