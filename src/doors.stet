@@ -109,7 +109,7 @@ fn begins_h_no(words: [Text]) -> Bool {
 // The next letter is then a name, as in "Block H, No. 14". It isn't in "C Block, H.No. 14", where
 // the block has its name already.
 fn awaits_block_name(words: [Text]) -> Bool {
-  wording = words.join(" ").replace("block", "block ").replace("pocket", "pocket ")
+  wording = words.join(" ")
   var rest: Str = wording
 
   // An earlier block that awaits a name takes it, so "Block C, Pocket" gets the answer for "Block".
@@ -145,10 +145,13 @@ fn strip_name(wording: Str) -> Str? {
 const never_names: List<Text> = ["gf", "ff", "sf", "no"]
 const ascii_digits = ascii_set("0123456789")
 
+// A word also begins after "block" or "pocket", as the R does in "BlockR.Z.".
 fn cut_last_word(wording: Str) -> (Str, Str) {
   trimmed = wording.trim_end()
-  space = trimmed.find_last(' ') else return ("", trimmed)
-  (trimmed[..space], trimmed[space + 1..])
+  var word = trimmed
+  for divider in [" ", "block", "pocket"] { word = word.cut_last_text(divider).1 else word }
+
+  (trimmed.trim_suffix(word), word)
 }
 
 fn is_initial(word: Str) -> Bool { word.char_count() == 1 and not is_number(word) }
