@@ -10,6 +10,16 @@ import ./state { State }
 // Returns the nickname of whoever is drawn. A transaction can't get a random number, so that's
 // picked first. Nobody learns it unless it's saved, so there's no trying again for a better one.
 export mutation draw(_: User, id: Text, nicknames: List<Text>) -> After<Listing, Text> {
+  // Everyone has the same chance, since the position is one random number below the list's size.
+  claim Random.below.calls.size <= 1
+  claim if succeeds {
+    listing = result.value
+    listing.id == id
+      and lists_everyone(listing.adults, nicknames)
+      and last Random.below(listing.adults.size) returned position
+      and position == listing.position
+  }
+
   adults = read_adults(nicknames)
   After(Listing { id, position: Random.below(adults.size), adults })
 }
@@ -20,6 +30,14 @@ Listing is backend.Change {
   // Changes are saved one at a time, so of two that come together, the second finds the first's
   // draw.
   fn save(self, user: User, edit db: State, edit tx: Tx) -> Text {
+    // What's saved is what was picked, and the volunteer is told to ask for that person.
+    claim if succeeds {
+      db.saved_household(@id)?.draw is some(saved)
+        and saved.adults == @adults
+        and saved.position == @position
+        and result == @adults[@position]
+    }
+
     var home = access.open_household(db, user, @id)
     if home.draw is some(first) {
       by = account.name_of(db, first.made.user_id)
@@ -37,6 +55,8 @@ Listing is backend.Change {
 
 // The form has spare rows, so blank ones are left out.
 fn read_adults(typed: [Text]) -> Adults {
+  claim if succeeds { lists_everyone(result, typed) }
+
   var adults = List<Nickname>(), keys = Set<Text>()
   for text in typed {
     trimmed = unicode.trim(text)
@@ -51,4 +71,10 @@ fn read_adults(typed: [Text]) -> Adults {
   }
 
   Adults.of(adults) else fail calls.invalid("List from 1 to 20 adults.")
+}
+
+// Nobody is left out, added or listed again.
+spec fn lists_everyone(adults: [Nickname], typed: [Text]) -> Bool {
+  adults.map(nickname => Text(nickname))
+    == typed.map(text => Text(unicode.trim(text))).filter(text => not text.is_empty())
 }

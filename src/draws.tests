@@ -106,6 +106,19 @@ test "each place on the list is drawn about as often as the others" {
   })
 }
 
+test "in a list of any size, each adult is drawn about as often as the others" {
+  size = each(1..=20)
+  play_campaign((Campaign { asha, okhla, .. }) => {
+    adults = List.filled_by(size, i => "Adult {i}")
+    drawn = List.filled_by(size * 20, i => {
+      asha.send(Server.draws.draw(add_household(asha, okhla, "C-{i}"), adults))
+    })
+
+    // A fair draw misses this range, at any size, less than once in a million runs.
+    expect adults.all(nickname => 1 <= drawn.count(it => it == nickname) <= 50)
+  })
+}
+
 test "someone who isn't on the team can't see a household or draw for it" {
   play_campaign((Campaign { b14, .. }) => {
     (stranger, _) = invited("Mal")
