@@ -1,6 +1,7 @@
 # Notes
 
 ## Open questions
+- **Should a knock after 9 at night count as a visit since a draw made that night?** Here it doesn't. It can only be logged as that evening, which the app can't tell from a visit made hours before the draw. So the person who was drawn gets one more visit.
 - **Should the letters that name a phase or a sector be kept from naming a block or pocket?** Here they can name one, since only an earlier "Block" or "Pocket" takes a name. So "Phase II, Pocket H, No. 14" is read as "Phase II, Pocket 14", and "Phase II, Pocket H, 14" can get a draw of its own. "Sector C" and "Sector 18A" do the same.
 
 ## Rules that must always hold
@@ -14,7 +15,7 @@ The draw
 
 Giving up
 - A household is closed as unreachable only after three missed visits on three different dates: one on a morning, one on an evening and one on a weekend. A Saturday morning counts as the morning or as the weekend, but not as both.
-- Missed visits from before the draw count toward those three, but nobody who was drawn is given up on without a missed visit since the draw.
+- Missed visits from before the draw count toward those three, but nobody who was drawn is given up on without a missed visit since the draw. That's one that was logged after the draw, for a time that wasn't over when the draw was made.
 - A visit can't be logged for a time that hasn't begun, or in someone else's name.
 
 Who may see and do what

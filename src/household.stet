@@ -67,14 +67,19 @@ pub fn Household.booking_at(self, now: Moment) -> Booking? {
 
 // Whoever is drawn has to be asked for at least once, however often the door was tried before that.
 pub fn Household.is_yet_to_be_asked_for(self) -> Bool {
-  @draw is not none and not @misses.any(miss => miss.is_after_draw)
+  draw = @draw else return false
+
+  // An earlier release also marked an evening that was over before a draw at night.
+  not @misses.any(miss => miss.is_after_draw and not miss.slot.is_over(draw.made.at))
 }
 
 pub fn Household.is_tried_enough(self) -> Bool {
   // The rules and the mutations both call this, so only this claim would notice a mistake in it.
   claim result
     == (closing.is_covered(@misses.map(miss => miss.slot))
-      and (@draw is none or any miss in @misses { miss.is_after_draw }))
+      and if @draw is some(draw) {
+        any miss in @misses { miss.is_after_draw and draw.made.at < miss.slot.end() }
+      })
 
   closing.is_covered(@missed_slots()) and not @is_yet_to_be_asked_for()
 }

@@ -60,6 +60,22 @@ test "someone who is drawn after three missed visits still has to be asked for" 
   })
 }
 
+test "an evening that was over before a draw at night isn't a visit since that draw" {
+  (day, clock) = each((6, "21:00"), (6, "23:30"), (7, "05:55"))
+  play_campaign((Campaign { asha, b14, .. }) => {
+    try_enough(asha, b14)
+    wait_until(day, clock)
+    _ = draw(asha, b14)
+    miss(asha, b14, 6, :evening)
+    expect give_up(asha, b14) fails e and e.message.contains("asked for at least once")
+    expect look(asha, b14).misses.all(it => not it.is_after_draw)
+
+    wait_until(7, "06:01")
+    miss(asha, b14, 7, :morning)
+    give_up(asha, b14)
+  })
+}
+
 test "if one person closes while another takes back a visit, just one of them succeeds" {
   play_campaign((Campaign { asha, ravi, b14, .. }) => {
     try_enough(asha, b14)

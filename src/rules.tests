@@ -13,8 +13,9 @@ fn b14() -> Household {
   }
 }
 
-fn drawn(adults: household.Adults, position: Int) -> Household {
-  Household { ..b14(), draw: household.Draw { adults, position, made: b14().added } }
+fn drawn(adults: household.Adults, position: Int, at: Moment = Moment.epoch()) -> Household {
+  made = household.Stamp { user_id: "asha", at }
+  Household { ..b14(), draw: household.Draw { adults, position, made } }
 }
 
 fn with_misses(home: Household, visits: [(Int, Part)]) -> Household {
@@ -102,6 +103,11 @@ test "a household is unreachable only if it was tried enough" {
 
   drawn_since = Household { ..three, draw: drawn(["Dadi"], 0).draw }
   expect not may_change(who, drawn_since, closed(drawn_since, :unreachable))
+
+  // These visits are marked as made since the draw, but the last was over at 17:00.
+  (clock, visits) = (each("16:59", "17:00"), [(1, Part.morning), (2, :evening), (6, :afternoon)])
+  marked = with_misses(drawn(["Dadi"], 0, at: march_at(6, clock)), visits)
+  expect may_change(who, marked, closed(marked, :unreachable)) == (clock == "16:59")
 }
 
 // Saves answers and closes the household, without any of the mutation's checks.

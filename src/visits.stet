@@ -48,7 +48,7 @@ fn in_order(misses: [Miss]) -> List<Miss> { misses.sorted_by(miss => miss.slot.s
 
 // A visit that's logged late may have come before a draw that has been made since.
 fn is_after_draw(home: Household, slot: Slot) -> Bool {
-  home.draw is some(draw) and slot.start() >= slots.latest(draw.made.at).start()
+  home.draw is some(draw) and not slot.is_over(draw.made.at)
 }
 
 fn check_is_new(db: State, home: Household, miss: Miss) {
