@@ -33,6 +33,8 @@ pub fn read_household(db: State, user: User, stored: Private<Household>) -> Hous
 // Whoever may see a household may work on it. A stranger can't tell whether it exists.
 pub fn household(db: State, user: User, id: Str) -> Household {
   if db.households.get(id) is some(stored) and read_household(db, user, stored) is some(home) {
+    // The store's invariants rule this out, but a proof begins from any rows at all.
+    if home.area_id != stored.owner { panic("a household is saved under another area") }
     return home
   }
 

@@ -39,7 +39,7 @@ export mutation add_many(
   _ = access.area(db, user, area_id)
   var added = List<Added>()
   for address in read_addresses(addresses) {
-    invariant db.only_adds_open_households(old db)
+    invariant db.only_adds_households(old db, area_id)
 
     added.push(add_once(edit db, edit tx, area_id, Place { address }))
   }

@@ -22,6 +22,7 @@ claim never uses private_rows.read_as except [
   access.read_household,
   access.interview,
   state.State.rules,
+  state.State.invariants,
 ]
 
 fn main() {

@@ -76,6 +76,17 @@ test "only its team or a coordinator changes a household" {
   expect not is_allowed(sample_state(), "asha", db => db.put_household(each("1", "2"), elsewhere))
 }
 
+test "a household isn't saved where another area's team would see it" {
+  expect not is_allowed(
+    sample_state(),
+    "meera",
+    db => db.households.put(
+      each("1", "2"),
+      Private("rohini", Household { ..b14(), address: "C-1" }),
+    ),
+  )
+}
+
 test "a draw is never changed or removed, even by a coordinator" {
   (who, first) = (each("asha", "meera"), drawn(["Dadi", "Pinky"], 0))
   expect may_change(who, b14(), first)
@@ -126,6 +137,13 @@ test "answers are from whoever was drawn, and aren't edited" {
 
   force_interview(edit before, home, "Pinky")
   expect not is_allowed(before, who, db => force_interview(edit db, home, "Pinky", "And more"))
+}
+
+test "a household that has declined gives no answers, even to a coordinator" {
+  (home, status) = (drawn(["Dadi"], 0), each(Status.open, :declined))
+  before = sample_state(closed(home, status))
+  expect is_allowed(before, "meera", db => force_interview(edit db, home, "Dadi"))
+    == (status == :open)
 }
 
 test "only a coordinator reopens a household, or erases its answers" {

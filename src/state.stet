@@ -58,10 +58,14 @@ pub fn State.put_household(edit self, id: Str, home: Household) {
 pub spec fn State.saved_household(self, id: Str) -> Household? { inside(@households.row(id)) }
 
 // This lets the rules' proofs follow a loop that adds households.
-pub spec fn State.only_adds_open_households(self, before: State) -> Bool {
+pub spec fn State.only_adds_households(self, before: State, area_id: Str) -> Bool {
   every id: Text {
     identical(@households.row(id), before.households.row(id))
-      or (before.households.row(id) is none and inside(@households.row(id))?.status() == :open)
+      or (before.households.row(id) is none
+        and @households.row(id)?.owner == area_id
+        and @saved_household(id) is some(home)
+        and home.area_id == area_id
+        and not home.is_visited())
   }
 }
 
