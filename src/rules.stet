@@ -1,6 +1,5 @@
 // The rules that every change has to follow, whichever mutation made it. If one is broken, nothing
-// is saved. Where a rule has a `proved require`, `stet prove` also shows that no mutation breaks
-// it.
+// is saved. The `proved require` after each has `stet prove` show that no mutation breaks it.
 part of state
 
 pub State is saved_state.Stored {
@@ -10,31 +9,16 @@ pub State is saved_state.Stored {
 
   fn rules(before: State, after: State, edit tx: saved_state.Tx) {
     // A new table won't compile until it's listed here.
-    State { names: _, areas: _, households, interviews } = after
+    State { names: _, areas: _, households, interviews: _ } = after
 
-    same_draws = households.all_changes(before.households, (_, was, now) => keeps_draw(was, now))
-    kept_draws = tx.keeps_rule("a draw is never changed or removed", same_draws)
-    proved require kept_draws
+    protect_draws(before, after, edit tx)
+    protect_visits(before, after, edit tx)
+    protect_answers(before, after, edit tx)
 
-    // Otherwise its door could be added again, for a second draw.
-    same_doors = households.all_changes(before.households, (_, was, now) => keeps_door(was, now))
-    kept_doors = tx.keeps_rule("a household that has been visited keeps its door", same_doors)
-    proved require kept_doors
+    all_filed = households.all_changes(before.households, (_, _, now) => is_filed_by_area(now))
+    kept_filing = tx.keeps_rule("a household is saved under its own area", all_filed)
+    proved require kept_filing
 
-    is_tried = households.all_changes(before.households, (_, was, now) => keeps_trying(was, now))
-    kept_trying = tx.keeps_rule("a household is unreachable only if it was tried enough", is_tried)
-    proved require kept_trying
-
-    right_resident = interviews.all_changes(before.interviews, (id, was, now) => {
-      interview = inside(now) else return true
-      was is none and inside(households.get(id))?.draw?.person() == interview.respondent
-    })
-
-    kept_resident =
-      tx.keeps_rule("answers are from whoever was drawn, and aren't edited", right_resident)
-    proved require kept_resident
-
-    guard_records(before, after, edit tx)
     if not roles.is_coordinator(tx.role) { limit_volunteer(before, after, edit tx) }
   }
 
@@ -51,15 +35,56 @@ pub State is saved_state.Stored {
   }
 }
 
-fn guard_records(before: State, after: State, edit tx: saved_state.Tx) {
-  State { households, interviews, .. } = after
+fn protect_draws(before: State, after: State, edit tx: saved_state.Tx) {
+  State { households, .. } = after
+
+  same_draws = households.all_changes(before.households, (_, was, now) => keeps_draw(was, now))
+  kept_draws = tx.keeps_rule("a draw is never changed or removed", same_draws)
+  proved require kept_draws
+
+  // Otherwise its door could be added again, for a second draw.
+  same_doors = households.all_changes(before.households, (_, was, now) => keeps_door(was, now))
+  kept_doors = tx.keeps_rule("a household that has been visited keeps its door", same_doors)
+  proved require kept_doors
+
+  // Which visits came after a draw depends on its time.
+  is_signed = households.all_changes(before.households, (_, was, now) => draws_truly(was, now, tx))
+  kept_signing = tx.keeps_rule("a draw has the time and the name of whoever made it", is_signed)
+  proved require kept_signing
+}
+
+fn protect_visits(before: State, after: State, edit tx: saved_state.Tx) {
+  State { households, .. } = after
+
+  is_tried = households.all_changes(before.households, (_, was, now) => keeps_trying(was, now))
+  kept_trying = tx.keeps_rule("a household is unreachable only if it was tried enough", is_tried)
+  proved require kept_trying
 
   is_true = households.all_changes(before.households, (_, was, now) => logs_truly(was, now, tx))
-  tx.guard_rule("nobody logs a visit ahead of time, or in someone else's name", is_true)
+  kept_truth =
+    tx.keeps_rule("nobody logs a visit ahead of time, or in someone else's name", is_true)
+  proved require kept_truth
 
-  all_filed = households.all_changes(before.households, (_, _, now) => is_filed_by_area(now))
-  kept_filing = tx.keeps_rule("a household is saved under its own area", all_filed)
-  proved require kept_filing
+  is_marked = households.all_changes(before.households, (_, was, now) => marks_truly(was, now))
+  kept_marks = tx.keeps_rule("a visit is marked as since the draw just when it was", is_marked)
+  proved require kept_marks
+
+  is_open = households.all_changes(before.households, (_, was, now) => works_while_open(was, now))
+  kept_closed = tx.keeps_rule("a closed household's draw and visits don't change", is_open)
+  proved require kept_closed
+}
+
+fn protect_answers(before: State, after: State, edit tx: saved_state.Tx) {
+  State { households, interviews, .. } = after
+
+  right_resident = interviews.all_changes(before.interviews, (id, was, now) => {
+    interview = inside(now) else return true
+    was is none and inside(households.get(id))?.draw?.person() == interview.respondent
+  })
+
+  kept_resident =
+    tx.keeps_rule("answers are from whoever was drawn, and aren't edited", right_resident)
+  proved require kept_resident
 
   still_agree = households.all_changes(
     before.households,
@@ -99,6 +124,15 @@ fn limit_volunteer(before: State, after: State, edit tx: saved_state.Tx) {
   kept_shut =
     tx.keeps_rule("only a coordinator reopens a household, or erases its answers", stays_shut)
   proved require kept_shut
+
+  // With the rows the other way round, the new visits are those that were taken back.
+  only_own_visits = households.all_changes(before.households, (_, was, now) => {
+    all_new_misses(now, was, miss => miss.logged.user_id == tx.user_id)
+  })
+
+  kept_visits =
+    tx.keeps_rule("only whoever logged a visit, or a coordinator, takes it back", only_own_visits)
+  proved require kept_visits
 }
 
 // A household's row is none before it's added, and after it's removed.
@@ -127,10 +161,35 @@ fn is_given_up_early(row: Row) -> Bool {
   inside(row) is some(home) and home.status() == :unreachable and not home.is_tried_enough()
 }
 
+fn draws_truly(was: Row, now: Row, tx: saved_state.Tx) -> Bool {
+  draw = inside(now)?.draw else return true
+  inside(was)?.draw is not none or draw.made == Stamp { user_id: tx.user_id, at: tx.now }
+}
+
+fn misses_in(row: Row) -> List<Miss> { inside(row)?.misses else [] }
+
+// A visit that's edited counts as one that's taken back, and another that's logged.
+fn all_new_misses(was: Row, now: Row, is_right: fn(Miss) -> Bool) -> Bool {
+  (earlier, misses) = (misses_in(was), misses_in(now))
+  misses == earlier or misses.all(miss => earlier.has(miss) or is_right(miss))
+}
+
 fn logs_truly(was: Row, now: Row, tx: saved_state.Tx) -> Bool {
-  (earlier, misses) = (inside(was)?.misses else [], inside(now)?.misses else [])
-  added = misses.filter(miss => not earlier.has(miss))
-  added.all(miss => miss.slot.has_begun(tx.now) and miss.logged.user_id == tx.user_id)
+  stamp = Stamp { user_id: tx.user_id, at: tx.now }
+  all_new_misses(was, now, miss => miss.slot.start() <= stamp.at and miss.logged == stamp)
+}
+
+// The draw has to be there as the visit is logged, and the visit's time can't have ended before it.
+fn marks_truly(was: Row, now: Row) -> Bool {
+  drawn_at = inside(now)?.draw?.made.at
+  all_new_misses(was, now, miss => {
+    miss.is_after_draw == (drawn_at is some(at) and at < miss.slot.end())
+  })
+}
+
+fn works_while_open(was: Row, now: Row) -> Bool {
+  home = inside(was) else return true
+  home.status() == :open or (inside(now)?.draw == home.draw and misses_in(now) == home.misses)
 }
 
 // Someone who was unreachable may still turn up and be interviewed.

@@ -1,31 +1,33 @@
 // These tests break each rule in `State.rules` on purpose. The mutations never do, so nothing else
-// would notice if a rule were weakened or removed.
+// would notice if a rule were weakened or removed. Each names the rule that has to refuse, so that
+// another can't cover for it.
 
 import ../share/slots { Part, march, march_at }
 import ../share/terms { Status }
 import ./interviews { saying }
 
+// Every change here is made on the morning of Monday 8 March.
+fn just_now(user_id: Str) -> Stamp { Stamp { user_id, at: march_at(8, "10:00") } }
+
 fn b14() -> Household {
-  Household {
-    area_id: "okhla",
-    address: "B-14",
-    added: household.Stamp { user_id: "asha", at: Moment.epoch() },
-  }
+  Household { area_id: "okhla", address: "B-14", added: long_ago }
 }
 
-fn drawn(adults: household.Adults, position: Int, at: Moment = Moment.epoch()) -> Household {
-  made = household.Stamp { user_id: "asha", at }
+const long_ago = Stamp { user_id: "asha", at: Moment.epoch() }
+
+fn drawn(adults: household.Adults, position: Int, made: Stamp = long_ago) -> Household {
   Household { ..b14(), draw: household.Draw { adults, position, made } }
 }
 
+// Asha has just logged these, and they're marked as since the draw if there is one.
 fn with_misses(home: Household, visits: [(Int, Part)]) -> Household {
-  misses = visits.map(((day, part)) => household.Miss {
+  misses = visits.map(((day, part)) => Miss {
     id: "{day}",
     slot: march(day, part),
     reason: :no_answer,
     note: "",
     is_after_draw: home.draw is not none,
-    logged: home.added,
+    logged: just_now("asha"),
   })
 
   Household { ..home, misses }
@@ -43,83 +45,157 @@ fn sample_state(home: Household = b14()) -> State {
   sample
 }
 
-// Returns whether the rules let `user_id` make this edit. Meera is the coordinator.
-fn is_allowed(before: State, user_id: Str, make_edit: fn(edit State)) -> Bool {
+const allowed = "no rule is broken"
+
+// Returns the name of the first rule that this edit breaks. Meera is the coordinator.
+fn verdict(before: State, user_id: Str, make_edit: fn(edit State)) -> Text {
   role: Role = if user_id == "meera" { :coordinator } else { :volunteer }
-  var after = copy before, tx = saved_state.fake_tx(user_id, march_at(8, "10:00"), role.rank())
+  var after = copy before, tx = saved_state.fake_tx(user_id, just_now(user_id).at, role.rank())
   make_edit(edit after)
   saved_state.run_rules(before, after, edit tx)
-  tx.broken_rule is none
+  tx.broken_rule.map(rule => Text(rule.text())) else allowed
 }
 
-fn may_change(user_id: Str, was: Household, now: Household) -> Bool {
-  is_allowed(sample_state(was), user_id, db => db.put_household("1", now))
+fn on_changing(user_id: Str, was: Household, now: Household) -> Text {
+  verdict(sample_state(was), user_id, db => db.put_household("1", now))
 }
+
+// ## Who may change what
 
 test "only a coordinator sets someone else's name" {
-  expect is_allowed(sample_state(), each("meera", "ravi"), db => db.names.put("ravi", "Ravi"))
-  expect not is_allowed(sample_state(), "asha", db => db.names.put("ravi", "Ravi"))
+  expect verdict(sample_state(), each("meera", "ravi"), db => db.names.put("ravi", "Ravi"))
+    == allowed
+  expect verdict(sample_state(), "asha", db => db.names.put("ravi", "Ravi"))
+    == "only a coordinator sets someone else's name"
 }
 
 test "only a coordinator changes areas and teams" {
   alone = Area { name: "Okhla", team: ["asha"] }
-  expect is_allowed(sample_state(), "meera", db => db.areas.put("okhla", alone))
-  expect not is_allowed(sample_state(), "asha", db => db.areas.put("okhla", alone))
+  expect verdict(sample_state(), "meera", db => db.areas.put("okhla", alone)) == allowed
+  expect verdict(sample_state(), "asha", db => db.areas.put("okhla", alone))
+    == "only a coordinator changes areas and teams"
 }
 
 test "only its team or a coordinator changes a household" {
-  (who, edited) = (each("asha", "meera", "mal"), Household { ..b14(), directions: "Blue gate" })
-  expect is_allowed(sample_state(), who, db => db.put_household("1", edited)) == (who != "mal")
-  expect is_allowed(sample_state(), who, db => db.households.remove("1")) == (who != "mal")
+  rule = "only its team or a coordinator changes a household"
+  (who, expected) = each(("asha", allowed), ("meera", allowed), ("mal", rule))
+  expect on_changing(who, b14(), Household { ..b14(), directions: "Blue gate" }) == expected
+  expect verdict(sample_state(), who, db => db.households.remove("1")) == expected
 
   elsewhere = Household { ..b14(), area_id: "rohini" }
-  expect not is_allowed(sample_state(), "asha", db => db.put_household(each("1", "2"), elsewhere))
+  expect verdict(sample_state(), "asha", db => db.put_household(each("1", "2"), elsewhere)) == rule
 }
 
 test "a household isn't saved where another area's team would see it" {
-  expect not is_allowed(
-    sample_state(),
-    "meera",
-    db => db.households.put(
-      each("1", "2"),
-      Private("rohini", Household { ..b14(), address: "C-1" }),
-    ),
-  )
+  misfiled = Private("rohini", Household { ..b14(), address: "C-1" })
+  expect verdict(sample_state(), "meera", db => db.households.put(each("1", "2"), misfiled))
+    == "a household is saved under its own area"
 }
+
+// ## Draws
 
 test "a draw is never changed or removed, even by a coordinator" {
-  (who, first) = (each("asha", "meera"), drawn(["Dadi", "Pinky"], 0))
-  expect may_change(who, b14(), first)
-  expect not may_change(
-    who,
-    first,
-    each(b14(), drawn(["Dadi", "Pinky"], 1), drawn(["Pinky", "Dadi"], 0)),
+  rule = "a draw is never changed or removed"
+  who = each("asha", "meera")
+  first = drawn(["Dadi", "Pinky"], 0, just_now(who))
+  expect on_changing(who, b14(), first) == allowed
+  other = each(
+    b14(),
+    drawn(["Dadi", "Pinky"], 1, just_now(who)),
+    drawn(["Pinky", "Dadi"], 0, just_now(who)),
+    drawn(["Dadi", "Pinky"], 0, long_ago),
   )
-  expect not is_allowed(sample_state(first), who, db => db.households.remove("1"))
+  expect on_changing(who, first, other) == rule
+  expect verdict(sample_state(first), who, db => db.households.remove("1")) == rule
 }
 
+test "a household keeps its door once it has a draw, a visit or an outcome" {
+  rule = "a household that has been visited keeps its door"
+  expect on_changing("meera", b14(), Household { ..b14(), address: "B-15" }) == allowed
+
+  home = each(drawn(["Dadi"], 0), with_misses(b14(), [(1, :morning)]), closed(b14(), :declined))
+  expect on_changing("meera", home, Household { ..home, address: "H.No. b 14" }) == allowed
+  expect on_changing("meera", home, Household { ..home, address: "B-15" }) == rule
+  expect on_changing("meera", home, Household { ..home, area_id: "rohini" }) == rule
+  if home.draw is none {
+    expect verdict(sample_state(home), "meera", db => db.households.remove("1")) == rule
+  }
+}
+
+test "a draw isn't backdated, or made in someone else's name" {
+  expect on_changing("asha", b14(), drawn(["Dadi"], 0, each(long_ago, just_now("ravi"))))
+    == "a draw has the time and the name of whoever made it"
+}
+
+// ## Visits
+
 test "nobody logs a visit ahead of time, or in someone else's name" {
-  expect may_change("asha", b14(), with_misses(b14(), [(8, :morning)]))
-  expect not may_change("asha", b14(), with_misses(b14(), [(8, :afternoon)]))
-  expect not may_change("ravi", b14(), with_misses(b14(), [(8, :morning)]))
+  rule = "nobody logs a visit ahead of time, or in someone else's name"
+  var tried = with_misses(b14(), [(8, :morning)])
+  expect on_changing("asha", b14(), tried) == allowed
+  expect on_changing("asha", b14(), with_misses(b14(), [(8, :afternoon)])) == rule
+  expect on_changing(each("ravi", "meera"), b14(), tried) == rule
+
+  // This would hide that it was logged late.
+  tried.misses[0].logged.at = march_at(8, "09:00")
+  expect on_changing("asha", b14(), tried) == rule
+}
+
+test "a visit is marked as since the draw just when its time wasn't over by the draw" {
+  rule = "a visit is marked as since the draw just when it was"
+  (home, is_since) = each(
+    (b14(), false),
+    (drawn(["Dadi"], 0, Stamp { user_id: "asha", at: march_at(6, "20:59") }), true),
+    (drawn(["Dadi"], 0, Stamp { user_id: "asha", at: march_at(6, "21:00") }), false),
+  )
+
+  var tried = with_misses(home, [(6, :evening)])
+  tried.misses[0].is_after_draw = is_since
+  expect on_changing("asha", home, tried) == allowed
+  tried.misses[0].is_after_draw = not is_since
+  expect on_changing("asha", home, tried) == rule
+}
+
+test "only whoever logged a visit, or a coordinator, takes it back" {
+  rule = "only whoever logged a visit, or a coordinator, takes it back"
+  (who, expected) = each(("asha", allowed), ("meera", allowed), ("ravi", rule))
+  two = with_misses(b14(), [(1, :morning), (2, :evening)])
+  expect on_changing(who, two, with_misses(b14(), [(2, :evening)])) == expected
+
+  var taken_over = copy two
+  taken_over.misses[0].logged = just_now("ravi")
+  expect on_changing("ravi", two, taken_over) == rule
+}
+
+test "a closed household gets no draw, and no visit is logged or taken back there" {
+  rule = "a closed household's draw and visits don't change"
+  (home, tried) = (closed(b14(), :declined), closed(with_misses(b14(), [(1, :morning)]), :declined))
+  expect on_changing("asha", home, tried) == rule
+  expect on_changing(each("asha", "meera"), tried, home) == rule
+  expect on_changing("asha", home, closed(drawn(["Dadi"], 0, just_now("asha")), :declined)) == rule
+  expect on_changing("asha", tried, Household { ..tried, directions: "Blue gate" }) == allowed
 }
 
 test "a household is unreachable only if it was tried enough" {
-  two = with_misses(b14(), [(1, :morning), (2, :evening)])
-  three = with_misses(b14(), [(1, :morning), (2, :evening), (6, :afternoon)])
+  rule = "a household is unreachable only if it was tried enough"
+  visits = [(1, Part.morning), (2, :evening), (6, :afternoon)]
+  (two, three) = (with_misses(b14(), visits[..2]), with_misses(b14(), visits))
   who = each("asha", "meera")
-  expect may_change(who, three, closed(three, :unreachable))
-  expect not may_change(who, two, closed(two, :unreachable))
-  expect not may_change(who, closed(three, :unreachable), closed(two, :unreachable))
+  expect on_changing(who, three, closed(three, :unreachable)) == allowed
+  expect on_changing(who, two, closed(two, :unreachable)) == rule
+  expect on_changing(who, closed(three, :unreachable), closed(two, :unreachable)) == rule
 
   drawn_since = Household { ..three, draw: drawn(["Dadi"], 0).draw }
-  expect not may_change(who, drawn_since, closed(drawn_since, :unreachable))
+  expect on_changing(who, drawn_since, closed(drawn_since, :unreachable)) == rule
 
   // These visits are marked as made since the draw, but the last was over at 17:00.
-  (clock, visits) = (each("16:59", "17:00"), [(1, Part.morning), (2, :evening), (6, :afternoon)])
-  marked = with_misses(drawn(["Dadi"], 0, at: march_at(6, clock)), visits)
-  expect may_change(who, marked, closed(marked, :unreachable)) == (clock == "16:59")
+  (clock, expected) = each(("16:59", allowed), ("17:00", rule))
+  marked =
+    with_misses(drawn(["Dadi"], 0, Stamp { user_id: "asha", at: march_at(6, clock) }), visits)
+  expect on_changing(who, marked, closed(marked, :unreachable)) == expected
 }
+
+// ## Answers
 
 // Saves answers and closes the household, without any of the mutation's checks.
 fn force_interview(edit db: State, home: Household, respondent: Str, comment: Note = "") {
@@ -129,42 +205,50 @@ fn force_interview(edit db: State, home: Household, respondent: Str, comment: No
 }
 
 test "answers are from whoever was drawn, and aren't edited" {
+  rule = "answers are from whoever was drawn, and aren't edited"
   (who, home) = (each("asha", "meera"), drawn(["Dadi", "Pinky"], 1))
   var before = sample_state(home)
-  expect is_allowed(before, who, db => force_interview(edit db, home, "Pinky"))
-  expect not is_allowed(before, who, db => force_interview(edit db, home, "Dadi"))
-  expect not is_allowed(sample_state(), who, db => force_interview(edit db, b14(), "Pinky"))
+  expect verdict(before, who, db => force_interview(edit db, home, "Pinky")) == allowed
+  expect verdict(before, who, db => force_interview(edit db, home, "Dadi")) == rule
+  expect verdict(sample_state(), who, db => force_interview(edit db, b14(), "Pinky")) == rule
 
   force_interview(edit before, home, "Pinky")
-  expect not is_allowed(before, who, db => force_interview(edit db, home, "Pinky", "And more"))
+  expect verdict(before, who, db => force_interview(edit db, home, "Pinky", "And more")) == rule
 }
 
 test "a household that has declined gives no answers, even to a coordinator" {
-  (home, status) = (drawn(["Dadi"], 0), each(Status.open, :declined))
+  (home, (status, expected)) = (
+    drawn(["Dadi"], 0),
+    each((Status.open, allowed), (:declined, "a household that has declined gives no answers")),
+  )
   before = sample_state(closed(home, status))
-  expect is_allowed(before, "meera", db => force_interview(edit db, home, "Dadi"))
-    == (status == :open)
+  expect verdict(before, "meera", db => force_interview(edit db, home, "Dadi")) == expected
 }
 
 test "only a coordinator reopens a household, or erases its answers" {
-  (who, home) = (each("asha", "meera"), drawn(["Dadi"], 0))
-  expect may_change(who, closed(home, :declined), closed(home, :open)) == (who == "meera")
+  rule = "only a coordinator reopens a household, or erases its answers"
+  ((who, expected), home) = (each(("asha", rule), ("meera", allowed)), drawn(["Dadi"], 0))
+  expect on_changing(who, closed(home, :declined), closed(home, :open)) == expected
+
+  tried = with_misses(home, [(1, :morning), (2, :evening), (6, :afternoon)])
+  expect on_changing(who, closed(tried, :unreachable), closed(tried, :open)) == expected
 
   var before = sample_state(home)
   force_interview(edit before, home, "Dadi")
-  is_erased = is_allowed(before, who, db => {
+  on_erasing = verdict(before, who, db => {
     db.interviews.remove("1")
     db.put_household("1", closed(home, :declined))
   })
 
-  expect is_erased == (who == "meera")
+  expect on_erasing == expected
 }
 
 test "a household counts as interviewed just when it has answers" {
+  rule = "answers come and go with the status of interviewed"
   home = drawn(["Dadi"], 0)
-  expect not may_change("meera", home, closed(home, :interviewed))
+  expect on_changing("meera", home, closed(home, :interviewed)) == rule
 
   var before = sample_state(home)
   force_interview(edit before, home, "Dadi")
-  expect not is_allowed(before, "meera", db => db.interviews.remove("1"))
+  expect verdict(before, "meera", db => db.interviews.remove("1")) == rule
 }
