@@ -21,11 +21,26 @@ pub fn is_weekend(date: Date) -> Bool { date.weekday() >= 6 }
 pub fn Slot.start(self) -> Moment { @date.start_of_day() + @part.starts - delhi_offset }
 pub fn Slot.end(self) -> Moment { @date.start_of_day() + @part.ends - delhi_offset }
 
+// The store's rules rest on these times. The morning is 6 to noon, the afternoon is noon to 5 and
+// the evening is 5 to 9, and Delhi is five and a half hours ahead of UTC.
+pub proof fn follows_delhis_clock(date: Date) {
+  spec utc = date.start_of_day()
+  spec morning = Slot { date, part: :morning }
+  spec afternoon = Slot { date, part: :afternoon }
+  spec evening = Slot { date, part: :evening }
+  claim morning.start() == utc + 30m and morning.end() == utc + 6h + 30m
+  claim afternoon.start() == morning.end() and afternoon.end() == utc + 11h + 30m
+  claim evening.start() == afternoon.end() and evening.end() == utc + 15h + 30m
+}
+
 pub fn Slot.has_begun(self, now: Moment) -> Bool { @start() <= now }
 pub fn Slot.is_over(self, now: Moment) -> Bool { @end() <= now }
 
 // People keep much the same hours on every weekday, so a Monday morning is like a Tuesday morning.
 pub fn Slot.is_like(self, other: Slot) -> Bool {
+  claim result
+    == (@part == other.part and (@date.weekday() is 6 | 7) == (other.date.weekday() is 6 | 7))
+
   @part == other.part and is_weekend(@date) == is_weekend(other.date)
 }
 

@@ -35,7 +35,8 @@ Listing is backend.Change {
       db.saved_household(@id)?.draw is some(saved)
         and saved.adults == @adults
         and saved.position == @position
-        and result == @adults[@position]
+        and saved.person() == @adults[@position]
+        and result == saved.person()
     }
 
     var home = access.open_household(db, user, @id)

@@ -1,4 +1,5 @@
-// A household as it's saved.
+// A household as it's saved. The store's rules and the mutations call the same methods, so a
+// mistake in one would pass the rules. Its claim is there to notice that.
 import ../share/closing
 import ../share/slots { Slot }
 import ../share/terms { Reason, Stage, Status }
@@ -54,10 +55,16 @@ pub fn Household.missed_slots(self) -> List<Slot> { @misses.map(miss => miss.slo
 
 // Until someone has knocked, a household may still turn out to be a slip of the keyboard.
 pub fn Household.is_visited(self) -> Bool {
+  claim result == (@draw is not none or @misses.size + @status_changes.size > 0)
+
   @draw is not none or not @misses.is_empty() or not @status_changes.is_empty()
 }
 
-pub fn Household.status(self) -> Status { @status_changes.last()?.status else :open }
+pub fn Household.status(self) -> Status {
+  claim result == if @status_changes is [.., latest] { latest.status } else { :open }
+
+  @status_changes.last()?.status else :open
+}
 
 // A booking that nobody kept lapses, so that the household isn't forgotten.
 pub fn Household.booking_at(self, now: Moment) -> Booking? {
@@ -74,7 +81,6 @@ pub fn Household.is_yet_to_be_asked_for(self) -> Bool {
 }
 
 pub fn Household.is_tried_enough(self) -> Bool {
-  // The rules and the mutations both call this, so only this claim would notice a mistake in it.
   claim result
     == (closing.is_covered(@misses.map(miss => miss.slot))
       and if @draw is some(draw) {
