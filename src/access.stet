@@ -30,6 +30,19 @@ pub fn read_household(db: State, user: User, stored: Private<Household>) -> Hous
   stored.read(private_rows.read_as(stored.owner))
 }
 
+// The household that's saved under `id`, if the user is a coordinator or on its area's team. The
+// store's rules would all hold if everything were refused, so the mutations use this to claim just
+// when they aren't.
+pub spec fn within_reach(db: State, user: User, id: Str) -> Household? {
+  owner = try db.households.row(id)?.owner
+  is_on_team = db.areas.row(owner) is some(its_area) and its_area.team.has(user.id)
+  if is_on_team or user.role >= roles.Role.coordinator.rank() {
+    db.saved_household(id)
+  } else {
+    none
+  }
+}
+
 // Whoever may see a household may work on it. A stranger can't tell whether it exists.
 pub fn household(db: State, user: User, id: Str) -> Household {
   if db.households.get(id) is some(stored) and read_household(db, user, stored) is some(home) {

@@ -30,6 +30,11 @@ Listing is backend.Change {
   // Changes are saved one at a time, so of two that come together, the second finds the first's
   // draw.
   fn save(self, user: User, edit db: State, edit tx: Tx) -> Text {
+    claim succeeds
+      == (access.within_reach(old db, user, @id) is some(was)
+        and was.status() == :open
+        and was.draw is none)
+
     // What's saved is what was picked, and the volunteer is told to ask for that person.
     claim if succeeds {
       db.saved_household(@id)?.draw is some(saved)

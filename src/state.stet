@@ -54,8 +54,9 @@ pub fn State.put_household(edit self, id: Str, home: Household) {
   @households.put(id, Private(home.area_id, home))
 }
 
-// Claims read a household by this. It's never compiled, so it's no way around access.stet.
+// Claims read rows by these. They're never compiled, so they're no way around access.stet.
 pub spec fn State.saved_household(self, id: Str) -> Household? { inside(@households.row(id)) }
+pub spec fn State.saved_interview(self, id: Str) -> Interview? { inside(@interviews.row(id)) }
 
 // This lets the rules' proofs follow a loop that adds households.
 pub spec fn State.only_adds_households(self, before: State, area_id: Str) -> Bool {

@@ -8,6 +8,7 @@ import ./access
 import ./account
 import ./household { Household, Miss, Stamp }
 import ./households { Note }
+import ./roles
 import ./state { State }
 
 // A lane may have no signal, so a visit can be logged later.
@@ -26,6 +27,16 @@ export mutation log_miss(
   reason: Reason,
   note: Note,
 ) {
+  claim succeeds
+    == (access.within_reach(old db, user, id) is some(was)
+      and was.status() == :open
+      and slot.start() <= old tx.now
+      and slot.date >= slots.today(was.added.at)
+      and slot.date >= slots.today(old tx.now - 24h * 7)
+      and every other in was.misses {
+        other.slot != slot or other.is_after_draw != is_after_draw(was, slot)
+      })
+
   var home = access.open_household(db, user, id)
   check_time(home, slot, tx.now)
   logged = Stamp { user_id: tx.user_id, at: tx.now }
@@ -74,6 +85,12 @@ fn check_time(home: Household, slot: Slot, now: Moment) {
 }
 
 export mutation take_back(user: User, edit db: State, id: Text, miss_id: Text) {
+  claim succeeds
+    == (access.within_reach(old db, user, id) is some(was)
+      and was.status() == :open
+      and was.misses.first_where(miss => miss.id == miss_id) is some(named)
+      and (named.logged.user_id == user.id or roles.is_coordinator(user.role)))
+
   var home = access.open_household(db, user, id)
   position = home.misses.find_where(miss => miss.id == miss_id)
     else fail calls.not_found("That visit has already been taken back.")
