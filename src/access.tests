@@ -15,7 +15,7 @@ import ./people { invited }
 import ./visits
 import ./draws
 import ./doorstep
-import ./households
+import ./households { Place }
 import ./plan
 
 // This fails if a volunteer can see or change what's another team's, or use what's only for
@@ -53,11 +53,40 @@ test "a volunteer can't tell what a household answered" with scenarios {
       () => asha.post_call(Server.interviews.save(b14, person, true, saying(:traffic, "Lorries"))),
       () => asha.post_call(Server.interviews.save(b14, person, true, saying(:garbage, "The dump"))),
     )
+    expect campaign.draw(ravi, b14) fails _
+    _ = ravi.post_call(Server.households.add_many(okhla, "B-14"))
     expect miss(ravi, b14, 1, :afternoon) fails _
     expect give_up(ravi, b14) fails _
     expect decline(ravi, b14) fails _
     expect ravi.send(Server.outcomes.reopen(as_seen(ravi, b14))) fails e and e.kind is :forbidden
     _ = ravi.post_call(Server.interviews.save(b14, person, true, saying(:traffic, "Lorries")))
+  })
+}
+
+test "nobody outside its team can tell that a household is there, or when it's empty"
+    with scenarios {
+  set_time_limit(5m)
+  two_worlds.run(play, worlds => {
+    (Campaign { office, asha, okhla, b14, .. }, (mal, mal_id)) = (campaign.set_up(), invited("Mal"))
+    rohini = office.send(Server.areas.add("Rohini"))
+    office.send(Server.areas.set_member(rohini, mal_id, true))
+    survey(mal, rohini, "main")
+    _ = worlds.secretly(owner: asha, outsiders: [mal, anonymous()], () => {
+      _ = campaign.draw(asha, b14)
+      miss(asha, b14, 7, :evening)
+      promise(asha, b14, 9, :morning)
+      asha.post_call(Server.households.add(okhla, Place { address: "C-7" }))
+    })
+
+    _ = mal.post_call(Server.households.add(okhla, Place { address: "C-7" }))
+    _ = mal.post_call(Server.households.add_many(rohini, "C-7"))
+    for outsider in [copy mal, anonymous()] {
+      _ = outsider.post_call(Server.households.remove(b14, Seen.of(Place { address: "B-14" })))
+    }
+
+    expect campaign.draw(mal, b14) fails _
+    expect miss(mal, b14, 7, :evening) fails _
+    expect promise(mal, b14, 9, :morning) fails _
   })
 }
 

@@ -27,16 +27,6 @@ export mutation log_miss(
   reason: Reason,
   note: Note,
 ) {
-  claim succeeds
-    == (access.within_reach(old db, user, id) is some(was)
-      and was.status() == :open
-      and slot.start() <= old tx.now
-      and slot.date >= slots.today(was.added.at)
-      and slot.date >= slots.today(old tx.now - 24h * 7)
-      and every other in was.misses {
-        other.slot != slot or other.is_after_draw != is_after_draw(was, slot)
-      })
-
   var home = access.open_household(db, user, id)
   check_time(home, slot, tx.now)
   logged = Stamp { user_id: tx.user_id, at: tx.now }
@@ -71,6 +61,11 @@ fn check_is_new(db: State, home: Household, miss: Miss) {
 }
 
 fn check_time(home: Household, slot: Slot, now: Moment) {
+  claim succeeds
+    == (slot.start() <= now
+      and slot.date >= slots.today(home.added.at)
+      and slot.date >= slots.today(now - 24h * 7))
+
   if not slot.has_begun(now) {
     fail calls.invalid("That {slot.part.name} hasn't begun yet. Log a visit after you've made it.")
   }
