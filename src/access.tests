@@ -17,6 +17,7 @@ import ./draws
 import ./doorstep
 import ./households { Place }
 import ./plan
+import ./reset
 
 // This fails if a volunteer can see or change what's another team's, or use what's only for
 // coordinators. It finds each export by itself.
@@ -119,7 +120,9 @@ test "a volunteer who is taken off a team can do nothing more with its household
 // A request that only the rules stop would show someone an error that they couldn't understand.
 test "no request breaks a rule or panics" (seed: request_search.Seed) with scenarios {
   set_time_limit(5m)
-  request_search.run(play, seed, set_up_team)
+
+  // The search can't read a code from a mail, so reset.tests has the uses of a link.
+  request_search.run(play, seed, set_up_team, except: ["POST /_calls/reset/set_password"])
 }
 
 // This is called for each of two teams, on one server.
@@ -131,6 +134,7 @@ fn set_up_team(name: Str) -> Customer {
   area = office.send(Server.areas.add(AreaName.of("{name} nagar") else never))
   office.send(Server.areas.set_member(area, volunteer_id, true))
   survey(volunteer, area, name)
+  make_corrections(office, volunteer, area, name)
   Customer {
     people: [volunteer],
     staff: [copy office],
@@ -145,6 +149,29 @@ fn set_up_team(name: Str) -> Customer {
   }
 }
 
+// Each of these uses something up, so one invitation is left for the search to withdraw.
+fn make_corrections(office: TestClient, volunteer: TestClient, area: Str, name: Str) {
+  slip = add_household(volunteer, area, "5 {name} lane")
+  was = look(volunteer, slip).place
+  _ = volunteer.send(Server.households.correct(slip, Edit.of(was, Place {
+    ..was,
+    directions: "By {name} park",
+  })))
+
+  volunteer.send(Server.households.remove(slip, Seen.of(look(volunteer, slip).place)))
+
+  for newcomer in ["new-{name}", "next-{name}"] {
+    office.send(Server.people.invite(newcomer, "{newcomer}@example.com", :volunteer))
+  }
+
+  office.send(Server.people.set_role(people.id_of(office, "next-{name}"), :coordinator))
+  office.send(Server.people.withdraw(people.id_of(office, "new-{name}")))
+
+  regretted = add_household(volunteer, area, "6 {name} lane")
+  interviews.interview(volunteer, regretted)
+  office.send(Server.interviews.erase(as_seen(office, regretted)))
+}
+
 // Sends the requests that the test can't make up by itself. It takes from a Monday to the next.
 fn survey(volunteer: TestClient, area: Str, name: Str) {
   (first, second) = (
@@ -154,15 +181,17 @@ fn survey(volunteer: TestClient, area: Str, name: Str) {
   monday = Int(look(volunteer, first).today.day)
   wait(24h * 7, jumps: 10)
   for home in [first, second] {
-    miss(volunteer, home, monday, :morning)
+    volunteer.send(
+      Server.visits.log_miss(home, march(monday, :morning), :out, "Ask {name}'s neighbour")
+    )
     miss(volunteer, home, monday + 1, :evening)
     miss(volunteer, home, monday + 5, :afternoon)
   }
 
-  promise(volunteer, second, monday + 8, :evening)
-  volunteer.send(
-    Server.bookings.cancel(second, look(volunteer, second).next?.booked?.id else never)
-  )
+  // The search replays this up to a week later, so it's booked well ahead.
+  booking = volunteer.send(Server.bookings.book(second, march(31, :evening)))
+  volunteer.send(Server.bookings.cancel(second, booking))
+  promise(volunteer, second, 30, :morning)
   give_up(volunteer, first)
   decline(volunteer, add_household(volunteer, area, "4 {name} lane"))
   interviews.interview(volunteer, add_household(volunteer, area, "3 {name} lane"))

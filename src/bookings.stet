@@ -30,12 +30,15 @@ fn last_date(now: Moment) -> Date { slots.today(now + 24h * max_days_ahead) }
 
 pub fn bookable_dates(now: Moment) -> List<Date> { slots.today(now).through(last_date(now)) }
 
-export mutation book(user: User, edit db: State, edit tx: Tx, id: Text, slot: Slot) {
+// Returns the booking's id.
+export mutation book(user: User, edit db: State, edit tx: Tx, id: Text, slot: Slot) -> Text {
   var home = access.open_household(db, user, id)
   check_time(slot, tx.now)
   check_is_free(db, home, tx.now)
-  home.booking = Booking { id: tx.new_id(), slot, user_id: tx.user_id }
+  booking_id = tx.new_id()
+  home.booking = Booking { id: booking_id, slot, user_id: tx.user_id }
   db.put_household(id, home)
+  booking_id
 }
 
 fn check_time(slot: Slot, now: Moment) {

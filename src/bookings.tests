@@ -8,7 +8,7 @@ import ./outcomes { as_seen, decline }
 with scenarios
 
 pub fn promise(who: TestClient, id: Str, day: Int, part: Part) {
-  who.send(Server.bookings.book(id, march(day, part)))
+  _ = who.send(Server.bookings.book(id, march(day, part)))
 }
 
 fn booking_of(who: TestClient, id: Str) -> Booked? { (try look(who, id).next).booked }

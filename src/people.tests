@@ -14,7 +14,7 @@ pub fn invited(name: Str, role: Role = :volunteer) -> (TestClient, Text) {
   (signed_in(name), id_of(office, name))
 }
 
-fn id_of(office: TestClient, name: Str) -> Text {
+pub fn id_of(office: TestClient, name: Str) -> Text {
   everyone = office.send(Server.people.list())
   copy (everyone.first_where(it => it.name == name) else panic("not listed")).id
 }

@@ -21,7 +21,7 @@ pub view NextVisitCard(home: Doorstep, next: NextVisit) {
           "Cancel the booking"
         </button>
       } else {
-        <button on.click={await Server.bookings.book(home.id, next.slot)}>"I'll go then"</button>
+        <button on.click={_ = await Server.bookings.book(home.id, next.slot)}>"I'll go then"</button>
         <button on.click={@is_choosing = true}>"Pick another time"</button>
       }
     </div>
@@ -40,7 +40,7 @@ view BookingDialog(home: Doorstep, suggested: Slot, on.close) {
     // allow(unchecked-edit): This form only adds a booking, and never replaces one.
     <form
       on.submit={
-        await Server.bookings.book(home.id, form)
+        _ = await Server.bookings.book(home.id, form)
         on.close()
       }
     >
