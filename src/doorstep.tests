@@ -1,0 +1,266 @@
+// Takes one household through generated steps, on the real server and on a plain model of the rules
+// in NOTES.md. The model calls none of the server's code, and counts time in whole hours from the
+// start of Monday 1 March in Delhi.
+import calls
+import server/scenarios { Reply, TestClient, kill, start }
+import ../share/slots { Part, march }
+import ./campaign { Campaign, family, look, play_campaign, wait_until }
+import ./draws
+import ./interviews { saying }
+import ./outcomes
+import ./people { invited }
+
+type Person = asha | ravi | coordinator | stranger
+
+// These lie on both sides of each limit.
+table LoggedDay | offset: Int {
+  today         | 0
+  yesterday     | -1
+  week_ago      | -7
+  too_late      | -8
+  tomorrow      | 1
+}
+
+table BookedDay | offset: Int {
+  today         | 0
+  tomorrow      | 1
+  yesterday     | -1
+}
+
+table Pause | hours: Int {
+  hour      | 1
+  few_hours | 3
+  night     | 9
+  day       | 24
+}
+
+type Action =
+  | draw
+  | miss(LoggedDay, Part)
+  | take_back(u8)
+  | book(BookedDay, Part)
+  | cancel
+  | give_up
+  | decline
+  | reopen
+  | interview
+  | interview_someone_else
+  | erase
+
+type Step = act(Person, Action) | wait(Pause) | restart
+type Steps = List<Step> where it.size <= 20
+
+data Time { day: Int, part: Part }
+
+fn Time.begins(self) -> Int { (@day - 1) * 24 + [6, 12, 17][Int(@part)] }
+fn Time.ends(self) -> Int { (@day - 1) * 24 + [12, 17, 21][Int(@part)] }
+
+data Visit { time: Time, by: Person, is_since_draw: Bool }
+
+data Model {
+  hour: Int,
+  status: Status = :open,
+  drawn_at: Int? = none,
+  visits: List<Visit> = [],
+  booked: Time? = none,
+}
+
+fn Model.today(self) -> Int { @hour / 24 + 1 }
+
+fn Model.is_tried_enough(self) -> Bool {
+  times = @visits.map(visit => visit.time)
+  for morning in times.filter(it => it.part is :morning) {
+    for evening in times.filter(it => it.part is :evening) {
+      for weekend in times.filter(it => it.day % 7 is 6 | 0) {
+        if Set.of([morning.day, evening.day, weekend.day]).size == 3 {
+          return @drawn_at is none or @visits.any(visit => visit.is_since_draw)
+        }
+      }
+    }
+  }
+
+  false
+}
+
+fn Model.pass(edit self, hours: Int) {
+  @hour += hours
+  if @booked is some(time) and time.ends() <= @hour { @booked = none }
+}
+
+// Returns false if the rules refuse the action, and then nothing changes.
+fn Model.apply(edit self, who: Person, action: Action) -> Bool {
+  if who is :stranger { return false }
+  (is_open, is_coordinator) = (@status is :open, who is :coordinator)
+  match action {
+    :draw if is_open and @drawn_at is none => @drawn_at = @hour
+    :miss(day, part) if is_open => return @log(who, Time { day: @today() + day.offset, part })
+    :take_back(n) if is_open and not @visits.is_empty() => {
+      position = Int(n) % @visits.size
+      if @visits[position].by != who and not is_coordinator { return false }
+      _ = @visits.remove(position)
+    }
+    :book(day, part) if is_open and @booked is none => {
+      time = Time { day: @today() + day.offset, part }
+      if time.ends() <= @hour { return false }
+      @booked = time
+    }
+    :cancel if @booked is not none => @booked = none
+    :give_up if is_open and @is_tried_enough() => @status = :unreachable
+    :decline if is_open => @status = :declined
+    :reopen if is_coordinator and @status is :declined | :unreachable => @status = :open
+    :interview if @drawn_at is not none and @status is :open | :unreachable =>
+      @status = :interviewed
+    :erase if is_coordinator and @status is :interviewed => @status = :declined
+    else => return false
+  }
+
+  if @status is not :open { @booked = none }
+  true
+}
+
+fn Model.log(edit self, by: Person, time: Time) -> Bool {
+  is_since_draw = @drawn_at is some(hour) and hour < time.ends()
+  is_repeat = @visits.any(it => it.time == time and it.is_since_draw == is_since_draw)
+  if time.begins() > @hour or time.day < max(1, @today() - 7) or is_repeat { return false }
+  @visits.push(Visit { time, by, is_since_draw })
+  @visits.sort_by(visit => visit.time.begins())
+  if @booked == time { @booked = none }
+  true
+}
+
+// Sends the action as the page would, from a screen that shows `home`.
+fn send(client: TestClient, home: Doorstep, action: Action) -> Reply {
+  (id, seen, person) = (home.id, calls.Seen.of(home.standing), home.drawn?.person else "Dadi")
+  match action {
+    :draw => client.post_call(Server.draws.draw(id, family))
+    :miss(day, part) =>
+      client.post_call(Server.visits.log_miss(id, slot_at(home, day.offset, part), :out, ""))
+    :take_back(n) => {
+      miss_id = home.misses.get(Int(n) % max(1, home.misses.size))?.id else ""
+      client.post_call(Server.visits.take_back(id, miss_id))
+    }
+    :book(day, part) => client.post_call(Server.bookings.book(id, slot_at(home, day.offset, part)))
+    :cancel => client.post_call(Server.bookings.cancel(id, home.next?.booked?.id else ""))
+    :give_up => client.post_call(Server.outcomes.close_unreachable(seen))
+    :decline => client.post_call(Server.outcomes.close_declined(seen))
+    :reopen => client.post_call(Server.outcomes.reopen(seen))
+    :interview => client.post_call(Server.interviews.save(id, person, true, saying(:dust)))
+    :interview_someone_else => {
+      other = if person == "Pinky" { "Chhotu" } else { "Pinky" }
+      client.post_call(Server.interviews.save(id, other, true, saying(:dust)))
+    }
+    :erase => client.post_call(Server.interviews.erase(seen))
+  }
+}
+
+fn slot_at(home: Doorstep, days_ahead: Int, part: Part) -> Slot {
+  Slot { date: home.today.plus_days(days_ahead) else never, part }
+}
+
+fn expect_same(home: Doorstep, model: Model) {
+  expect home.standing.status == model.status
+  expect (home.drawn is none) == (model.drawn_at is none)
+  expect home.is_tried_enough == model.is_tried_enough()
+  expect home.misses.map(it => (it.slot, it.logged.name.lower_ascii(), it.is_after_draw))
+    == model.visits.map(
+      it => (march(it.time.day, it.time.part), Text(it.by.name), it.is_since_draw)
+    )
+  booked = if home.next is some(next) and next.booked is not none { some(next.slot) } else { none }
+  expect booked == model.booked.map(time => march(time.day, time.part))
+}
+
+// The steps begin at 5 in the evening on Monday 8 March, a week after the household was added.
+fn play_beside_model(steps: [Step]) {
+  play_campaign((Campaign { office, asha, ravi, b14, .. }) => {
+    clients = [asha, ravi, office, invited("Mal").0]
+    var model = Model { hour: 7 * 24 + 17 }
+    wait_until(8, "17:05")
+    for step in steps {
+      match step {
+        :act(who, action) =>
+          expect_same_reply(clients[Int(who)], look(office, b14), edit model, who, action)
+        :wait(pause) => {
+          model.pass(pause.hours)
+          wait_until(model.today(), "{(model.hour % 24).zero_pad(2)}:05")
+        }
+        :restart => {
+          kill()
+          start([])
+        }
+      }
+
+      expect_same(look(office, b14), model)
+      expect (office.send(Server.interviews.response(b14)) is not none)
+        == (model.status is :interviewed)
+    }
+  })
+}
+
+// A refusal has to come from the mutation, since one from the store's rules is a 500.
+fn expect_same_reply(
+  client: TestClient,
+  home: Doorstep,
+  edit model: Model,
+  who: Person,
+  action: Action,
+) {
+  status = send(client, home, action).status()
+  if model.apply(who, action) { expect status == 200 } else { expect status is 400 | 403 | 404 }
+}
+
+// Chance would seldom get as far as most of these.
+type Stage =
+  | untouched
+  | booked
+  | tried
+  | drawn
+  | drawn_at_night
+  | asked_for
+  | unreachable
+  | declined
+  | interviewed
+
+fn steps_to(stage: Stage) -> List<Step> {
+  match stage {
+    :untouched => []
+    :booked => [:act(:ravi, :book(:today, :evening))]
+    :tried => [
+      :act(:asha, :miss(:week_ago, :morning)),
+      :act(:ravi, :miss(:yesterday, :afternoon)),
+      :act(:ravi, :miss(:today, :evening)),
+    ]
+    :drawn => steps_to(:tried) + [Step.act(:asha, :draw)]
+    :drawn_at_night => steps_to(:tried) + [Step.wait(:hour), :wait(:few_hours), :act(:asha, :draw)]
+    :asked_for => steps_to(:drawn) + [Step.act(:asha, :miss(:today, :evening))]
+    :unreachable => steps_to(:asked_for) + [Step.act(:asha, :give_up)]
+    :declined => steps_to(:drawn) + [Step.act(:asha, :decline)]
+    :interviewed => steps_to(:drawn) + [Step.act(:asha, :interview)]
+  }
+}
+
+test "the server does what the model does, for each person's every action at every stage"
+    with scenarios {
+  (stage, who) = (each(Stage.all), each(Person.all))
+  action = each(
+    Action.draw,
+    :miss(:today, :morning),
+    :miss(:today, :evening),
+    :take_back(0),
+    :book(:tomorrow, :morning),
+    :cancel,
+    :give_up,
+    :decline,
+    :reopen,
+    :interview,
+    :interview_someone_else,
+    :erase,
+  )
+
+  // Reopening shows what a closed household has kept.
+  play_beside_model(steps_to(stage) + [Step.act(who, action), :act(:coordinator, :reopen)])
+}
+
+test "the server does what the model does, for any steps" (stage: Stage, steps: Steps)
+    with scenarios {
+  play_beside_model(steps_to(stage) + steps)
+}
