@@ -45,6 +45,8 @@ test "a visit can be booked until its time is over, and up to 30 days ahead" {
     april = Slot { date: Date.of(2027, 4, 1) else never, part: :morning }
     expect asha.send(Server.bookings.book(b14, april)) fails e
       and e.message.ends_with("30 days ahead.")
+    expect look(asha, b14).bookable_dates
+      == march(1, :morning).date.through(march(31, :morning).date)
     promise(asha, b14, each(1, 31), :afternoon)
   })
 }

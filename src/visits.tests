@@ -31,6 +31,16 @@ test "a visit can't be logged early, too late, or from before the household was 
   })
 }
 
+test "the form offers just the dates that a visit can be logged for" {
+  play_campaign((Campaign { asha, b14, .. }) => {
+    for (today, first) in [(3, 1), (8, 1), (9, 2)] {
+      wait_until(today, "00:10")
+      expect look(asha, b14).loggable_dates
+        == march(first, :morning).date.through(march(today, :morning).date)
+    }
+  })
+}
+
 test "two volunteers who log the same visit together log it once" {
   play_campaign((Campaign { asha, ravi, b14, .. }) => {
     (pair, logging) = ([asha, ravi], Server.visits.log_miss(b14, march(1, :afternoon), :out, ""))
