@@ -1,6 +1,7 @@
 import test_tabs { css, role }
 import server/scenarios
 import ./account { coordinator }
+import ./campaign { Campaign, play_campaign }
 import ./main { play }
 import ./people { invited }
 
@@ -48,6 +49,13 @@ test "a volunteer has an area only while they're on its team" with test_tabs {
     expect asha.send(Server.areas.mine()).map(area => area.name) == ["Okhla"]
     tab.click(css(".chip-remove"))
     expect asha.send(Server.areas.mine()).is_empty()
+  })
+}
+
+test "taking one volunteer off a team leaves the others on it" {
+  play_campaign((Campaign { office, asha, ravi, ravi_id, okhla, .. }) => {
+    office.send(Server.areas.set_member(okhla, ravi_id, false))
+    expect [asha, ravi].map(who => who.send(Server.areas.mine()).size) == [1, 0]
   })
 }
 

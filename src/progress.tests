@@ -4,6 +4,7 @@ import ./account { coordinator }
 import ./campaign { Campaign, fill_in, play_campaign }
 import ./interviews { interview }
 import ./main { play }
+import ./outcomes { as_seen, decline }
 
 with scenarios
 
@@ -32,6 +33,20 @@ test "the coordinator sees how many households remain open, and sees that fall" 
     expect tab.texts(css(".area .row")) == ["Okhla 3 of 8 open", "Rohini 1 of 2 open"]
     expect tab.texts(css("tbody tr"))
       == ["Asha 3 1.7 7 0 2", "Coordinator 1 3.0 0 0 1", "Ravi 1 1.0 3 1 1"]
+  })
+}
+
+test "a reopened household is open again, and only its latest outcome is counted" {
+  play_campaign((Campaign { office, asha, ravi, b14, .. }) => {
+    decline(ravi, b14)
+    office.send(Server.outcomes.reopen(as_seen(office, b14)))
+    reopened = office.send(Server.progress.show())
+    expect reopened.overall.open == 1 and reopened.people.is_empty()
+
+    interview(asha, b14)
+    done = office.send(Server.progress.show())
+    expect done.overall.open == 0
+    expect done.people.map(work => (work.name, work.interviewed, work.declined)) == [("Asha", 1, 0)]
   })
 }
 

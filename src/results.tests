@@ -1,6 +1,6 @@
 import test_tabs { css }
 import server/scenarios
-import ./campaign { Campaign, fill_in, play_campaign }
+import ./campaign { Campaign, fill_in, miss, play_campaign }
 import ./interviews { interview }
 import ./outcomes { as_seen }
 
@@ -24,6 +24,14 @@ test "each choice shows its share of everyone, and of those who took a return vi
     tab.type("Area", "Rohini")
     expect tab.texts(css(".key")) == ["Reached at the first visit (1)", "Reached by going back (0)"]
     expect tab.texts(css("blockquote")) == ["It burns all night."]
+  })
+}
+
+test "a missed visit from before the draw makes an interview one that took a return visit" {
+  play_campaign((Campaign { office, asha, b14, .. }) => {
+    miss(asha, b14, 1, :morning)
+    interview(asha, b14)
+    expect office.send(Server.results.show("")).people == Split { at_once: 0, on_return: 1 }
   })
 }
 

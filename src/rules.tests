@@ -70,9 +70,9 @@ test "only a coordinator sets someone else's name" {
 }
 
 test "only a coordinator changes areas and teams" {
-  alone = Area { name: "Okhla", team: ["asha"] }
+  alone = Area { name: "Okhla West", team: ["asha"] }
   expect verdict(sample_state(), "meera", db => db.areas.put("okhla", alone)) == allowed
-  expect verdict(sample_state(), "asha", db => db.areas.put("okhla", alone))
+  expect verdict(sample_state(), "asha", db => db.areas.put(each("okhla", "new"), alone))
     == "only a coordinator changes areas and teams"
 }
 
@@ -241,6 +241,10 @@ test "only a coordinator reopens a household, or erases its answers" {
   })
 
   expect on_erasing == expected
+
+  // The answers are safe even if the household's status doesn't show that it has any.
+  before.put_household("1", home)
+  expect verdict(before, who, db => db.interviews.remove("1")) == expected
 }
 
 test "a household counts as interviewed just when it has answers" {

@@ -1,5 +1,6 @@
 import server/scenarios { anonymous }
 import ./campaign { Campaign, add_household, miss, play_campaign }
+import ./draws
 import ./interviews { interview, saying }
 
 with scenarios
@@ -15,5 +16,15 @@ test "the spreadsheet has a row for each interview, and is only for coordinators
       == "Okhla,3,1,Burning garbage,Never,Under an hour,Never,LPG or piped gas,Collect garbage and stop the burning,'=1+1"
     expect asha.get("/answers.csv").status() == 403
     expect anonymous().get("/answers.csv").status() == 401
+  })
+}
+
+test "a row counts every adult and every missed visit" {
+  play_campaign((Campaign { office, asha, b14, .. }) => {
+    miss(asha, b14, 1, :morning)
+    _ = asha.send(Server.draws.draw(b14, List.filled_by(20, i => "Lodger {i}")))
+    miss(asha, b14, 1, :afternoon)
+    interview(asha, b14)
+    expect office.get("/answers.csv").body.lines()[1].replace(`"`, "").starts_with("Okhla,20,2,")
   })
 }
