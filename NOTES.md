@@ -39,7 +39,7 @@ Who may see and do what
 - While a household is open, a missed visit can be taken back by whoever logged it, or by a coordinator.
 - A list has 1 to 20 adults, whose nicknames differ.
 - Someone who turns up after being closed as unreachable can still be interviewed. A household that declined has to be reopened first.
-- A reopened household keeps its draw and its visits.
-- Erasing a household's answers, as when they take back their consent, closes it as declined.
+- A closed household takes no draw and no visit. A reopened household keeps its draw and its visits.
+- Erasing a household's answers, as when they take back their consent, closes it as declined. If it's then reopened, the person who was drawn can answer afresh.
 - An interview "took a return visit" if its household has any missed visit. Percentages aren't weighted.
 - The spreadsheet has no column for addresses or nicknames. It has each household's number of adults, for weighting.

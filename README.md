@@ -15,20 +15,43 @@ Sign in at http://127.0.0.1:8081, as the first coordinator. Invite volunteers, a
     stet test --thorough --scripts
 
 ## What's proved
-These are proved for every mutation, taking Stet's store on trust, and are checked again as each change is saved (src/rules.stet).
-- A draw, with its list of adults, is never changed or removed.
-- A household that has a draw or a visit is never removed, or moved to another door. Telling when two addresses are the same door is only tested.
-- Answers are saved only under the nickname that was drawn, and are never edited.
-- A household becomes unreachable only with missed visits on a morning, an evening and a weekend, on three different dates. If it has a draw, it also needs a visit that's marked as made since then. That marking is only tested.
-- Only a coordinator changes areas and teams.
+The proofs take Stet's libraries on trust, including its store, its random numbers and its word for who is signed in.
 
-These are proved of the functions that decide.
-- Visits on just two dates, or only on weekdays, are never enough to close, and the check refuses no household that has been tried enough.
-- A suggestion is never for a date that has a missed visit, or for a time that's over. It's untried whenever one of the times on offer is. Listing those times, telling which are alike, and Delhi's clock are only tested.
+### For every mutation
+These also hold for a mutation that's added later, and are checked again as each change is saved (src/rules.stet). They're about changes, so they say nothing of rows that an earlier release saved.
+- A draw, with its list of adults, is never changed or removed. It has the time at which it was saved, and the name of whoever made it.
+- A household that has a draw or a visit is never removed, or moved to another door. Telling when two addresses are the same door is only tested.
+- Answers are saved only under the nickname that was drawn, never while the household is closed as declined, and are never edited. They come and go with the status of interviewed.
+- A household becomes unreachable only with missed visits on a morning, an evening and a weekend, on three different dates. If it has a draw, it also needs a visit that's marked as since the draw, for a time that wasn't over when the draw was made.
+- A visit gets that mark just when the draw is already there and the visit's time wasn't over by then. Within the morning, afternoon or evening of the draw itself, the app can only go by which was saved first.
+- A visit is never logged for a time that hasn't begun, or in someone else's name.
+- Only whoever logged a visit, or a coordinator, takes it back. While a household is closed, its draw and visits don't change.
+- Only its area's team or a coordinator changes a household, and it's always saved under its own area.
+- Only a coordinator reopens a household, erases answers, changes areas and teams, or sets someone else's name.
+
+### Of the functions that decide
+- The draw takes one random number below the size of the list, which has every nickname that was typed. The adult at that place is saved, and is the one whom the volunteer is told. No rule stops a mutation that's added later from making a first draw in some other way.
+- For its team or a coordinator, these are accepted just when they should be: saving a draw, taking back a visit, closing as unreachable, and saving an interview. So is a visit's time. That a valid list of adults or the rest of a visit is accepted is only tested, as are the other mutations.
+- An interview is saved with the answers that were sent.
+- Visits on just two dates, or only on weekdays, are never enough to close.
+- Each part of a day begins and ends at its hour in Delhi. Telling which date it is there is only tested.
+- A suggestion is never for a date that has a missed visit, or for a time that's over. It's untried whenever one of the times on offer is. Listing those times, and choosing among them, are only tested.
 - A saved household is opened only for its area's team or a coordinator. The compiler checks that queries have no other way to look inside a household, and only the coordinator's way to look inside answers.
+- What a household answered makes no difference to any of a volunteer's five queries, or to the reply or refusal from eleven of their mutations, or to what those save outside the answers (src/privacy.stet). Drawing and adding many households are only tested for that. The proof doesn't cover timing, or an export that isn't listed there. Its team does see that a household has answered.
+
+## What's only checked at run time
+- No two households have the same door's key, which a unique index checks on each change.
+- A new release doesn't start if a saved household is under the wrong area, or if its answers and its status disagree. No test starts one on such rows.
+- Stet's server keeps visitors out, and keeps volunteers from the exports that take `Staff`. The tests check which exports those are.
 
 ## What's only tested
-All the rest, including the draw's fairness, bookings, every count and chart, the spreadsheet and the page. The tests have people act at once, lose replies, and crash the server during a draw. They also write generated doors in many ways, and expect each to be one door, apart from its neighbours. The other rules in src/rules.stet, such as who may reopen a household, are checked on every change but aren't proved.
+All the rest, including bookings, invitations, every count and chart, the spreadsheet and the page.
+- A household is compared with a plain model of the rules, for each person's every action at every stage, and for generated steps (src/doorstep.tests).
+- Lists of every size from 1 to 20 are drawn from, and each place has to come up.
+- People act at once, replies are lost, and the server crashes during a draw.
+- Generated doors are written in many ways, and each has to be one door, apart from its neighbours.
+- Another team, or a visitor, is sent the same replies whether or not a household has been added, drawn, missed or booked.
+- Generated requests try to cross between teams, and to break a rule. They can't read a code from a mail, so choosing a password is tested only by scenes.
 
 No program can know that a volunteer listed everyone, really knocked, or spoke to the right person. The coordinator sees each volunteer's adults per list and refusals, and which visits were logged late. Saving needs a connection.
 
