@@ -31,7 +31,7 @@ These also hold for a mutation that's added later, and are checked again as each
 
 ### Of the functions that decide
 - The draw takes one random number below the size of the list, which has every nickname that was typed. The adult at that place is saved, and is the one whom the volunteer is told. No rule stops a mutation that's added later from making a first draw in some other way.
-- For its team or a coordinator, these are accepted just when they should be: saving a draw, taking back a visit, closing as unreachable, and saving an interview. So is a visit's time. That a valid list of adults or the rest of a visit is accepted is only tested, as are the other mutations.
+- For its team or a coordinator, these are accepted just when they should be: saving a draw, logging a visit, taking one back, closing as unreachable, and saving an interview (src/acceptance.stet). That a valid list of adults is accepted is only tested, as are the other mutations.
 - An interview is saved with the answers that were sent.
 - Visits on just two dates, or only on weekdays, are never enough to close.
 - Each part of a day begins and ends at its hour in Delhi. Telling which date it is there is only tested.

@@ -31,8 +31,8 @@ pub fn read_household(db: State, user: User, stored: Private<Household>) -> Hous
 }
 
 // The household that's saved under `id`, if the user is a coordinator or on its area's team. The
-// store's rules would all hold if everything were refused, so the mutations use this to claim just
-// when they aren't.
+// store's rules would all hold if everything were refused, so claims use this to say just when a
+// request isn't.
 pub spec fn within_reach(db: State, user: User, id: Str) -> Household? {
   owner = try db.households.row(id)?.owner
   is_on_team = db.areas.row(owner) is some(its_area) and its_area.team.has(user.id)

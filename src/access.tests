@@ -17,7 +17,6 @@ import ./draws
 import ./doorstep
 import ./households { Place }
 import ./plan
-import ./reset
 
 // This fails if a volunteer can see or change what's another team's, or use what's only for
 // coordinators. It finds each export by itself.

@@ -20,17 +20,6 @@ export mutation save(
   has_agreed: Bool,
   response: Response,
 ) {
-  claim succeeds
-    == (access.within_reach(old db, user, id) is some(was)
-      and was.draw?.person() == respondent
-      and has_agreed
-      and was.status() != :declined
-      and (old db).interviews.row(id) is none)
-  claim if succeeds {
-    db.saved_interview(id)
-      == state.Interview { respondent, answers: response.answers, comment: response.comment }
-  }
-
   home = access.household(db, user, id)
   draw = home.draw else fail calls.invalid("List the adults and draw one first.")
   if respondent != draw.person() {

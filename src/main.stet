@@ -12,6 +12,7 @@ import server/earlier_pages
 import server/http
 import server/private_rows
 import server/saved_state
+import ./acceptance
 import ./access
 import ./people
 import ./privacy

@@ -16,21 +16,12 @@ pub fn standing(id: Str, home: Household) -> Standing {
 }
 
 pub fn set_status(edit db: State, tx: Tx, id: Str, take home: Household, status: Status) {
-  claim if succeeds { db.saved_household(id)?.status() == status }
-
   home.status_changes.push(StatusChange { status, made: Stamp { user_id: tx.user_id, at: tx.now } })
   home.booking = none
   db.put_household(id, home)
 }
 
 export mutation close_unreachable(user: User, edit db: State, edit tx: Tx, seen: Seen<Standing>) {
-  claim succeeds
-    == (access.within_reach(old db, user, seen.value.id) is some(was)
-      and was.status() == :open
-      and standing(seen.value.id, was) == seen.value
-      and was.is_tried_enough())
-  claim if succeeds { db.saved_household(seen.value.id)?.status() == :unreachable }
-
   id = seen.value.id
   home = access.open_household(db, user, id)
   seen.check_unchanged(standing(id, home))

@@ -8,7 +8,6 @@ import ./access
 import ./account
 import ./household { Household, Miss, Stamp }
 import ./households { Note }
-import ./roles
 import ./state { State }
 
 // A lane may have no signal, so a visit can be logged later.
@@ -61,11 +60,6 @@ fn check_is_new(db: State, home: Household, miss: Miss) {
 }
 
 fn check_time(home: Household, slot: Slot, now: Moment) {
-  claim succeeds
-    == (slot.start() <= now
-      and slot.date >= slots.today(home.added.at)
-      and slot.date >= slots.today(now - 24h * 7))
-
   if not slot.has_begun(now) {
     fail calls.invalid("That {slot.part.name} hasn't begun yet. Log a visit after you've made it.")
   }
@@ -80,12 +74,6 @@ fn check_time(home: Household, slot: Slot, now: Moment) {
 }
 
 export mutation take_back(user: User, edit db: State, id: Text, miss_id: Text) {
-  claim succeeds
-    == (access.within_reach(old db, user, id) is some(was)
-      and was.status() == :open
-      and was.misses.first_where(miss => miss.id == miss_id) is some(named)
-      and (named.logged.user_id == user.id or roles.is_coordinator(user.role)))
-
   var home = access.open_household(db, user, id)
   position = home.misses.find_where(miss => miss.id == miss_id)
     else fail calls.not_found("That visit has already been taken back.")

@@ -21,7 +21,9 @@ pub view NextVisitCard(home: Doorstep, next: NextVisit) {
           "Cancel the booking"
         </button>
       } else {
-        <button on.click={_ = await Server.bookings.book(home.id, next.slot)}>"I'll go then"</button>
+        <button on.click={_ = await Server.bookings.book(home.id, next.slot)}>
+          "I'll go then"
+        </button>
         <button on.click={@is_choosing = true}>"Pick another time"</button>
       }
     </div>

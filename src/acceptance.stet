@@ -1,0 +1,99 @@
+// Proves just when a request is accepted, since a server that refused everything would keep all of
+// the store's rules. Nothing calls this code. As claims on the mutations themselves, these would
+// stop the rules' proofs from looking inside them.
+import calls { CallError, Seen }
+import error
+import server/backend { Tx, User }
+import ../share/slots { Slot }
+import ../share/terms { Reason }
+import ./access
+import ./households { Note }
+import ./interviews { Response }
+import ./outcomes { Standing }
+import ./roles
+import ./state { Interview, State }
+import ./visits
+
+fn is_accepted(request: fn() fails CallError | error.Error) -> Bool {
+  request() catch _ { return false }
+  true
+}
+
+pub fn log_miss(
+  user: User,
+  edit db: State,
+  edit tx: Tx,
+  id: Text,
+  slot: Slot,
+  reason: Reason,
+  note: Note,
+) -> ProofOnly<Bool> fails nothing {
+  claim result
+
+  spec is_valid = access.within_reach(db, user, id) is some(home)
+    and home.status() == :open
+    and slot.start() <= tx.now
+    and slot.date >= slots.today(home.added.at)
+    and slot.date >= slots.today(tx.now - 24h * 7)
+    and every miss in home.misses {
+      miss.slot != slot
+        or miss.is_after_draw != (home.draw is some(draw) and draw.made.at < slot.end())
+    }
+
+  is_saved = is_accepted(() => visits.log_miss(user, edit db, edit tx, id, slot, reason, note))
+  proof_only(is_saved == is_valid)
+}
+
+pub fn take_back(user: User, edit db: State, id: Text, miss_id: Text) -> ProofOnly<Bool>
+    fails nothing {
+  claim result
+
+  spec is_valid = access.within_reach(db, user, id) is some(home)
+    and home.status() == :open
+    and home.misses.first_where(miss => miss.id == miss_id) is some(named)
+    and (named.logged.user_id == user.id or roles.is_coordinator(user.role))
+
+  is_saved = is_accepted(() => visits.take_back(user, edit db, id, miss_id))
+  proof_only(is_saved == is_valid)
+}
+
+pub fn close_unreachable(
+  user: User,
+  edit db: State,
+  edit tx: Tx,
+  seen: Seen<Standing>,
+) -> ProofOnly<Bool> fails nothing {
+  claim result
+
+  id = seen.value.id
+  spec is_valid = access.within_reach(db, user, id) is some(home)
+    and home.status() == :open
+    and outcomes.standing(id, home) == seen.value
+    and home.is_tried_enough()
+
+  is_saved = is_accepted(() => outcomes.close_unreachable(user, edit db, edit tx, seen))
+  proof_only(is_saved == is_valid)
+}
+
+pub fn save_interview(
+  user: User,
+  edit db: State,
+  edit tx: Tx,
+  id: Text,
+  respondent: Text,
+  has_agreed: Bool,
+  response: Response,
+) -> ProofOnly<Bool> fails nothing {
+  claim result
+
+  spec is_valid = access.within_reach(db, user, id) is some(home)
+    and home.draw?.person() == respondent
+    and has_agreed
+    and home.status() != :declined
+    and db.interviews.row(id) is none
+
+  sent = Interview { respondent, answers: response.answers, comment: response.comment }
+  is_saved =
+    is_accepted(() => interviews.save(user, edit db, edit tx, id, respondent, has_agreed, response))
+  proof_only(is_saved == is_valid and if is_saved { db.saved_interview(id) == sent })
+}
