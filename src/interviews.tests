@@ -150,3 +150,14 @@ test "answers stay in the form while there's no signal, and through a reload" wi
     expect saved.answers.map(answer => answer.choice.name) == choices
   })
 }
+
+test "answers stay through a reload when the questions were switched to Hindi" with test_tabs {
+  play_campaign((Campaign { asha, b14, .. }) => {
+    _ = draw(asha, b14)
+    tab = asha.open_tab("/households/{b14}/interview")
+    tab.click("Hindi")
+    choose(tab, choices)
+    tab.reload()
+    expect tab.count(css(".choices input[type=radio]:checked")) == 6
+  })
+}
