@@ -161,3 +161,56 @@ test "answers stay through a reload when the questions were switched to Hindi" w
     expect tab.count(css(".choices input[type=radio]:checked")) == 6
   })
 }
+
+// What can happen on a phone in the middle of an interview.
+type Interruption = switch_language | reload | go_back | follow_links | close_tab
+type Interruptions = List<Interruption> where it.size <= 3
+
+fn interrupt(edit tab: BrowserTab, who: TestClient, interruption: Interruption) {
+  match interruption {
+    :switch_language => tab.click(css(".segmented [aria-pressed=false]"))
+    :reload => tab.reload()
+    :go_back => {
+      tab.click("← B-14")
+      tab.back()
+    }
+    :follow_links => {
+      tab.click("← B-14")
+      tab.click("Start the interview")
+    }
+    :close_tab => {
+      address = tab.address()
+      tab.close()
+      tab = who.open_tab(address)
+    }
+  }
+}
+
+// The same things happen after each answer.
+fn expect_answers_survive(interruptions: [Interruption]) {
+  play_campaign((Campaign { office, asha, b14, .. }) => {
+    _ = draw(asha, b14)
+    var tab = asha.open_tab("/households/{b14}/interview")
+    for i, choice in choices {
+      tab.click(css("input[name='answers[{i}].choice'][value={choice}]"))
+      if i == 4 { tab.type(css("textarea"), "धूल") }
+      for interruption in interruptions { interrupt(edit tab, asha, interruption) }
+    }
+
+    if not tab.is_checked(css("[name=has_agreed]")) { tab.click(css("[name=has_agreed]")) }
+    tab.click("Save answers")
+    saved = office.send(Server.interviews.response(b14))
+    expect saved.map(it => it.answers.map(answer => answer.choice.name).join(" "))
+      == choices.join(" ")
+    expect saved?.comment == "धूल"
+  })
+}
+
+test "what a resident said is what's saved, after each kind of interruption" with test_tabs {
+  expect_answers_survive([each(Interruption.all)])
+}
+
+test "what a resident said is what's saved, after any interruptions" (interruptions: Interruptions)
+    with test_tabs {
+  expect_answers_survive(interruptions)
+}
