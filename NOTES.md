@@ -32,6 +32,7 @@ Who may see and do what
 - The morning is 6 to noon, the afternoon is noon to 5, and the evening is 5 to 9, by Delhi's clock. The weekend is Saturday and Sunday, and holidays don't count.
 - A household that says no is closed as *declined*, at any time, and is counted apart from *unreachable*.
 - An interview asks the six questions in share/questions.stet.
+- An unfinished interview stays on the volunteer's phone, through a reload or a closed tab, but consent has to be ticked again. It's erased when it's saved or discarded, when they sign out, when they see that the household has declined or answered, or after six months.
 - The suggested time is a kind that hasn't been tried, of six: a morning, an afternoon or an evening, on a weekday or a weekend. Among those it prefers one that counts toward closing, then a new part of the day, then the soonest. It's within a week, and never on a date that already has a missed visit.
 - A volunteer can book the next visit, up to 30 days ahead, and that replaces the suggestion. A household has one booking, which anyone on the team can cancel. It lapses when its time is over, when a visit is logged for that time, or when the household is closed.
 - A missed visit can be logged up to 7 days late, but not for a date before the household was added. The history shows that it was logged late.

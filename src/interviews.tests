@@ -1,8 +1,8 @@
 import tasks
-import test_tabs { BrowserTab, css }
+import test_tabs { BrowserTab, TabStorageArea, css }
 import server/scenarios { TestClient, wait }
 import ../share/questions { Answer, Choice, Question }
-import ./campaign { Campaign, draw, family, look, play_campaign, try_enough }
+import ./campaign { Campaign, add_household, draw, family, look, play_campaign, try_enough }
 import ./outcomes { as_seen, decline, give_up }
 
 with scenarios
@@ -213,4 +213,60 @@ test "what a resident said is what's saved, after each kind of interruption" wit
 test "what a resident said is what's saved, after any interruptions" (interruptions: Interruptions)
     with test_tabs {
   expect_answers_survive(interruptions)
+}
+
+fn holds(tab: BrowserTab, words: Str) -> Bool {
+  TabStorageArea.all.any(area => {
+    tab.stored_keys(area).any(key => tab.stored(area, key)?.contains(words) == true)
+  })
+}
+
+type Ending = saved | saved_by_teammate | declined | signed_out
+
+test "a phone keeps an interview's answers only while it's unfinished" with test_tabs {
+  ending = each(Ending.all)
+  play_campaign((Campaign { asha, ravi, b14, .. }) => {
+    (person, tab) = (draw(asha, b14), asha.open_tab("/households/{b14}/interview"))
+    choose(tab, choices)
+    tab.type(css("textarea"), "The dump burns")
+    tab.click("I'm speaking to {person}, who agrees")
+    wait(5s)
+    expect holds(tab, "The dump burns")
+
+    match ending {
+      :saved => tab.click("Save answers")
+      :saved_by_teammate => {
+        interview(ravi, b14)
+        tab.click("← B-14")
+      }
+      :declined => {
+        tab.click("← B-14")
+        tab.click("They declined")
+        tab.click("Close it")
+      }
+      :signed_out => tab.click("Sign out")
+    }
+
+    wait(5s)
+    expect not holds(tab, "The dump burns")
+  })
+}
+
+test "an unfinished interview stays with its household, and consent is asked for again"
+    with test_tabs {
+  play_campaign((Campaign { asha, okhla, b14, .. }) => {
+    (person, next_door) = (draw(asha, b14), add_household(asha, okhla, "B-15"))
+    _ = draw(asha, next_door)
+    tab = asha.open_tab("/households/{b14}/interview")
+    tab.click("I'm speaking to {person}, who agrees")
+    choose(tab, choices)
+    tab.visit("/households/{next_door}/interview")
+    expect tab.count(css("input:checked")) == 0
+
+    decline(asha, next_door)
+    tab.visit("/households/{next_door}")
+    tab.visit("/households/{b14}/interview")
+    expect tab.count(css("input[type=radio]:checked")) == 6
+    expect not tab.is_checked("I'm speaking to {person}, who agrees")
+  })
 }

@@ -17,8 +17,8 @@ import ./reset_screens
 import ./results_screen
 import ./welcome { Welcome }
 
-// The page's settings, which an ordinary app leaves as they are.
-const config = site.Config {}
+// An unfinished interview's answers aren't left on a phone that's handed on.
+const config = site.Config { erase_unsent_at_sign_out: true }
 
 // This takes a screen's place if there's no such address, or if a query that the screen awaits is
 // refused.

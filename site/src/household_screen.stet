@@ -1,4 +1,5 @@
 // One household, as a volunteer sees it on the doorstep.
+import drafts
 import ../../src/account
 import ../../src/doorstep { Doorstep }
 import ./closing_cards { ClosedCard, ClosingCard }
@@ -61,6 +62,17 @@ view AtTheDoor(home: Doorstep) {
 }
 
 view ClosedHousehold(home: Doorstep, is_coordinator: Bool) {
+  live unfinished =
+    drafts.on_other_screens().filter(draft => draft.path == "/households/{home.id}/interview")
+
+  // Someone may stop an interview partway, and then their answers aren't ours to keep.
+  task discard_unfinished_interview {
+    run while home.standing.status is :declined | :interviewed
+    restart on @unfinished
+
+    for draft in @unfinished { drafts.discard(draft) }
+  }
+
   <div class="doorstep">
     <ClosedCard home={home} is_coordinator={is_coordinator}/>
     if is_coordinator and home.standing.status is :interviewed {

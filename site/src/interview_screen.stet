@@ -1,9 +1,11 @@
 // The questions, to read aloud on the doorstep in English or in Hindi.
+import drafts
+import editing { Draft }
 import router
 import widgets/toasts
-import ../../share/questions { Question }
+import ../../share/questions { Answer, Question }
 import ../../src/doorstep
-import ../../src/interviews
+import ../../src/interviews { Response }
 import ./layout { Shell }
 
 // This is at the top of the file so that it lasts from one interview to the next.
@@ -32,15 +34,22 @@ view InterviewScreen(id: Text) at "/households/{id}/interview" in Shell {
   </div>
 }
 
+// The answers are kept as a draft until they're saved. Consent isn't, so it's asked for again.
 view InterviewForm(id: Text, person: Text) {
-  // allow(unchecked-edit): This form starts blank, and saved answers are never replaced.
+  var draft = Draft<Response>.blank().preset((edit blank) => {
+    for question in Question.all { blank.answers.add().question.set(question) }
+  })
+
   <form
+    edits={edit @draft}
+    key={id}
     on.submit={
       await Server.interviews.save(id, person, form)
       toasts.show("{person}'s answers have been saved.", kind: :success)
       router.replace("/households/{id}")
     }
   >
+    <drafts.Autosave name="interview"/>
     <div class="card stack consent">
       <p>
         <Spoken
@@ -55,27 +64,32 @@ view InterviewForm(id: Text, person: Text) {
       </div>
     </div>
     for i, question in Question.all key question {
-      <QuestionCard position={i} question={question}/>
+      <QuestionCard position={i} question={question} answer={edit @draft.answers[i]}/>
     }
     <label class="card">
       <Spoken
         english="Is there anything else you'd like to tell us?"
         hindi="क्या आप कुछ और बताना चाहेंगे?"
       />
-      <textarea name="comment" rows="3" maxlength="300"></textarea>
+      <textarea value={edit @draft.comment} rows="3" maxlength="300"></textarea>
     </label>
     <div class="actions"><button class="primary">"Save answers"</button></div>
   </form>
 }
 
-view QuestionCard(position: Int, question: Question) {
+view QuestionCard(position: Int, question: Question, edit answer: Draft<Answer>) {
   <div class="card">
     <fieldset class="choices" name="answers[{position}].choice">
       <legend>"{position + 1}. "<Spoken english={question.english} hindi={question.hindi}/></legend>
-      <input type="hidden" name="answers[{position}].question" value={question.name}/>
       for choice in question.choices() {
         <label>
-          <input type="radio" name="answers[{position}].choice" value={choice.name} required/>
+          <input
+            type="radio"
+            name="answers[{position}].choice"
+            value={choice.name}
+            checked={edit @answer.choice}
+            required
+          />
           <Spoken english={choice.english} hindi={choice.hindi}/>
         </label>
       }
