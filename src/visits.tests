@@ -120,3 +120,15 @@ test "the history and the grid have every visit, and one that's logged late says
     expect look(asha, b14).misses.size == 2
   })
 }
+
+test "an afternoon's visit is logged as that, though the form is sent after 5" with test_tabs {
+  play_campaign((Campaign { asha, b14, .. }) => {
+    wait_until(1, "16:59")
+    tab = asha.open_tab("/households/{b14}")
+    tab.click("Log a missed visit")
+    tab.type("Note for the next volunteer", "Home after 7")
+    wait_until(1, "17:01")
+    tab.click("Log visit")
+    expect look(asha, b14).misses.map(it => it.slot) == [march(1, :afternoon)]
+  })
+}
