@@ -93,3 +93,36 @@ test "a screen that's out of date still starts a missed visit at the present tim
     expect look(asha, b14).misses.map(it => it.slot) == [march(2, :evening)]
   })
 }
+
+test "a choice that's no longer on offer is refused, and not swapped for another" {
+  play_campaign((Campaign { office, ravi, ravi_id, b14, .. }) => {
+    rohini = office.send(Server.areas.add("Rohini"))
+    office.send(Server.areas.set_member(rohini, ravi_id, true))
+    wait_until(8, "23:59")
+    (logging, adding) = (ravi.open_tab("/households/{b14}"), ravi.open_tab("/households"))
+    logging.click("Log a missed visit")
+    logging.type("Day", "Mon 1 Mar")
+    adding.click("Add household")
+    adding.type("In which area?", "Rohini")
+    adding.type("House, lane and floor", "C-1")
+
+    office.send(Server.areas.set_member(rohini, ravi_id, false))
+    wait(2m)
+    logging.click("Log visit")
+    adding.click("Add and open")
+    expect look(ravi, b14).misses.is_empty()
+    expect office.send(Server.directory.list(Query {})).total == 1
+  })
+}
+
+test "the next door starts in the area that was chosen for the last" {
+  play_campaign((Campaign { office, .. }) => {
+    rohini = office.send(Server.areas.add("Rohini"))
+    tab = office.open_tab("/households")
+    tab.click("Add household")
+    tab.type("In which area?", "Rohini")
+    tab.click("Cancel")
+    tab.click("Add household")
+    expect tab.value("In which area?") == rohini
+  })
+}

@@ -29,7 +29,9 @@ pub view AddButton(my_areas: List<Area>) {
 
 view AddDialog(my_areas: List<Area>, on.close) {
   var way = Way.one
-  live area_id = if my_areas.any(area => area.id == @last_area_id) {
+
+  // This is chosen once, so that a change to the list of areas can't send the doors elsewhere.
+  var area_id = if my_areas.any(area => area.id == @last_area_id) {
     @last_area_id
   } else {
     my_areas.first()?.id else ""
@@ -40,7 +42,7 @@ view AddDialog(my_areas: List<Area>, on.close) {
       <h2>"Add households"</h2>
       <label>
         "In which area?"
-        <select value={@area_id} on.change={@last_area_id = value}>
+        <select value={edit @area_id} on.change={@last_area_id = @area_id}>
           for area in my_areas { <option value={area.id}>{area.name}</option> }
         </select>
       </label>

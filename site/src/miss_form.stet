@@ -2,6 +2,7 @@
 import icons { Icon }
 import widgets/dialog
 import widgets/toasts
+import ../../share/slots
 import ../../share/terms { Reason }
 import ../../src/doorstep { Doorstep }
 import ../../src/visits
@@ -16,6 +17,9 @@ pub view MissButton(home: Doorstep) {
 }
 
 view MissDialog(home: Doorstep, on.close) {
+  // The screen may be hours old if the phone has just woken, and the phone's clock may be slow.
+  var present = slots.latest(max(Clock.now(), home.latest_slot.start()))
+
   <dialog.Dialog aria-label="Missed visit" on.close={on.close()}>
     // allow(unchecked-edit): This form only adds a visit, and suggests the present time for it.
     <form
@@ -29,7 +33,7 @@ view MissDialog(home: Doorstep, on.close) {
       <SlotFields
         dates={home.loggable_dates.reversed()}
         today={home.today}
-        initial={home.latest_slot}
+        initial={@present}
       />
       <fieldset class="choices">
         <legend>"What happened?"</legend>

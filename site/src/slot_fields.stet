@@ -3,9 +3,12 @@ import time { Date }
 import ../../share/slots { Part, Slot }
 
 pub view SlotFields(dates: List<Date>, today: Date, initial: Slot) {
+  // `initial` follows the clock and other people's visits, but an open form mustn't.
+  var preset = initial
+
   <label>
     "Day"
-    <select name="date" value={initial.date}>
+    <select name="date" value={@preset.date}>
       for date in dates key "{date}" {
         <option value="{date}">{slots.day_name(date, today)}</option>
       }
@@ -20,7 +23,7 @@ pub view SlotFields(dates: List<Date>, today: Date, initial: Slot) {
           name="part"
           aria-label={part.label}
           value={part.name}
-          checked={part == initial.part}
+          checked={part == @preset.part}
         />
         <span>{part.label}<small>{part.hours}</small></span>
       </label>
