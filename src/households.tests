@@ -1,6 +1,6 @@
 import tasks
 import test_tabs { css }
-import server/scenarios { TestClient }
+import server/scenarios { TestClient, wait }
 import ./campaign { Campaign, add_household, draw, look, play_campaign }
 import ./people { invited }
 import ./areas
@@ -242,5 +242,23 @@ test "a door can gain an H.No. and keep its draw, but its neighbour can't take t
     respelling = Edit.of(Place { address: "C Block, 14" }, labelled)
     _ = asha.send(Server.households.correct(c14, respelling))
     expect look(asha, c14).place == labelled and look(asha, c14).drawn?.person == person
+  })
+}
+
+test "a list that's sent as its address is changed isn't drawn from for the other door"
+    with test_tabs {
+  play_campaign((Campaign { asha, ravi, b14, .. }) => {
+    (at_the_door, at_the_desk) =
+      (asha.open_tab("/households/{b14}"), ravi.open_tab("/households/{b14}"))
+    at_the_door.type("Adult 1", "Dadi")
+    at_the_door.click("Draw one")
+    at_the_door.set_network(:late_request(10s))
+    at_the_door.click("Yes, draw")
+
+    at_the_desk.click("Edit")
+    at_the_desk.type("House, lane and floor", "B-41")
+    at_the_desk.click("Save")
+    wait(20s)
+    expect ravi.open_tab("/households").texts(css("tbody tr")) == ["B-41 Okhla Not visited 0"]
   })
 }
