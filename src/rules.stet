@@ -20,6 +20,7 @@ pub State is saved_state.Stored {
     proved require kept_filing
 
     if not roles.is_coordinator(tx.role) { limit_volunteer(before, after, edit tx) }
+    protect_doors(before, after, edit tx)
   }
 
   // A release also tests these on the rows that it starts with, since the proofs rely on them.
@@ -42,15 +43,25 @@ fn protect_draws(before: State, after: State, edit tx: saved_state.Tx) {
   kept_draws = tx.keeps_rule("a draw is never changed or removed", same_draws)
   proved require kept_draws
 
-  // Otherwise its door could be added again, for a second draw.
-  same_doors = households.all_changes(before.households, (_, was, now) => keeps_door(was, now))
-  kept_doors = tx.keeps_rule("a household that has been visited keeps its door", same_doors)
-  proved require kept_doors
-
   // Which visits came after a draw depends on its time.
   is_signed = households.all_changes(before.households, (_, was, now) => draws_truly(was, now, tx))
   kept_signing = tx.keeps_rule("a draw has the time and the name of whoever made it", is_signed)
   proved require kept_signing
+}
+
+fn protect_doors(before: State, after: State, edit tx: saved_state.Tx) {
+  State { households, .. } = after
+
+  // Requests name a household by its id, so one that's on its way could otherwise reach another
+  // door.
+  same_doors = households.all_changes(before.households, (_, was, now) => keeps_door(was, now))
+  kept_doors = tx.keeps_rule("a household's id always stands for the same door", same_doors)
+  proved require kept_doors
+
+  // Otherwise its door could be added again, for a second draw.
+  all_stay = households.all_changes(before.households, (_, was, now) => stays_if_visited(was, now))
+  kept_visited = tx.keeps_rule("a household that has been visited is never removed", all_stay)
+  proved require kept_visited
 }
 
 fn protect_visits(before: State, after: State, edit tx: saved_state.Tx) {
@@ -150,7 +161,12 @@ fn keeps_draw(was: Row, now: Row) -> Bool {
 
 fn keeps_door(was: Row, now: Row) -> Bool {
   home = inside(was) else return true
-  not home.is_visited() or inside(now)?.door() == home.door()
+  now is none or inside(now)?.door() == home.door()
+}
+
+fn stays_if_visited(was: Row, now: Row) -> Bool {
+  home = inside(was) else return true
+  not home.is_visited() or now is not none
 }
 
 // No household starts out given up on, and this lets none become so. It's put as a change because a

@@ -109,17 +109,20 @@ test "a draw is never changed or removed, even by a coordinator" {
   expect verdict(sample_state(first), who, db => db.households.remove("1")) == rule
 }
 
-test "a household keeps its door once it has a draw, a visit or an outcome" {
-  rule = "a household that has been visited keeps its door"
-  expect on_changing("meera", b14(), Household { ..b14(), address: "B-15" }) == allowed
-
-  home = each(drawn(["Dadi"], 0), with_misses(b14(), [(1, :morning)]), closed(b14(), :declined))
+test "a household keeps its door, whether or not it has been visited" {
+  rule = "a household's id always stands for the same door"
+  home =
+    each(b14(), drawn(["Dadi"], 0), with_misses(b14(), [(1, :morning)]), closed(b14(), :declined))
   expect on_changing("meera", home, Household { ..home, address: "H.No. b 14" }) == allowed
   expect on_changing("meera", home, Household { ..home, address: "B-15" }) == rule
   expect on_changing("meera", home, Household { ..home, area_id: "rohini" }) == rule
-  if home.draw is none {
-    expect verdict(sample_state(home), "meera", db => db.households.remove("1")) == rule
-  }
+}
+
+test "a household can be removed only until it has a visit or an outcome" {
+  expect verdict(sample_state(), "meera", db => db.households.remove("1")) == allowed
+  home = each(with_misses(b14(), [(1, :morning)]), closed(b14(), :declined))
+  expect verdict(sample_state(home), "meera", db => db.households.remove("1"))
+    == "a household that has been visited is never removed"
 }
 
 test "a draw isn't backdated, or made in someone else's name" {
