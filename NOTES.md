@@ -29,6 +29,7 @@ Who may see and do what
 - Such a name is one or two letters that aren't part of a longer word, with or without a number after them, as in "C", "R.Z." or "C-2". It doesn't count if it already names an earlier block or pocket, as in "Block C, Pocket H, No. 14". Nor do GF, FF, SF and "No", which keep their meanings.
 - The first to the tenth floor may be written in digits, words or Roman numerals. GF, FF and SF are the ground, first and second floors. A letter such as I or V that doesn't name a floor is only a letter.
 - Adding a door that's there opens its household, which keeps the spelling that came first. An address can be corrected to another spelling of its door, even after the draw.
+- Before any visit, it can be changed to another door. It then has a new link, and anything that a teammate sends from the old one is refused.
 - The morning is 6 to noon, the afternoon is noon to 5, and the evening is 5 to 9, by Delhi's clock. The weekend is Saturday and Sunday, and holidays don't count.
 - A household that says no is closed as *declined*, at any time, and is counted apart from *unreachable*.
 - An interview asks the six questions in share/questions.stet.

@@ -20,7 +20,7 @@ The proofs take Stet's libraries on trust, including its store, its random numbe
 ### For every mutation
 These also hold for a mutation that's added later, and are checked again as each change is saved (src/rules.stet). They're about changes, so they say nothing of rows that an earlier release saved.
 - A draw, with its list of adults, is never changed or removed. It has the time at which it was saved, and the name of whoever made it.
-- A household that has a draw or a visit is never removed, or moved to another door. Telling when two addresses are the same door is only tested.
+- A household never turns into another door, so a request can't reach one that its sender didn't see. Once it has a draw or a visit, it's never removed. Telling when two addresses are the same door is only tested.
 - Answers are saved only under the nickname that was drawn, never while the household is closed as declined, and are never edited. They come and go with the status of interviewed.
 - A household becomes unreachable only with missed visits on a morning, an evening and a weekend, on three different dates. If it has a draw, it also needs a visit that's marked as since the draw, for a time that wasn't over when the draw was made.
 - A visit gets that mark just when the draw is already there and the visit's time wasn't over by then. Within the morning, afternoon or evening of the draw itself, the app can only go by which was saved first.

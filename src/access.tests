@@ -1,4 +1,4 @@
-import calls { Edit, Seen }
+import calls { Seen }
 import server/access_test { Customer }
 import server/request_search
 import server/scenarios { TestClient, anonymous, wait }
@@ -100,7 +100,7 @@ test "a volunteer who is taken off a team can do nothing more with its household
 
     replies = [
       ravi.post_call(Server.doorstep.show(b14)),
-      ravi.post_call(Server.households.correct(b14, Edit.of(home.place, home.place))),
+      ravi.post_call(Server.households.correct(b14, Seen.of(home.place), home.place)),
       ravi.post_call(Server.households.remove(b14, Seen.of(home.place))),
       ravi.post_call(Server.visits.log_miss(b14, march(6, :morning), :out, "")),
       ravi.post_call(Server.visits.take_back(b14, home.misses[0].id)),
@@ -152,10 +152,10 @@ fn set_up_team(name: Str) -> Customer {
 fn make_corrections(office: TestClient, volunteer: TestClient, area: Str, name: Str) {
   slip = add_household(volunteer, area, "5 {name} lane")
   was = look(volunteer, slip).place
-  _ = volunteer.send(Server.households.correct(slip, Edit.of(was, Place {
+  _ = volunteer.send(Server.households.correct(slip, Seen.of(was), Place {
     ..was,
     directions: "By {name} park",
-  })))
+  }))
 
   volunteer.send(Server.households.remove(slip, Seen.of(look(volunteer, slip).place)))
 

@@ -1,5 +1,5 @@
 // Adding the doors to knock on, and correcting them.
-import calls { Edit, Seen }
+import calls { Seen }
 import unicode
 import server/backend { Tx, User }
 import server/private_rows { Private }
@@ -78,30 +78,44 @@ fn add_once(edit db: State, edit tx: Tx, area_id: Str, place: Place) -> Added {
   Added { id, is_new: true }
 }
 
-export mutation correct(user: User, edit db: State, id: Text, change: Edit<Place>) -> Place {
+// Returns the household's id. Another door gets another id, so that a list or a visit that a
+// teammate is just sending for the old one is refused.
+export mutation correct(
+  user: User,
+  edit db: State,
+  edit tx: Tx,
+  id: Text,
+  seen: Seen<Place>,
+  place: Place,
+) -> Text {
   home = access.household(db, user, id)
-  place = change.over(place_of(home))
+  seen.check_unchanged(place_of(home))
   corrected = Household {
     ..home,
     address: checked_address(place.address),
     directions: place.directions,
   }
 
-  if corrected.door() != home.door() {
-    if home.is_visited() {
-      fail calls.invalid(
-        "This door has been visited, so it can't be changed to another. Put a correction in the directions.",
-        field: "address",
-      )
-    }
-
-    if db.households.find(it => it.door, corrected.door()) is not none {
-      fail calls.invalid("That door is already on the list.", field: "address")
-    }
+  if corrected.door() == home.door() {
+    db.put_household(id, corrected)
+    return id
   }
 
-  db.put_household(id, corrected)
-  place_of(corrected)
+  if home.is_visited() {
+    fail calls.invalid(
+      "This door has been visited, so it can't be changed to another. Put a correction in the directions.",
+      field: "address",
+    )
+  }
+
+  if db.households.find(it => it.door, corrected.door()) is not none {
+    fail calls.invalid("That door is already on the list.", field: "address")
+  }
+
+  new_id = tx.new_id()
+  db.households.insert(new_id, Private(corrected.area_id, corrected))
+  db.households.remove(id)
+  new_id
 }
 
 export mutation remove(user: User, edit db: State, id: Text, seen: Seen<Place>) {

@@ -4,8 +4,14 @@ import server/scenarios { TestClient, wait }
 import ./campaign { Campaign, add_household, draw, look, play_campaign }
 import ./people { invited }
 import ./areas
+import ./bookings
 
 with scenarios
+
+// Returns the household's id.
+fn readdress(who: TestClient, id: Str, address: Address) -> Text {
+  who.send(Server.households.correct(id, Seen.of(look(who, id).place), Place { address }))
+}
 
 test "two volunteers who add one door together get one household" {
   play_campaign((Campaign { asha, ravi, okhla, .. }) => {
@@ -60,7 +66,7 @@ test "an address can be corrected before any visit, but not to a neighbour's" wi
     tab.click("Remove")
     tab.click("Remove it")
     expect tab.address() == "/households"
-    expect look(asha, b14) fails e and e.kind is :not_found
+    expect tab.texts(css(".row-link")) == ["B-15"]
   })
 }
 
@@ -69,12 +75,12 @@ test "a door that has a draw can't be freed for a second one, but its directions
     (person, was) = (draw(office, b14), Place { address: "B-14" })
     expect office.send(Server.households.remove(b14, Seen.of(was))) fails e
       and e.message.ends_with("it can't be removed.")
-    moving = Server.households.correct(b14, Edit.of(was, Place { address: "B-14 old" }))
+    moving = Server.households.correct(b14, Seen.of(was), Place { address: "B-14 old" })
     expect office.send(moving) fails e and e.message.starts_with("This door has been visited")
-    _ = office.send(Server.households.correct(b14, Edit.of(was, Place {
+    _ = office.send(Server.households.correct(b14, Seen.of(was), Place {
       ..was,
       directions: "Upstairs",
-    })))
+    }))
 
     expect look(office, b14).place.directions == "Upstairs"
       and look(office, b14).drawn?.person == person
@@ -156,12 +162,10 @@ test "a door can be respelled and keep its draw, but no other door can take that
     (rz14, rz15) = (add_household(asha, okhla, "RZ-14"), add_household(asha, okhla, "RZ-15"))
     person = draw(asha, rz14)
 
-    taking = Edit.of(Place { address: "RZ-15" }, Place { address: "R.Z. 14" })
-    expect asha.send(Server.households.correct(rz15, taking)) fails e
+    expect readdress(asha, rz15, "R.Z. 14") fails e
       and e.message == "That door is already on the list."
 
-    respelling = Edit.of(Place { address: "RZ-14" }, Place { address: "R.Z.-14" })
-    _ = asha.send(Server.households.correct(rz14, respelling))
+    expect readdress(asha, rz14, "R.Z.-14") == rz14
     expect look(asha, rz14).place.address == "R.Z.-14" and look(asha, rz14).drawn?.person == person
   })
 }
@@ -235,12 +239,10 @@ test "a door can gain an H.No. and keep its draw, but its neighbour can't take t
     c15 = add_household(asha, okhla, "C Block, 15")
     labelled = Place { address: "C Block, H.No. 14" }
 
-    taking = Edit.of(Place { address: "C Block, 15" }, labelled)
-    expect asha.send(Server.households.correct(c15, taking)) fails e
+    expect readdress(asha, c15, labelled.address) fails e
       and e.message == "That door is already on the list."
 
-    respelling = Edit.of(Place { address: "C Block, 14" }, labelled)
-    _ = asha.send(Server.households.correct(c14, respelling))
+    expect readdress(asha, c14, labelled.address) == c14
     expect look(asha, c14).place == labelled and look(asha, c14).drawn?.person == person
   })
 }
@@ -260,5 +262,53 @@ test "a list that's sent as its address is changed isn't drawn from for the othe
     at_the_desk.click("Save")
     wait(20s)
     expect ravi.open_tab("/households").texts(css("tbody tr")) == ["B-41 Okhla Not visited 0"]
+  })
+}
+
+test "a household that's changed to another door keeps its booking, and the date it was added" {
+  play_campaign((Campaign { asha, ravi, b14, .. }) => {
+    bookings.promise(asha, b14, 3, :evening)
+    wait(24h, jumps: 10)
+    was = look(ravi, b14)
+    now = look(ravi, readdress(ravi, b14, "B-41"))
+    expect (now.place.address, now.added, now.next) == ("B-41", was.added, was.next)
+    expect look(ravi, b14) fails e and e.kind is :not_found
+  })
+}
+
+test "a correction doesn't undo a teammate's that was saved while its form was open"
+    with test_tabs {
+  play_campaign((Campaign { asha, ravi, b14, .. }) => {
+    (tab, was) = (asha.open_tab("/households/{b14}"), Place { address: "B-14" })
+    tab.click("Edit")
+    tab.type("House, lane and floor", "B-41")
+    _ = ravi.send(Server.households.correct(b14, Seen.of(was), Place {
+      ..was,
+      directions: "Upstairs",
+    }))
+
+    expect asha.send(Server.households.correct(b14, Seen.of(was), was)) fails e
+      and e.code == "changed_elsewhere"
+
+    wait(5s)
+    tab.click("Save")
+    expect look(asha, b14).place.address == "B-14"
+    wait(1s)
+    tab.click("Save")
+    expect tab.texts(css("main > header hgroup")) == ["B-41 Okhla · Upstairs"]
+  })
+}
+
+test "whoever changes a household to another door is taken to it, even on a bad network"
+    with test_tabs {
+  play_campaign((Campaign { asha, b14, .. }) => {
+    tab = asha.open_tab("/households/{b14}")
+    tab.click("Edit")
+    tab.type("House, lane and floor", "B-41")
+    tab.set_network(each(:ok, :lost_reply(1), :repeat(5s)))
+    tab.click("Save")
+    wait(45s)
+    expect tab.texts(css("h1")) == ["B-41"] and not tab.is_visible("Dismiss")
+    expect listed_addresses(asha) == ["B-41"]
   })
 }

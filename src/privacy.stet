@@ -125,10 +125,11 @@ pub fn add(worlds: Worlds, user: User, area_id: Text, place: Place) -> Alike fai
   worlds.write_alike((db, tx) => households.add(user, edit db, edit tx, area_id, place))
 }
 
-pub fn correct(worlds: Worlds, user: User, id: Text, change: Edit<Place>) -> Alike fails nothing {
+pub fn correct(worlds: Worlds, user: User, id: Text, seen: Seen<Place>, place: Place) -> Alike
+    fails nothing {
   claim result
 
-  worlds.write_alike((db, _) => households.correct(user, edit db, id, change))
+  worlds.write_alike((db, tx) => households.correct(user, edit db, edit tx, id, seen, place))
 }
 
 pub fn remove(worlds: Worlds, user: User, id: Text, seen: Seen<Place>) -> Alike fails nothing {

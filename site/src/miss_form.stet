@@ -30,11 +30,7 @@ view MissDialog(home: Doorstep, on.close) {
       }
     >
       <h2>"Missed visit to {home.place.address}"</h2>
-      <SlotFields
-        dates={home.loggable_dates.reversed()}
-        today={home.today}
-        initial={@present}
-      />
+      <SlotFields dates={home.loggable_dates.reversed()} today={home.today} initial={@present}/>
       <fieldset class="choices">
         <legend>"What happened?"</legend>
         for reason in Reason.all {

@@ -16,6 +16,7 @@ pub view EditButton(home: Doorstep) {
 }
 
 view PlaceDialog(home: Doorstep, on.close) {
+  // allow(unchecked-edit): A Seen guards this save, since a call with an Edit can't return an id.
   var draft = Draft.of(home.place)
   live decision = calls.deciding_on(home.place)
 
@@ -35,8 +36,8 @@ view PlaceDialog(home: Doorstep, on.close) {
       edits={edit @draft}
       key={home.id}
       on.submit={
-        await Server.households.correct(home.id, form)
-        on.close()
+        id = await Server.households.correct(home.id, @decision.seen, form)
+        if id == home.id { on.close() } else { router.replace("/households/{id}") }
       }
     >
       <h2>"Edit household"</h2>
