@@ -39,6 +39,7 @@ Who may see and do what
 - A missed visit can be logged up to 7 days late, but not for a date before the household was added. The history shows that it was logged late.
 - Two volunteers who log the same part of the same day are logging one visit, so the second is told that it's there.
 - While a household is open, a missed visit can be taken back by whoever logged it, or by a coordinator.
+- A search has up to 250 characters, and a list of households is filtered by up to 1,000 choices.
 - A list has 1 to 20 adults, whose nicknames differ.
 - Someone who turns up after being closed as unreachable can still be interviewed. A household that declined has to be reopened first.
 - A closed household takes no draw and no visit. A reopened household keeps its draw and its visits.

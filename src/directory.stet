@@ -1,4 +1,5 @@
 // The list of households, which is sent a page at a time to spare volunteers' mobile data.
+import calls
 import fields
 import text_search
 import extra/data_table { Query, ServerPage }
@@ -32,11 +33,14 @@ pub fn walking_order(row: Summary) -> (Text, Text) {
 }
 
 export query list(user: User, db: State, query: Query) -> ServerPage<Summary> {
+  check_size(query)
   (areas, stages) = (query.filter_values("area"), query.filter_values("stage"))
   var rows = access.households(db, user).map(summary)
   rows.retain(row => areas.is_empty() or areas.has(row.area))
   rows.retain(row => stages.is_empty() or stages.has(row.stage.name))
-  for word in query.search_words() { rows.retain(row => mentions(row, word)) }
+  words =
+    query.search_words().map(word => SearchWord { typed: word, wording: doors.wording_of(word) })
+  if not words.is_empty() { rows.retain(row => mentions_all(row, words)) }
 
   rows.sort_by(walking_order)
   order = query.order("area")
@@ -51,8 +55,26 @@ export query list(user: User, db: State, query: Query) -> ServerPage<Summary> {
   query.page_of(rows)
 }
 
+// A search has room for the longest address, area and nickname together.
+const max_search = 250
+const max_choices = 1000
+
+// Reading a query takes time that grows faster than its size.
+fn check_size(query: Query) {
+  if query.search.char_count() > max_search {
+    fail calls.invalid("Keep a search to {max_search} characters.")
+  }
+
+  if [query.filter, query.sort].any(list => list.bytes.count(byte => byte == ',') >= max_choices) {
+    fail calls.invalid("Filter or sort by up to {max_choices} things at once.")
+  }
+}
+
+data SearchWord { typed: Text, wording: Text }
+
 // A search for "b14" finds "B-14".
-fn mentions(row: Summary, word: Str) -> Bool {
-  text_search.contains("{row.address} {row.area} {row.person}", word)
-    or doors.wording_of(row.address).contains(doors.wording_of(word))
+fn mentions_all(row: Summary, words: [SearchWord]) -> Bool {
+  shown: Text = "{row.address} {row.area} {row.person}"
+  wording = doors.wording_of(row.address)
+  words.all(word => wording.contains(word.wording) or text_search.contains(shown, word.typed))
 }

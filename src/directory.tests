@@ -1,7 +1,8 @@
 import test_tabs { css }
 import server/scenarios { wait }
-import ./campaign { Campaign, fill_in, play_campaign }
-import ./areas
+import ./campaign { Campaign, add_household, fill_in, play_campaign }
+import ./areas { AreaName }
+import ./draws
 import ./households
 
 with scenarios
@@ -55,6 +56,27 @@ test "searching and sorting go by an address's words, and not by its door's key"
       tab.visit("/households?search={word}")
       expect tab.texts(css(".row-link")) == [address]
     }
+  })
+}
+
+test "a search can hold all that a row shows, and only a longer one is refused" {
+  play_campaign((Campaign { office, .. }) => {
+    (address, area, person) = ("क".repeat(120), "ख".repeat(60), "ग".repeat(40))
+    area_id = office.send(Server.areas.add(AreaName.of(area) else never))
+    _ = office.send(Server.draws.draw(add_household(office, area_id, address), [person]))
+    search = "{address} {area} {person}".pad_end(250)
+    expect office.send(Server.directory.list(Query { search })).total == 1
+    expect office.send(Server.directory.list(Query { search: "{search} " })) fails e
+      and e.message == "Keep a search to 250 characters."
+  })
+}
+
+test "a list can be filtered by a thousand areas, and no more" {
+  play_campaign((Campaign { office, .. }) => {
+    filter = (List.filled_by(999, i => "area:Ward {i}") + ["area:Okhla"]).join(",")
+    expect office.send(Server.directory.list(Query { filter })).total == 1
+    expect office.send(Server.directory.list(Query { filter: "{filter},area:Rohini" })) fails e
+      and e.kind is :invalid
   })
 }
 
