@@ -1,6 +1,14 @@
 # Notes
 
 ## Open questions
+- **Should a knock from earlier in the draw's own morning, afternoon or evening count as a visit since the draw?** Here it does, if it's logged after the draw, even days later. So a knock at 7 that's logged after a draw at 11 lets that person be given up on without being asked for. Counting only later parts of the day would stop that, and cost one more visit.
+- **Should the spreadsheet be safe to pass to volunteers?** Here it isn't. Its rows are in the order that households were added, with their numbers of adults and visits, so a team can tell whose answers are whose. Sorting the rows and grouping those numbers would hide most of that.
+- **Should a volunteer be able to take a teammate's name?** Here they can. The history, the table of work and the team picker then show two people alike. Names could be made unique, or be shown to coordinators with an email address.
+- **Can areas overlap?** Here a door that's added to two areas gets a draw in each, and a household that was put in the wrong area can't be moved.
+- **Should a volunteer be able to say that two addresses are different doors?** Here they can't, and a pasted list doesn't say which lines it took for repeats. So "B-21, St. No. 4" is left out if "B-21/4" is there. README.md has the other such limits.
+- **Should an interview on a later day than its draw count as a return visit?** Here it does only if a missed visit was logged. A volunteer who draws, books and comes back is counted as reaching that person at the first visit.
+- **Should a volunteer be able to go on with a household that's closed as unreachable?** Here they can only interview someone who was already drawn. To make a first draw, or record a no, a coordinator has to reopen it.
+- **Should there be a limit on households?** Here there's none, so one volunteer's script could fill the server, and they can only be removed one at a time.
 - **Should a knock after 9 at night count as a visit since a draw made that night?** Here it doesn't. It can only be logged as that evening, which the app can't tell from a visit made hours before the draw. So the person who was drawn gets one more visit.
 - **Should the letters that name a phase or a sector be kept from naming a block or pocket?** Here they can name one, since only an earlier "Block" or "Pocket" takes a name. So "Phase II, Pocket H, No. 14" is read as "Phase II, Pocket 14", and "Phase II, Pocket H, 14" can get a draw of its own. "Sector C" and "Sector 18A" do the same.
 
@@ -16,7 +24,7 @@ The draw
 Giving up
 - A household is closed as unreachable only after three missed visits on three different dates: one on a morning, one on an evening and one on a weekend. A Saturday morning counts as the morning or as the weekend, but not as both.
 - Missed visits from before the draw count toward those three, but nobody who was drawn is given up on without a missed visit since the draw. That's one that was logged after the draw, for a time that wasn't over when the draw was made.
-- A visit can't be logged for a time that hasn't begun, or in someone else's name.
+- A visit can't be logged for a time that hasn't begun, or under someone else's account.
 
 Who may see and do what
 - A **visitor** sees only the sign-in form. Nobody can join without an invitation, since the app knows when homes are empty.
@@ -31,18 +39,18 @@ Who may see and do what
 - Adding a door that's there opens its household, which keeps the spelling that came first. An address can be corrected to another spelling of its door, even after the draw.
 - Before any visit, it can be changed to another door. It then has a new link, and anything that a teammate sends from the old one is refused.
 - The morning is 6 to noon, the afternoon is noon to 5, and the evening is 5 to 9, by Delhi's clock. The weekend is Saturday and Sunday, and holidays don't count.
-- A household that says no is closed as *declined*, at any time, and is counted apart from *unreachable*.
+- A household that says no is closed as *declined*, at any time while it's open, and is counted apart from *unreachable*.
 - An interview asks the six questions in share/questions.stet.
 - An unfinished interview stays on the volunteer's phone, through a reload or a closed tab, but consent has to be ticked again. It's erased when it's saved or discarded, when they sign out, when they see that the household has declined or answered, or after six months.
 - The suggested time is a kind that hasn't been tried, of six: a morning, an afternoon or an evening, on a weekday or a weekend. Among those it prefers one that counts toward closing, then a new part of the day, then the soonest. It's within a week, and never on a date that already has a missed visit.
 - A volunteer can book the next visit, up to 30 days ahead, and that replaces the suggestion. A household has one booking, which anyone on the team can cancel. It lapses when its time is over, when a visit is logged for that time, or when the household is closed.
 - A missed visit can be logged up to 7 days late, but not for a date before the household was added. The history shows that it was logged late.
-- Two volunteers who log the same part of the same day are logging one visit, so the second is told that it's there.
+- Two volunteers who log the same part of the same day are logging one visit, so the second is told that it's there. The part of the day in which the draw is made can have one visit before it and one after.
 - While a household is open, a missed visit can be taken back by whoever logged it, or by a coordinator.
 - A search has up to 250 characters, and a list of households is filtered by up to 1,000 choices.
 - A list has 1 to 20 adults, whose nicknames differ.
-- Someone who turns up after being closed as unreachable can still be interviewed. A household that declined has to be reopened first.
+- Someone who was drawn, and turns up after being closed as unreachable, can still be interviewed. A household that declined has to be reopened first.
 - A closed household takes no draw and no visit. A reopened household keeps its draw and its visits.
-- Erasing a household's answers, as when they take back their consent, closes it as declined. If it's then reopened, the person who was drawn can answer afresh.
+- Erasing a household's answers, as when they take back their consent, closes it as declined. If it's then reopened, the person who was drawn can answer afresh. Erased answers can stay in the server's files for a day, and in any backup that was made before then.
 - An interview "took a return visit" if its household has any missed visit. Percentages aren't weighted.
 - The spreadsheet has no column for addresses or nicknames. It has each household's number of adults, for weighting.

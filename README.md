@@ -19,12 +19,12 @@ The proofs take Stet's libraries on trust, including its store, its random numbe
 
 ### For every mutation
 These also hold for a mutation that's added later, and are checked again as each change is saved (src/rules.stet). They're about changes, so they say nothing of rows that an earlier release saved.
-- A draw, with its list of adults, is never changed or removed. It has the time at which it was saved, and the name of whoever made it.
-- A household never turns into another door, so a request can't reach one that its sender didn't see. Once it has a draw or a visit, it's never removed. Telling when two addresses are the same door is only tested.
+- A draw, with its list of adults, is never changed or removed. It has the time at which it was saved, and the account of whoever made it.
+- A household never turns into another door, so a request can't reach one that its sender didn't see. While it has a draw or a visit, it can't be removed. Telling when two addresses are the same door is only tested.
 - Answers are saved only under the nickname that was drawn, never while the household is closed as declined, and are never edited. They come and go with the status of interviewed.
 - A household becomes unreachable only with missed visits on a morning, an evening and a weekend, on three different dates. If it has a draw, it also needs a visit that's marked as since the draw, for a time that wasn't over when the draw was made.
 - A visit gets that mark just when the draw is already there and the visit's time wasn't over by then. Within the morning, afternoon or evening of the draw itself, the app can only go by which was saved first.
-- A visit is never logged for a time that hasn't begun, or in someone else's name.
+- A visit is never logged for a time that hasn't begun, or under someone else's account. People choose the names that are shown, so two accounts can look alike.
 - Only whoever logged a visit, or a coordinator, takes it back. While a household is closed, its draw and visits don't change.
 - Only its area's team or a coordinator changes a household, and it's always saved under its own area.
 - Only a coordinator reopens a household, erases answers, changes areas and teams, or sets someone else's name.
@@ -49,6 +49,8 @@ All the rest, including bookings, invitations, every count and chart, the spread
 - A household is compared with a plain model of the rules, for each person's every action at every stage, and for generated steps (src/doorstep.tests).
 - Lists of every size from 1 to 20 are drawn from, and each place has to come up.
 - People act at once, replies are lost, and the server crashes during a draw.
+- An interview is interrupted by reloads, links, a closed tab and a change of language, and has to be saved as it was answered. Forms are left open while the clock and other people move on, and have to save what they showed.
+- Very long text in any field of a volunteer's requests has to get a prompt reply from the built server (test/largest_requests.mjs).
 - Generated doors are written in many ways, and each has to be one door, apart from its neighbours.
 - Another team, or a visitor, is sent the same replies whether or not a household has been added, drawn, missed or booked.
 - Generated requests try to cross between teams, and to break a rule. They can't read a code from a mail, so choosing a password is tested only by scenes.
@@ -58,12 +60,13 @@ No program can know that a volunteer listed everyone, really knocked, or spoke t
 ## Limits on telling doors apart
 The app has only an address's text to go by. Where that can't settle it, these rules do.
 - An address in other words, or in another order, is another door. So "floor 2" isn't "2nd floor".
+- "House" and "Flat" don't say which number is which, so "House 3, Flat 2" is "Flat 3, House 2". A number just before "floor" is taken for that floor's, so "Flat 1, Floor 2" is "FF-2".
 - A floor's Roman numeral, or a word such as "two", is read only if it begins a word and has no space or dot inside it. That keeps "Phase I, II floor" apart from "Phase II, I floor", but "B-14AII floor" isn't a second floor. It has to come straight before "floor", or else straight after it at the address's end. So the I is a letter in "Block I, floor 2", but a floor in "Block I, floor 2, Ram Nagar".
 - The H of "H.No." has to begin a word too, or follow "Block" or "Pocket", so that "Shaheen Bagh, No. 14" keeps its H. "B-14H, No. 3" is read as "B-14, H.No. 3", and "Block A.H., No. 14" as "Block A, H.No. 14". Its "No" has to end a word, or run into a block of up to two letters, as in "HNoRZ-14".
 - Straight after "Block" or "Pocket", that H is a name, unless a name comes just before the word. So "Block H, No. 14" is "Block H, 14", and "C Block, H.No. 14" is "C Block, 14".
 - A name that comes first is any word of one or two letters, with or without a number after it, apart from GF, FF, SF and "No". So "Pocket H, No. 14" loses its H after "Phase II", "Sector 18A" or "D.D.A.", while "H.No. 14" is read as "H-14" after "RZF Block", "5 Block" or "FF Block". Writing "House No.", or just the number, is safe in all of these.
 - An earlier block or pocket that has no name yet takes up to two letters. So "Block C, A Pocket, H.No. 7" is read as "Block C.A., Pocket H, No. 7".
-- Letters that could end the number before them are taken to. So "Gali 2, ND-14" is read as "Gali 2nd, 14", but "Gali 7, ND-14" keeps its block. TH can end any number.
+- Letters that could end the number before them are taken to. So "Gali 2, ND-14" is read as "Gali 2nd, 14", but "Gali 7, ND-14" keeps its block. "B-21, St. 4" is "B-21/4", so write "Street" in full. TH can end any number.
 - Since spaces don't count, "house", "flat", "no" and "number" are left out even inside a name. So "Guesthouse" is "Guest House", but "Manohar" is also "Mahar". A block called GF, FF or SF can't be told from that floor, nor one called NO from "No.".
 
 ## The code
