@@ -1,7 +1,11 @@
 import tasks
 import test_tabs { css }
+import extra/data_table { Query }
 import server/scenarios { TestClient, wait }
-import ./campaign { Campaign, draw, look, miss, play_campaign, try_enough, wait_until }
+import ./campaign {
+  Campaign, add_household, draw, look, miss, play_campaign, try_enough, wait_until,
+}
+import ./directory
 import ./visits
 
 with scenarios
@@ -73,6 +77,71 @@ test "an evening that was over before a draw at night isn't a visit since that d
     wait_until(7, "06:01")
     miss(asha, b14, 7, :morning)
     give_up(asha, b14)
+  })
+}
+
+fn stage_of(who: TestClient, address: Str) -> Text {
+  copy who.send(Server.directory.list(Query { search: address })).rows[0].stage.label
+}
+
+test "nobody is given up on at the visit that drew them, or later that day" with test_tabs {
+  play_campaign((Campaign { office, asha, b14, .. }) => {
+    wait_until(8, "11:00")
+    miss(asha, b14, 2, :evening)
+    miss(asha, b14, 6, :afternoon)
+    _ = draw(asha, b14)
+    miss(asha, b14, 8, :morning)
+    expect stage_of(asha, "B-14") == "Drawn"
+    tab = asha.open_tab("/households/{b14}")
+    expect tab.texts(css(".checklist li")) == [
+      "A morning Mon 8 Mar, morning",
+      "An evening Tue 2 Mar, evening",
+      "A weekend Sat 6 Mar, afternoon",
+      "A visit on a later date than the draw Still to do",
+    ]
+    expect tab.is_disabled("Close as unreachable")
+    tab.close()
+    refusal = "It needs a missed visit on a later date than the draw first."
+    for who in [asha, office] { expect give_up(who, b14) fails e and e.message == refusal }
+
+    wait_until(8, "18:00")
+    miss(asha, b14, 8, :evening)
+    expect give_up(asha, b14) fails e and e.message == refusal
+
+    wait_until(9, "09:00")
+    miss(asha, b14, 9, :morning)
+    expect stage_of(asha, "B-14") == "Can be closed"
+    asha.send(Server.visits.take_back(b14, look(asha, b14).misses.last()?.id else never))
+    expect stage_of(asha, "B-14") == "Drawn"
+  })
+}
+
+test "a later date than the draw begins at midnight in Delhi" {
+  play_campaign((Campaign { asha, okhla, .. }) => {
+    homes = ["A-1", "A-2", "A-3"].map(address => add_household(asha, okhla, address))
+    [undrawn, before_midnight, after_midnight] = homes else never
+    wait_until(6, "22:00")
+    for home in homes {
+      miss(asha, home, 2, :evening)
+      miss(asha, home, 3, :morning)
+      miss(asha, home, 6, :afternoon)
+    }
+
+    give_up(asha, undrawn)
+    _ = draw(asha, before_midnight)
+    wait_until(7, "00:30")
+    _ = draw(asha, after_midnight)
+
+    wait_until(7, "18:00")
+    expect stage_of(asha, "A-2") == "Drawn"
+    miss(asha, before_midnight, 7, :morning)
+    give_up(asha, before_midnight)
+    miss(asha, after_midnight, 7, :evening)
+    expect give_up(asha, after_midnight) fails e and e.message.contains("a later date")
+
+    wait_until(8, "09:00")
+    miss(asha, after_midnight, 8, :morning)
+    give_up(asha, after_midnight)
   })
 }
 
