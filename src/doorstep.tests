@@ -65,7 +65,9 @@ data Model {
   booked: Time? = none,
 }
 
-fn Model.today(self) -> Int { @hour / 24 + 1 }
+fn day_of(hour: Int) -> Int { hour / 24 + 1 }
+
+fn Model.today(self) -> Int { day_of(@hour) }
 
 fn Model.is_tried_enough(self) -> Bool {
   times = @visits.map(visit => visit.time)
@@ -73,7 +75,8 @@ fn Model.is_tried_enough(self) -> Bool {
     for evening in times.filter(it => it.part is :evening) {
       for weekend in times.filter(it => it.day % 7 is 6 | 0) {
         if Set.of([morning.day, evening.day, weekend.day]).size == 3 {
-          return @drawn_at is none or @visits.any(visit => visit.is_since_draw)
+          drawn_at = @drawn_at else return true
+          return times.any(time => time.day > day_of(drawn_at))
         }
       }
     }
@@ -215,7 +218,9 @@ type Stage =
   | tried
   | drawn
   | drawn_at_night
-  | asked_for
+  | drawn_after_midnight
+  | missed_that_day
+  | gone_back_for
   | unreachable
   | declined
   | interviewed
@@ -231,8 +236,12 @@ fn steps_to(stage: Stage) -> List<Step> {
     ]
     :drawn => steps_to(:tried) + [Step.act(:asha, :draw)]
     :drawn_at_night => steps_to(:tried) + [Step.wait(:hour), :wait(:few_hours), :act(:asha, :draw)]
-    :asked_for => steps_to(:drawn) + [Step.act(:asha, :miss(:today, :evening))]
-    :unreachable => steps_to(:asked_for) + [Step.act(:asha, :give_up)]
+    :drawn_after_midnight =>
+      steps_to(:tried) + [Step.wait(:night), :act(:asha, :draw), :wait(:night)]
+    :missed_that_day => steps_to(:drawn) + [Step.act(:asha, :miss(:today, :evening))]
+    :gone_back_for =>
+      steps_to(:missed_that_day) + [Step.wait(:day), :act(:asha, :miss(:today, :morning))]
+    :unreachable => steps_to(:gone_back_for) + [Step.act(:asha, :give_up)]
     :declined => steps_to(:drawn) + [Step.act(:asha, :decline)]
     :interviewed => steps_to(:drawn) + [Step.act(:asha, :interview)]
   }

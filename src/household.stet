@@ -84,10 +84,19 @@ pub fn Household.is_tried_enough(self) -> Bool {
   claim result
     == (closing.is_covered(@misses.map(miss => miss.slot))
       and if @draw is some(draw) {
-        any miss in @misses { miss.is_after_draw and draw.made.at < miss.slot.end() }
+        // The draw was made before the visit's date began in Delhi.
+        any miss in @misses { draw.made.at < miss.slot.date.start_of_day() - 5h - 30m }
       })
 
   closing.is_covered(@missed_slots()) and not @is_yet_to_be_asked_for()
+}
+
+// No knock from before the draw, or from the visit that made it, can pass for going back, however it
+// was logged.
+pub proof fn someone_always_goes_back(home: Household) {
+  claim if home.is_tried_enough() and home.draw is some(draw) {
+    any miss in home.misses { miss.slot.start() > draw.made.at + 6h }
+  }
 }
 
 pub fn Household.stage(self) -> Stage {
