@@ -1,7 +1,7 @@
 # Notes
 
 ## Open questions
-- **Should a knock from earlier in the draw's own morning, afternoon or evening count as a visit since the draw?** Here it does, if it's logged after the draw, even days later. So a knock at 7 that's logged after a draw at 11 lets that person be given up on without being asked for. Counting only later parts of the day would stop that, and cost one more visit.
+- **Should households that an earlier release closed be reopened, if nobody went back on a later date than their draw?** Here they stay unreachable until a coordinator reopens them, and nothing lists them. Each one's history has the dates.
 - **Should the spreadsheet be safe to pass to volunteers?** Here it isn't. Its rows are in the order that households were added, with their numbers of adults and visits, so a team can tell whose answers are whose. Sorting the rows and grouping those numbers would hide most of that.
 - **Should a volunteer be able to take a teammate's name?** Here they can. The history, the table of work and the team picker then show two people alike. Names could be made unique, or be shown to coordinators with an email address.
 - **Can areas overlap?** Here a door that's added to two areas gets a draw in each, and a household that was put in the wrong area can't be moved.
@@ -9,7 +9,6 @@
 - **Should an interview on a later day than its draw count as a return visit?** Here it does only if a missed visit was logged. A volunteer who draws, books and comes back is counted as reaching that person at the first visit.
 - **Should a volunteer be able to go on with a household that's closed as unreachable?** Here they can only interview someone who was already drawn. To make a first draw, or record a no, a coordinator has to reopen it.
 - **Should there be a limit on households?** Here there's none, so one volunteer's script could fill the server, and they can only be removed one at a time.
-- **Should a knock after 9 at night count as a visit since a draw made that night?** Here it doesn't. It can only be logged as that evening, which the app can't tell from a visit made hours before the draw. So the person who was drawn gets one more visit.
 - **Should the letters that name a phase or a sector be kept from naming a block or pocket?** Here they can name one, since only an earlier "Block" or "Pocket" takes a name. So "Phase II, Pocket H, No. 14" is read as "Phase II, Pocket 14", and "Phase II, Pocket H, 14" can get a draw of its own. "Sector C" and "Sector 18A" do the same.
 
 ## Rules that must always hold
@@ -23,7 +22,7 @@ The draw
 
 Giving up
 - A household is closed as unreachable only after three missed visits on three different dates: one on a morning, one on an evening and one on a weekend. A Saturday morning counts as the morning or as the weekend, but not as both.
-- Missed visits from before the draw count toward those three, but nobody who was drawn is given up on without a missed visit since the draw. That's one that was logged after the draw, for a time that wasn't over when the draw was made.
+- Nobody who was drawn is given up on until a visit on a later date than their draw, by Delhi's clock, has missed them. Visits from before the draw, or on its own date, can still be the morning, the evening or the weekend.
 - A visit can't be logged for a time that hasn't begun, or under someone else's account.
 
 Who may see and do what

@@ -22,8 +22,8 @@ These also hold for a mutation that's added later, and are checked again as each
 - A draw, with its list of adults, is never changed or removed. It has the time at which it was saved, and the account of whoever made it.
 - A household never turns into another door, so a request can't reach one that its sender didn't see. While it has a draw or a visit, it can't be removed. Telling when two addresses are the same door is only tested.
 - Answers are saved only under the nickname that was drawn, never while the household is closed as declined, and are never edited. They come and go with the status of interviewed.
-- A household becomes unreachable only with missed visits on a morning, an evening and a weekend, on three different dates. If it has a draw, it also needs a visit that's marked as since the draw, for a time that wasn't over when the draw was made.
-- A visit gets that mark just when the draw is already there and the visit's time wasn't over by then. Within the morning, afternoon or evening of the draw itself, the app can only go by which was saved first.
+- A household becomes unreachable only with missed visits on a morning, an evening and a weekend, on three different dates. If it has a draw, it also needs a missed visit on a later date than the draw, by Delhi's clock.
+- A visit is marked as since the draw, which places it in the history, just when the draw is already there and the visit's time wasn't over by then. Within the morning, afternoon or evening of the draw itself, the app can only go by which was saved first.
 - A visit is never logged for a time that hasn't begun, or under someone else's account. People choose the names that are shown, so two accounts can look alike.
 - Only whoever logged a visit, or a coordinator, takes it back. While a household is closed, its draw and visits don't change.
 - Only its area's team or a coordinator changes a household, and it's always saved under its own area.
@@ -33,7 +33,7 @@ These also hold for a mutation that's added later, and are checked again as each
 - The draw takes one random number below the size of the list, which has every nickname that was typed. The adult at that place is saved, and is the one whom the volunteer is told. No rule stops a mutation that's added later from making a first draw in some other way.
 - For its team or a coordinator, these are accepted just when they should be: saving a draw, logging a visit, taking one back, closing as unreachable, and saving an interview (src/acceptance.stet). That a valid list of adults is accepted is only tested, as are the other mutations.
 - An interview is saved with the answers that were sent.
-- Visits on just two dates, or only on weekdays, are never enough to close.
+- Visits on just two dates, or only on weekdays, are never enough to close. Nor, after a draw, are visits that had all begun within six hours of it or before it.
 - Each part of a day begins and ends at its hour in Delhi. Telling which date it is there is only tested.
 - A suggestion is never for a date that has a missed visit, or for a time that's over. It's untried whenever one of the times on offer is. Listing those times, and choosing among them, are only tested.
 - A saved household is opened only for its area's team or a coordinator. The compiler checks that queries have no other way to look inside a household, and only the coordinator's way to look inside answers.

@@ -39,7 +39,7 @@ pub data Doorstep {
   misses: List<Missed>,
   standing: Standing,
   status_changes: List<Changed>,
-  is_yet_to_be_asked_for: Bool,
+  needs_later_visit: Bool,
   is_tried_enough: Bool,
   next: NextVisit?,
   today: Date,
@@ -67,7 +67,7 @@ export query show(user: User, db: State, now: Now, id: Text) -> Doorstep {
       status: it.status,
       made: signature(db, it.made),
     }),
-    is_yet_to_be_asked_for: home.is_yet_to_be_asked_for(),
+    needs_later_visit: home.needs_later_visit(),
     is_tried_enough: home.is_tried_enough(),
     next: bookings.next_visit(db, user, home, now),
     today: slots.today(now),

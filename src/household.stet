@@ -72,12 +72,11 @@ pub fn Household.booking_at(self, now: Moment) -> Booking? {
   if booking.slot.is_over(now) { none } else { booking }
 }
 
-// Whoever is drawn has to be asked for at least once, however often the door was tried before that.
-pub fn Household.is_yet_to_be_asked_for(self) -> Bool {
+// Someone has to go back for whoever is drawn, however often the door was tried up to that date.
+pub fn Household.needs_later_visit(self) -> Bool {
   draw = @draw else return false
-
-  // An earlier release also marked an evening that was over before a draw at night.
-  not @misses.any(miss => miss.is_after_draw and not miss.slot.is_over(draw.made.at))
+  drawn_on = slots.today(draw.made.at)
+  not @misses.any(miss => miss.slot.date > drawn_on)
 }
 
 pub fn Household.is_tried_enough(self) -> Bool {
@@ -88,7 +87,7 @@ pub fn Household.is_tried_enough(self) -> Bool {
         any miss in @misses { draw.made.at < miss.slot.date.start_of_day() - 5h - 30m }
       })
 
-  closing.is_covered(@missed_slots()) and not @is_yet_to_be_asked_for()
+  closing.is_covered(@missed_slots()) and not @needs_later_visit()
 }
 
 // No knock from before the draw, or from the visit that made it, can pass for going back, however it

@@ -39,8 +39,8 @@ fn check_tried_enough(home: Household) {
     )
   }
 
-  if home.is_yet_to_be_asked_for() {
-    fail calls.invalid("The person who was drawn has to be asked for at least once.")
+  if home.needs_later_visit() {
+    fail calls.invalid("It needs a missed visit on a later date than the draw first.")
   }
 }
 

@@ -55,11 +55,16 @@ test "someone who is drawn after three missed visits still has to be asked for" 
   play_campaign((Campaign { asha, b14, .. }) => {
     try_enough(asha, b14)
     _ = draw(asha, b14)
-    expect give_up(asha, b14) fails e and e.message.contains("asked for at least once")
+    expect give_up(asha, b14) fails e and e.message.contains("a later date than the draw")
     tab = asha.open_tab("/households/{b14}")
-    expect tab.texts(css(".checklist li:not(.done)")) == ["One since the draw Still to do"]
+    expect tab.texts(css(".checklist li:not(.done)"))
+      == ["A visit on a later date than the draw Still to do"]
     expect tab.is_disabled("Close as unreachable")
+    tab.close()
     miss(asha, b14, 6, :afternoon)
+    expect give_up(asha, b14) fails e and e.message.contains("a later date than the draw")
+    wait_until(7, "15:00")
+    miss(asha, b14, 7, :afternoon)
     give_up(asha, b14)
   })
 }
@@ -71,11 +76,11 @@ test "an evening that was over before a draw at night isn't a visit since that d
     wait_until(day, clock)
     _ = draw(asha, b14)
     miss(asha, b14, 6, :evening)
-    expect give_up(asha, b14) fails e and e.message.contains("asked for at least once")
+    expect give_up(asha, b14) fails e and e.message.contains("a later date than the draw")
     expect look(asha, b14).misses.all(it => not it.is_after_draw)
 
-    wait_until(7, "06:01")
-    miss(asha, b14, 7, :morning)
+    wait_until(day + 1, "06:01")
+    miss(asha, b14, day + 1, :morning)
     give_up(asha, b14)
   })
 }

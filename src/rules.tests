@@ -188,14 +188,26 @@ test "a household is unreachable only if it was tried enough" {
   expect on_changing(who, two, closed(two, :unreachable)) == rule
   expect on_changing(who, closed(three, :unreachable), closed(two, :unreachable)) == rule
 
-  drawn_since = Household { ..three, draw: drawn(["Dadi"], 0).draw }
+  drawn_since = Household { ..three, draw: drawn(["Dadi"], 0, just_now("asha")).draw }
   expect on_changing(who, drawn_since, closed(drawn_since, :unreachable)) == rule
 
-  // These visits are marked as made since the draw, but the last was over at 17:00.
-  (clock, expected) = each(("16:59", allowed), ("17:00", rule))
+  // These visits are all marked as made since the draw, and the last was on the 6th.
+  (day, clock, expected) =
+    each((5, "23:59", allowed), (6, "00:00", rule), (6, "16:59", rule), (6, "17:00", rule))
   marked =
-    with_misses(drawn(["Dadi"], 0, Stamp { user_id: "asha", at: march_at(6, clock) }), visits)
+    with_misses(drawn(["Dadi"], 0, Stamp { user_id: "asha", at: march_at(day, clock) }), visits)
   expect on_changing(who, marked, closed(marked, :unreachable)) == expected
+}
+
+test "a household that an earlier release closed on the date of its draw can still be worked on" {
+  home = with_misses(drawn(["Dadi"], 0, just_now("asha")), [
+    (2, :evening), (6, :afternoon), (8, :morning),
+  ])
+  given_up = closed(home, :unreachable)
+  expect on_changing("asha", given_up, Household { ..given_up, directions: "Blue gate" }) == allowed
+  expect on_changing("meera", given_up, closed(home, :open)) == allowed
+  expect verdict(sample_state(given_up), "asha", db => force_interview(edit db, home, "Dadi"))
+    == allowed
 }
 
 // ## Answers
