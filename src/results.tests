@@ -1,6 +1,7 @@
 import test_tabs { css }
-import server/scenarios
-import ./campaign { Campaign, fill_in, miss, play_campaign }
+import server/scenarios { TestClient, wait }
+import ./bookings { promise }
+import ./campaign { Campaign, add_household, draw, fill_in, miss, play_campaign, wait_until }
 import ./interviews { interview }
 import ./outcomes { as_seen }
 
@@ -32,6 +33,59 @@ test "a missed visit from before the draw makes an interview one that took a ret
     miss(asha, b14, 1, :morning)
     interview(asha, b14)
     expect office.send(Server.results.show("")).people == Split { at_once: 0, on_return: 1 }
+  })
+}
+
+// Returns one column of the spreadsheet, whose first few have no commas in them.
+fn sheet_column(office: TestClient, heading: Str) -> List<Text> {
+  rows = office.get("/answers.csv").body
+    .replace(`"`, "")
+    .lines()
+    .map(line => line.split(',').list().map(cell => Text(cell)))
+  column = rows[0].find(Text(heading)) else panic("the spreadsheet has no such column")
+  rows[1..].map(row => copy row[column])
+}
+
+test "drawing, booking and coming back is a return visit, with no missed one" with test_tabs {
+  play_campaign((Campaign { office, asha, b14, .. }) => {
+    _ = draw(asha, b14)
+    promise(asha, b14, 3, :evening)
+    wait_until(3, "18:00")
+    interview(asha, b14)
+
+    tab = office.open_tab("/answers")
+    expect tab.is_visible("1 interview, of which 1 took a return visit.")
+    tab.click("What going back changed")
+    expect tab.texts(css(".key")) == ["Reached at the first visit (0)", "Reached by going back (1)"]
+    expect tab.texts(css(".source .at-once"))[0] == "0% (0)"
+    expect tab.texts(css(".source .on-return"))[0] == "100% (1)"
+    expect sheet_column(office, "Missed visits") == ["0"]
+    expect sheet_column(office, "Return visit") == ["Yes"]
+  })
+}
+
+test "an interview an hour after its draw took a return visit, as did one that's given afresh" {
+  play_campaign((Campaign { office, asha, okhla, .. }) => {
+    homes = ["A-1", "A-2", "A-3"].map(address => add_household(asha, okhla, address))
+    [a1, a2, a3] = homes else never
+    wait_until(2, "11:50")
+    miss(asha, a3, 1, :evening)
+    for home in homes { _ = draw(asha, home) }
+    wait(5m)
+    interview(asha, a3)
+    wait(54m)
+    interview(asha, a1)
+    wait(1m)
+    interview(asha, a2)
+    expect office.send(Server.results.show("")).people == Split { at_once: 1, on_return: 2 }
+    expect sheet_column(office, "Return visit") == ["No", "Yes", "Yes"]
+
+    wait_until(3, "10:00")
+    office.send(Server.interviews.erase(as_seen(office, a1)))
+    office.send(Server.outcomes.reopen(as_seen(office, a1)))
+    interview(asha, a1)
+    expect office.send(Server.results.show("")).people == Split { at_once: 0, on_return: 3 }
+    expect sheet_column(office, "Return visit") == ["Yes", "Yes", "Yes"]
   })
 }
 
