@@ -2,13 +2,14 @@
 // in NOTES.md. The model calls none of the server's code, and counts time in whole hours from the
 // start of Monday 1 March in Delhi.
 import calls
-import server/scenarios { Reply, TestClient, kill, start }
+import server/scenarios { Reply, TestClient, kill, start, wait }
 import ../share/slots { Part, march }
 import ./campaign { Campaign, family, look, play_campaign, wait_until }
 import ./draws
 import ./interviews { saying }
 import ./outcomes
 import ./people { invited }
+import ./results { Split }
 
 type Person = asha | ravi | coordinator | stranger
 
@@ -61,6 +62,7 @@ data Model {
   hour: Int,
   status: Status = :open,
   drawn_at: Int? = none,
+  answered_at: Int? = none,
   visits: List<Visit> = [],
   booked: Time? = none,
 }
@@ -83,6 +85,12 @@ fn Model.is_tried_enough(self) -> Bool {
   }
 
   false
+}
+
+// Returns none if there are no answers.
+fn Model.took_return_visit(self) -> Bool? {
+  hours_waited = (try @answered_at) - (try @drawn_at)
+  not @visits.is_empty() or hours_waited >= 1
 }
 
 fn Model.pass(edit self, hours: Int) {
@@ -112,8 +120,9 @@ fn Model.apply(edit self, who: Person, action: Action) -> Bool {
     :decline if is_open => @status = :declined
     :reopen if is_coordinator and @status is :declined | :unreachable => @status = :open
     :interview if @drawn_at is not none and @status is :open | :unreachable =>
-      @status = :interviewed
-    :erase if is_coordinator and @status is :interviewed => @status = :declined
+      (@status, @answered_at) = (:interviewed, @hour)
+    :erase if is_coordinator and @status is :interviewed =>
+      (@status, @answered_at) = (:declined, none)
     else => return false
   }
 
@@ -172,6 +181,12 @@ fn expect_same(home: Doorstep, model: Model) {
   expect booked == model.booked.map(time => march(time.day, time.part))
 }
 
+fn expect_same_counts(office: TestClient, model: Model) {
+  went_back = model.took_return_visit()
+  expect office.send(Server.results.show("")).people
+    == Split { at_once: Int(went_back == false), on_return: Int(went_back == true) }
+}
+
 // The steps begin at 5 in the evening on Monday 8 March, a week after the household was added.
 fn play_beside_model(steps: [Step]) {
   play_campaign((Campaign { office, asha, ravi, b14, .. }) => {
@@ -184,7 +199,7 @@ fn play_beside_model(steps: [Step]) {
           expect_same_reply(clients[Int(who)], look(office, b14), edit model, who, action)
         :wait(pause) => {
           model.pass(pause.hours)
-          wait_until(model.today(), "{(model.hour % 24).zero_pad(2)}:05")
+          wait(1h * pause.hours, jumps: 10)
         }
         :restart => {
           kill()
@@ -195,6 +210,7 @@ fn play_beside_model(steps: [Step]) {
       expect_same(look(office, b14), model)
       expect (office.send(Server.interviews.response(b14)) is not none)
         == (model.status is :interviewed)
+      expect_same_counts(office, model)
     }
   })
 }
@@ -224,6 +240,9 @@ type Stage =
   | unreachable
   | declined
   | interviewed
+  | just_drawn
+  | drawn_an_hour_ago
+  | erased
 
 fn steps_to(stage: Stage) -> List<Step> {
   match stage {
@@ -244,6 +263,15 @@ fn steps_to(stage: Stage) -> List<Step> {
     :unreachable => steps_to(:gone_back_for) + [Step.act(:asha, :give_up)]
     :declined => steps_to(:drawn) + [Step.act(:asha, :decline)]
     :interviewed => steps_to(:drawn) + [Step.act(:asha, :interview)]
+    :just_drawn => [:act(:asha, :draw)]
+    :drawn_an_hour_ago => [:act(:asha, :draw), :wait(:hour)]
+    :erased => [
+      :act(:asha, :draw),
+      :act(:asha, :interview),
+      :wait(:day),
+      :act(:coordinator, :erase),
+      :act(:coordinator, :reopen),
+    ]
   }
 }
 
