@@ -6,7 +6,6 @@
 - **Should a volunteer be able to take a teammate's name?** Here they can. The history, the table of work and the team picker then show two people alike. Names could be made unique, or be shown to coordinators with an email address.
 - **Can areas overlap?** Here a door that's added to two areas gets a draw in each, and a household that was put in the wrong area can't be moved.
 - **Should a volunteer be able to say that two addresses are different doors?** Here they can't, and a pasted list doesn't say which lines it took for repeats. So "B-21, St. No. 4" is left out if "B-21/4" is there. README.md has the other such limits.
-- **Should an interview on a later day than its draw count as a return visit?** Here it does only if a missed visit was logged. A volunteer who draws, books and comes back is counted as reaching that person at the first visit.
 - **Should a volunteer be able to go on with a household that's closed as unreachable?** Here they can only interview someone who was already drawn. To make a first draw, or record a no, a coordinator has to reopen it.
 - **Should there be a limit on households?** Here there's none, so one volunteer's script could fill the server, and they can only be removed one at a time.
 - **Should the letters that name a phase or a sector be kept from naming a block or pocket?** Here they can name one, since only an earlier "Block" or "Pocket" takes a name. So "Phase II, Pocket H, No. 14" is read as "Phase II, Pocket 14", and "Phase II, Pocket H, 14" can get a draw of its own. "Sector C" and "Sector 18A" do the same.
@@ -51,5 +50,5 @@ Who may see and do what
 - Someone who was drawn, and turns up after being closed as unreachable, can still be interviewed. A household that declined has to be reopened first.
 - A closed household takes no draw and no visit. A reopened household keeps its draw and its visits.
 - Erasing a household's answers, as when they take back their consent, closes it as declined. If it's then reopened, the person who was drawn can answer afresh. Erased answers can stay in the server's files for a day, and in any backup that was made before then.
-- An interview "took a return visit" if its household has any missed visit. Percentages aren't weighted.
-- The spreadsheet has no column for addresses or nicknames. It has each household's number of adults, for weighting.
+- An interview "took a return visit" if its household has any missed visit, or if it was saved an hour or more after the draw. Answers that are given afresh after an erasure go by when the new ones were saved. Percentages aren't weighted.
+- The spreadsheet has no column for addresses or nicknames. It has each household's number of adults, for weighting, and says whether its interview took a return visit.

@@ -32,7 +32,7 @@ These also hold for a mutation that's added later, and are checked again as each
 ### Of the functions that decide
 - The draw takes one random number below the size of the list, which has every nickname that was typed. The adult at that place is saved, and is the one whom the volunteer is told. No rule stops a mutation that's added later from making a first draw in some other way.
 - For its team or a coordinator, these are accepted just when they should be: saving a draw, logging a visit, taking one back, closing as unreachable, and saving an interview (src/acceptance.stet). That a valid list of adults is accepted is only tested, as are the other mutations.
-- An interview is saved with the answers that were sent.
+- An interview is saved with the answers that were sent. As it's saved, it counts as a return visit just when its household has a missed visit, or the draw was an hour or more before. Adding those up for the charts and the spreadsheet is only tested.
 - Visits on just two dates, or only on weekdays, are never enough to close. Nor, after a draw, are visits that had all begun within six hours of it or before it.
 - Each part of a day begins and ends at its hour in Delhi. Telling which date it is there is only tested.
 - A suggestion is never for a date that has a missed visit, or for a time that's over. It's untried whenever one of the times on offer is. Listing those times, and choosing among them, are only tested.
@@ -55,7 +55,7 @@ All the rest, including bookings, invitations, every count and chart, the spread
 - Another team, or a visitor, is sent the same replies whether or not a household has been added, drawn, missed or booked.
 - Generated requests try to cross between teams, and to break a rule. They can't read a code from a mail, so choosing a password is tested only by scenes.
 
-No program can know that a volunteer listed everyone, really knocked, or spoke to the right person. The coordinator sees each volunteer's adults per list and refusals, and which visits were logged late. Saving needs a connection.
+No program can know that a volunteer listed everyone, really knocked, or spoke to the right person. The coordinator sees each volunteer's adults per list and refusals, and which visits were logged late. Saving needs a connection, so an interview that waits an hour for a signal counts as a return visit.
 
 ## Limits on telling doors apart
 The app has only an address's text to go by. Where that can't settle it, these rules do.

@@ -93,7 +93,17 @@ pub fn save_interview(
     and db.interviews.row(id) is none
 
   sent = Interview { respondent, answers: response.answers, comment: response.comment }
+
+  // This goes by the time of this saving, even if earlier answers were erased.
+  spec is_return = db.saved_household(id) is some(was)
+    and (was.misses.size > 0 or (was.draw is some(draw) and tx.now - draw.made.at >= 60m))
+
   is_saved =
     is_accepted(() => interviews.save(user, edit db, edit tx, id, respondent, has_agreed, response))
-  proof_only(is_saved == is_valid and if is_saved { db.saved_interview(id) == sent })
+  proof_only(
+    is_saved == is_valid
+      and if is_saved {
+        db.saved_interview(id) == sent and db.saved_household(id)?.took_return_visit() == is_return
+      }
+  )
 }

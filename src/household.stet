@@ -90,12 +90,18 @@ pub fn Household.is_tried_enough(self) -> Bool {
   closing.is_covered(@missed_slots()) and not @needs_later_visit()
 }
 
-// No knock from before the draw, or from the visit that made it, can pass for going back, however it
-// was logged.
+// No knock from before the draw, or from the visit that made it, can pass for going back, however
+// it was logged.
 pub proof fn someone_always_goes_back(home: Household) {
   claim if home.is_tried_enough() and home.draw is some(draw) {
     any miss in home.misses { miss.slot.start() > draw.made.at + 6h }
   }
+}
+
+// This is for an interviewed household, whose latest status was saved along with its answers.
+pub fn Household.took_return_visit(self) -> Bool {
+  if not @misses.is_empty() { return true }
+  @draw is some(draw) and @status_changes is [.., saved] and saved.made.at - draw.made.at >= 1h
 }
 
 pub fn Household.stage(self) -> Stage {

@@ -44,7 +44,7 @@ fn split(answered: [Answered], is_counted: fn(Interview) -> Bool) -> Split {
   var counts = Split { at_once: 0, on_return: 0 }
   for it in answered {
     if not is_counted(it.interview) { continue }
-    if it.listed.home.misses.is_empty() { counts.at_once += 1 } else { counts.on_return += 1 }
+    if it.listed.home.took_return_visit() { counts.on_return += 1 } else { counts.at_once += 1 }
   }
 
   counts

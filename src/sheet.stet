@@ -18,7 +18,7 @@ pub fn download(staff: Staff, request: Request) -> http.Response {
 }
 
 fn headings() -> List<Text> {
-  var row: List<Text> = ["Area", "Adults", "Missed visits"]
+  var row: List<Text> = ["Area", "Adults", "Missed visits", "Return visit"]
   for question in Question.all { row.push(question.english) }
   row.push("Comment")
   row
@@ -28,6 +28,7 @@ fn row_for(answered: Answered) -> List<Text> {
   Answered { listed, interview } = answered
   draw = listed.home.draw else panic("an interview comes after a draw")
   var row: List<Text> = [listed.area_name, "{draw.adults.size}", "{listed.home.misses.size}"]
+  row.push(if listed.home.took_return_visit() { "Yes" } else { "No" })
   for answer in interview.answers { row.push(answer.choice.english) }
   row.push(interview.comment)
   row

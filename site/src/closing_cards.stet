@@ -32,7 +32,9 @@ pub view ClosingCard(home: Doorstep) {
       for tick in closing.checklist(home.misses.map(miss => miss.slot)) {
         <Check label={tick.need.label} done={tick.visit?.text()}/>
       }
-      if home.needs_later_visit { <Check label="A visit on a later date than the draw" done={none}/> }
+      if home.needs_later_visit {
+        <Check label="A visit on a later date than the draw" done={none}/>
+      }
     </ul>
     <div class="actions">
       <button disabled={not home.is_tried_enough} on.click={await close_unreachable()}>
