@@ -5,7 +5,6 @@
 - **Should the spreadsheet be safe to pass to volunteers?** Here it isn't. Its rows are in the order that households were added, with their numbers of adults and visits, so a team can tell whose answers are whose. Sorting the rows and grouping those numbers would hide most of that.
 - **Should a volunteer be able to take a teammate's name?** Here they can. The history, the table of work and the team picker then show two people alike. Names could be made unique, or be shown to coordinators with an email address.
 - **Can areas overlap?** Here a door that's added to two areas gets a draw in each, and a household that was put in the wrong area can't be moved.
-- **Should a volunteer be able to say that two addresses are different doors?** Here they can't, and a pasted list doesn't say which lines it took for repeats. So "B-21, St. No. 4" is left out if "B-21/4" is there. README.md has the other such limits.
 - **Should a volunteer be able to go on with a household that's closed as unreachable?** Here they can only interview someone who was already drawn. To make a first draw, or record a no, a coordinator has to reopen it.
 - **Should there be a limit on households?** Here there's none, so one volunteer's script could fill the server, and they can only be removed one at a time.
 - **Should the letters that name a phase or a sector be kept from naming a block or pocket?** Here they can name one, since only an earlier "Block" or "Pocket" takes a name. So "Phase II, Pocket H, No. 14" is read as "Phase II, Pocket 14", and "Phase II, Pocket H, 14" can get a draw of its own. "Sector C" and "Sector 18A" do the same.
@@ -17,6 +16,7 @@ The draw
 - Nobody can be substituted. Neither the list nor the draw can be changed, even by a coordinator, and answers are only saved for the person who was drawn.
 - A door is in its area once, and gets one draw, in whichever of the ways below its address is written. Once it has a draw or a visit it can't be removed or changed to another door, so it can't be added again for a second draw.
 - A different house number, block or floor is a different household.
+- Every line of an accepted paste that isn't blank either becomes a household or is reported.
 - A household gives one set of answers, and nobody can edit them.
 
 Giving up
@@ -36,6 +36,7 @@ Who may see and do what
 - The first to the tenth floor may be written in digits, words or Roman numerals. GF, FF and SF are the ground, first and second floors. A letter such as I or V that doesn't name a floor is only a letter.
 - Adding a door that's there opens its household, which keeps the spelling that came first. An address can be corrected to another spelling of its door, even after the draw.
 - Before any visit, it can be changed to another door. It then has a new link, and anything that a teammate sends from the old one is refused.
+- A paste's report says how many households were added. It gives each line that was left out, in order, with its number, its text and the address that it was taken for. Blank lines have numbers too, and a repeat of an earlier line is reported like any other. It stays, even through a reload, until it's closed, or its tab is, or they sign out.
 - The morning is 6 to noon, the afternoon is noon to 5, and the evening is 5 to 9, by Delhi's clock. The weekend is Saturday and Sunday, and holidays don't count.
 - A household that says no is closed as *declined*, at any time while it's open, and is counted apart from *unreachable*.
 - An interview asks the six questions in share/questions.stet.

@@ -51,6 +51,7 @@ All the rest, including bookings, invitations, every count and chart, the spread
 - People act at once, replies are lost, and the server crashes during a draw.
 - An interview is interrupted by reloads, links, a closed tab and a change of language, and has to be saved as it was answered. Forms are left open while the clock and other people move on, and have to save what they showed.
 - Very long text in any field of a volunteer's requests has to get a prompt reply from the built server (test/largest_requests.mjs).
+- Generated lists are pasted, and each line that isn't blank has to become a household or be reported (src/pasted_lists.tests). The report has to outlast a reload and a lost reply, and 500 lines have to be readable on a phone.
 - Generated doors are written in many ways, and each has to be one door, apart from its neighbours.
 - Another team, or a visitor, is sent the same replies whether or not a household has been added, drawn, missed or booked.
 - Generated requests try to cross between teams, and to break a rule. They can't read a code from a mail, so choosing a password is tested only by scenes.
@@ -58,7 +59,7 @@ All the rest, including bookings, invitations, every count and chart, the spread
 No program can know that a volunteer listed everyone, really knocked, or spoke to the right person. The coordinator sees each volunteer's adults per list and refusals, and which visits were logged late. Saving needs a connection, so an interview that waits an hour for a signal counts as a return visit.
 
 ## Limits on telling doors apart
-The app has only an address's text to go by. Where that can't settle it, these rules do.
+The app has only an address's text to go by. Where that can't settle it, these rules do, and nobody can overrule a match. A line that a paste left out can only be reworded.
 - An address in other words, or in another order, is another door. So "floor 2" isn't "2nd floor".
 - "House" and "Flat" don't say which number is which, so "House 3, Flat 2" is "Flat 3, House 2". A number just before "floor" is taken for that floor's, so "Flat 1, Floor 2" is "FF-2".
 - A floor's Roman numeral, or a word such as "two", is read only if it begins a word and has no space or dot inside it. That keeps "Phase I, II floor" apart from "Phase II, I floor", but "B-14AII floor" isn't a second floor. It has to come straight before "floor", or else straight after it at the address's end. So the I is a letter in "Block I, floor 2", but a floor in "Block I, floor 2, Ram Nagar".
@@ -74,7 +75,7 @@ The app has only an address's text to go by. Where that can't settle it, these r
 - share/ has what the page needs too: Delhi's clock, the closing rule and the questions.
 - site/ is the page. It uses Stet's look, data_table, dialog, toasts, tabs, menus, combobox and icons.
 
-Two of Stet's parts were left where they might have fitted. The adults are plain numbered fields and not a MultiSelect, which holds a set of choices, since a second "Bhabhi" has to be pointed out and given her own nickname. The grid of six times is a small diagram and not a data_table, since it has nothing to sort or filter.
+Stet's parts were left in three places where they might have fitted. The adults are plain numbered fields and not a MultiSelect, which holds a set of choices, since a second "Bhabhi" has to be pointed out and given her own nickname. The grid of six times is a small diagram and not a data_table, since it has nothing to sort or filter. A paste's report is a plain list, since it's read in one order, and a data_table would draw only some of its lines for a phone's Find to search.
 
 ## Putting it online
 Stet's pages are experimental, and `stet doc KNOWN.pages` lists their known bugs.

@@ -1,5 +1,6 @@
 // Adding the doors to knock on, and correcting them.
 import calls { Seen }
+import json { Json }
 import unicode
 import server/backend { Tx, User }
 import server/private_rows { Private }
@@ -28,34 +29,49 @@ export mutation add(user: User, edit db: State, edit tx: Tx, area_id: Text, plac
 pub type AddressList = Text
   where not it.is_blank() and it.lines().size <= 500, "Enter from 1 to 500 addresses."
 
-// Adds a household for each line that isn't blank.
+// A line whose door was already there, under the address `taken_for`. Blank lines have numbers too.
+pub data LeftOut { key number: Int, text: Text, taken_for: Text }
+
+pub data Pasted { added_count: Int = 0, left_out: List<LeftOut> = [] }
+
+pub LeftOut is Json
+pub Pasted is Json
+
+// Each line that isn't blank either becomes a household or is reported.
 export mutation add_many(
   user: User,
   edit db: State,
   edit tx: Tx,
   area_id: Text,
   addresses: AddressList,
-) -> List<Added> {
+) -> Pasted {
   _ = access.area(db, user, area_id)
-  var added = List<Added>()
-  for address in read_addresses(addresses) {
+  var pasted = Pasted {}
+  for (number, address) in read_addresses(addresses) {
     invariant db.only_adds_households(old db, area_id)
 
-    added.push(add_once(edit db, edit tx, area_id, Place { address }))
+    added = add_once(edit db, edit tx, area_id, Place { address })
+    if added.is_new {
+      pasted.added_count += 1
+    } else {
+      taken_for = access.household(db, user, added.id).address
+      pasted.left_out.push(LeftOut { number, text: address, taken_for })
+    }
   }
 
-  added
+  pasted
 }
 
-fn read_addresses(text: Str) -> List<Address> {
-  var addresses = List<Address>()
+// Returns each address with the number of its line.
+fn read_addresses(text: Str) -> List<(Int, Address)> {
+  var addresses = List<(Int, Address)>()
   for i, line in text.lines() {
     if line.is_blank() { continue }
     address = usable_address(line) else fail calls.invalid(
       "Line {i + 1} isn't an address of up to 120 characters.",
       field: "addresses",
     )
-    addresses.push(address)
+    addresses.push((i + 1, address))
   }
 
   addresses

@@ -35,8 +35,20 @@ test "a pasted list adds each door once, or nothing if a line is wrong" {
   play_campaign((Campaign { office, okhla, .. }) => {
     expect office.send(Server.households.add_many(okhla, "C-1\n\n---")) fails e
       and e.message == "Line 3 isn't an address of up to 120 characters."
-    added = office.send(Server.households.add_many(okhla, "C-1\r\n\nb14\nC-2\nc 1"))
-    expect added.map(it => it.is_new) == [true, false, true, false]
+    pasted = office.send(Server.households.add_many(okhla, "C-1\r\n\nb14\nC-2\nc 1"))
+    expect pasted.added_count == 2
+    expect pasted.left_out == [
+      LeftOut { number: 3, text: "b14", taken_for: "B-14" },
+      LeftOut { number: 5, text: "c 1", taken_for: "C-1" },
+    ]
+  })
+}
+
+test "of two volunteers who paste one list together, one adds it and the other is told each line" {
+  play_campaign((Campaign { asha, ravi, okhla, .. }) => {
+    (pair, pasting) = ([asha, ravi], Server.households.add_many(okhla, "C-1\nC-2"))
+    reports = tasks.map_index(2, i => pair[i].send(pasting))
+    expect reports.map(it => (it.added_count, it.left_out.size)).sorted() == [(0, 2), (2, 0)]
   })
 }
 

@@ -4,13 +4,14 @@ import extra/data_table { Query }
 import server/scenarios { wait }
 import ./campaign { Campaign, add_household, play_campaign }
 import ./directory
+import ./areas
 
 with scenarios, test_tabs
 
 fn paste(tab: BrowserTab, lines: Str) {
   tab.click("Add household")
   tab.click("Paste a list")
-  tab.type("Addresses, one to a line", lines)
+  tab.paste("Addresses, one to a line", lines)
   tab.click("Add them all")
 }
 
@@ -30,6 +31,102 @@ test "each line that's left out is named, with the address that it was taken for
     expect lines_left_out(tab).is_empty()
     tab.visit("/households")
     expect tab.texts(css(".row-link")) == ["B-14", "B-21/4", "C-1", "C-2"]
+  })
+}
+
+test "500 lines are all added, and then all reported, on a phone" {
+  set_time_limit(2m)
+  play_campaign((Campaign { asha, .. }) => {
+    addresses = List.filled_by(500, i => "C-{i + 1}, {"Krishnapuri".repeat(10)}")
+    tab = asha.open_tab("/households")
+    tab.resize(360, 640)
+    paste(tab, addresses.join("\n") + "\n")
+    expect tab.texts(css(".paste-report hgroup")) == ["Added 500 households No line was left out."]
+    tab.click("Close")
+
+    paste(tab, addresses.join("\n"))
+    expect tab.is_visible("Added 0 households")
+    expect lines_left_out(tab)
+      == List.filled_by(500, i => "Line {i + 1} “{addresses[i]}” was taken for “{addresses[i]}”")
+    for part in ["ol", "li:last-child div", "li:last-child div small"] {
+      expect not tab.overflows_horizontally(css(".paste-report {part}"))
+    }
+
+    tab.scroll_by(css(".paste-report ol"), 0.0, 1_000_000.0)
+    (last, close) =
+      (tab.bounding_box(css(".paste-report li:last-child")), tab.bounding_box("Close"))
+    expect 0.0 <= last.y and last.y + last.height <= close.y and close.y + close.height <= 640.0
+    tab.click("Close")
+    expect tab.count(css("dialog")) == 0
+  })
+}
+
+test "a report stays through a reload, or the loss of its area, until it's closed" {
+  play_campaign((Campaign { office, ravi, ravi_id, okhla, .. }) => {
+    tab = ravi.open_tab("/households")
+    paste(tab, "b14")
+    office.send(Server.areas.set_member(okhla, ravi_id, false))
+    wait(1m)
+    tab.reload()
+    expect lines_left_out(tab) == ["Line 1 “b14” was taken for “B-14”"]
+    tab.click("Close")
+    tab.reload()
+    expect tab.count(css("dialog")) == 0
+  })
+}
+
+test "a paste whose reply is lost is reported as it first went" {
+  play_campaign((Campaign { asha, .. }) => {
+    tab = asha.open_tab("/households")
+    tab.set_network(:lost_reply(1), only: "add_many")
+    paste(tab, "C-1\nb14")
+    wait(1m)
+    expect tab.is_visible("Added 1 household")
+    expect lines_left_out(tab) == ["Line 2 “b14” was taken for “B-14”"]
+  })
+}
+
+test "even the longest report is sent again in full" {
+  set_time_limit(2m)
+  play_campaign((Campaign { asha, .. }) => {
+    lines = List.filled_by(500, i => "{i.zero_pad(3)}{"𑀓".repeat(117)}").join("\n")
+    tab = asha.open_tab("/households")
+    paste(tab, lines)
+    tab.click("Close")
+    tab.set_network(:lost_reply(1), only: "add_many")
+    paste(tab, lines)
+    wait(1m)
+    expect lines_left_out(tab).size == 500
+  })
+}
+
+test "a phone whose storage is full still shows the report, and closes it" {
+  play_campaign((Campaign { asha, .. }) => {
+    tab = asha.open_tab("/households")
+    tab.set_storage_full(true)
+    paste(tab, "b14")
+    wait(1m)
+    expect lines_left_out(tab) == ["Line 1 “b14” was taken for “B-14”"]
+    tab.click("Close")
+    expect tab.count(css("dialog")) == 0
+  })
+}
+
+test "two pastes whose replies come after their forms have gone are both reported" {
+  play_campaign((Campaign { asha, .. }) => {
+    tab = asha.open_tab("/households")
+    tab.set_network(:offline)
+    paste(tab, "b14")
+    wait(1s)
+    tab.click("One door")
+    tab.click("Paste a list")
+    tab.type("Addresses, one to a line", "C-1\nc1")
+    tab.click("Add them all")
+    tab.set_network(:ok)
+    wait(1m)
+    expect lines_left_out(tab) == ["Line 1 “b14” was taken for “B-14”"]
+    tab.click("Close")
+    expect lines_left_out(tab) == ["Line 2 “c1” was taken for “C-1”"]
   })
 }
 

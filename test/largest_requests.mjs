@@ -53,9 +53,10 @@ cookie = signedIn.headers.getSetCookie().map((line) => line.split(";")[0]).join(
 
 const area_id = await call("areas/add", { name: "Okhla" });
 const addresses = Array.from({ length: 500 }, (_, i) => `B-${i}, Gali 3, 2nd floor`).join("\n");
-const [{ id }] = await call("households/add_many", { area_id, addresses });
+await call("households/add_many", { area_id, addresses });
 
 const place = { address: "B-0, Gali 3, 2nd floor", directions: "" };
+const { id } = await call("households/add", { area_id, place });
 const slot = { date: "2027-03-01", part: "morning" };
 const answers = ["source", "burning", "outdoors", "symptoms", "fuel", "priority"].map(
   (question) => ({ question, choice: "unsaid" }),

@@ -5,8 +5,9 @@ import widgets/dialog
 import widgets/tabs
 import widgets/toasts
 import ../../src/areas { Area }
-import ../../src/households { Added }
+import ../../src/households
 import ./layout { Field }
+import ./paste_report
 
 table Way | label: Str {
   one     | "One door"
@@ -99,8 +100,8 @@ view OneDoorForm(area_id: Text, on.close) {
 view ListForm(area_id: Text, on.close) {
   <form
     on.submit={
-      added = await Server.households.add_many(area_id, form)
-      toasts.show(report(added), kind: :success)
+      pasted = await Server.households.add_many(area_id, form)
+      paste_report.show(pasted)
       on.close()
     }
   >
@@ -112,14 +113,4 @@ view ListForm(area_id: Text, on.close) {
       <button class="primary">"Add them all"</button>
     </footer>
   </form>
-}
-
-fn report(added: [Added]) -> Text {
-  new_count = added.count(it => it.is_new)
-  done: Text = "Added {new_count.with_noun("household", "households")}."
-  if new_count == added.size {
-    done
-  } else {
-    "{done} The list already had the other {added.size - new_count}."
-  }
 }

@@ -5,6 +5,7 @@ import router
 import widgets/dialog
 import widgets/toasts
 import ../../src/account
+import ./paste_report { PasteReport }
 import ./sign_in { SignInAgain }
 
 // Goes around every screen.
@@ -51,6 +52,7 @@ pub view Shell(children: view()) in Layout {
     </header>
     <main class="flow">children()</main>
   </div>
+  <PasteReport/>
   <dialog.ConfirmDialog/>
   <toasts.ToastList/>
 }
