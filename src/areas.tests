@@ -1,7 +1,7 @@
 import test_tabs { css, role }
 import server/scenarios
 import ./account { coordinator }
-import ./campaign { Campaign, play_campaign }
+import ./campaign { Campaign, add_household, miss, play_campaign }
 import ./main { play }
 import ./people { invited }
 
@@ -49,6 +49,48 @@ test "a volunteer has an area only while they're on its team" with test_tabs {
     expect asha.send(Server.areas.mine()).map(area => area.name) == ["Okhla"]
     tab.click(css(".chip-remove"))
     expect asha.send(Server.areas.mine()).is_empty()
+  })
+}
+
+test "a coordinator can tell namesakes apart, and a volunteer isn't sent their addresses"
+    with test_tabs {
+  play(() => {
+    (office, (asha, asha_id)) = (coordinator(), invited("Asha"))
+    ((ravi, _), (mal, _)) = (invited("ravi"), invited("mal"))
+    _ = ravi.send(Server.account.rename(Edit.of("ravi", "Ravi")))
+    _ = mal.send(Server.account.rename(Edit.of("mal", "Ravi")))
+    okhla = office.send(Server.areas.add("Okhla"))
+    both: List<Text> = ["Ravi mal@example.com", "Ravi ravi@example.com"]
+
+    tab = office.open_tab("/areas")
+    tab.type("Team for Okhla", "Ravi")
+    expect tab.texts(role(:option)).sorted() == both
+    tab.type("Team for Okhla", "mal@")
+    expect tab.texts(role(:option)) == ["Ravi mal@example.com"]
+    tab.click(role(:option))
+    tab.type("Team for Okhla", "Ravi")
+    tab.click(role(:option))
+    expect tab.texts(css(".chip .person")).sorted() == both
+
+    office.send(Server.areas.set_member(okhla, asha_id, true))
+    b14 = add_household(asha, okhla, "B-14")
+    miss(ravi, b14, 1, :morning)
+    miss(mal, b14, 1, :afternoon)
+    tab.visit("/progress")
+    expect tab.texts(css("tbody tr")).sorted() == both.map(person => "{person} 0 1 0 0")
+
+    hers = asha.open_tab("/households/{b14}")
+    expect hers.texts(css(".history li > div"))[1..] == [
+      "Nobody answered Mon 1 Mar, morning · Ravi",
+      "Nobody answered Mon 1 Mar, afternoon · Ravi",
+    ]
+    for screen in ["/visits", "/households", "/areas", "/people", "/progress"] {
+      hers.visit(screen)
+    }
+
+    for address in ["ravi@example.com", "mal@example.com"] {
+      expect tab.received_text().contains(address) and not hers.received_text().contains(address)
+    }
   })
 }
 
