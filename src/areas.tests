@@ -1,6 +1,6 @@
-import test_tabs { css, role }
+import test_tabs { BrowserTab, css, role }
 import server/scenarios
-import ./account { coordinator }
+import ./account { UserName, coordinator }
 import ./campaign { Campaign, add_household, miss, play_campaign }
 import ./main { play }
 import ./people { invited }
@@ -91,6 +91,44 @@ test "a coordinator can tell namesakes apart, and a volunteer isn't sent their a
     for address in ["ravi@example.com", "mal@example.com"] {
       expect tab.received_text().contains(address) and not hers.received_text().contains(address)
     }
+  })
+}
+
+// The address has to be whole, within its place, and on a phone's screen.
+fn expect_readable(tab: BrowserTab, place: Str, address: Str) {
+  expect tab.texts(css("{place} .email")) == [Text(address)]
+  (outer, inner) = (tab.bounding_box(css(place)), tab.bounding_box(css("{place} .email")))
+  expect outer.x <= inner.x and inner.x + inner.width <= min(outer.x + outer.width, 360.0)
+  expect not tab.overflows_horizontally(css("{place} .email"))
+}
+
+test "no name that a volunteer takes can hide their own address from a coordinator" with test_tabs {
+  set_time_limit(2m)
+  name: UserName = each(
+    "Ravi",
+    "ravi@example.com",
+    "Ravi (ravi@example.com)                                                            .",
+    "Ravi ravi@example.com WWWWWWWWWWWWWWWWWWWWWWWWWWWWWWWWWWWWWWWWWWWWWWWWWWWWWWWWWWWW",
+    "Ravi \u{202e}",
+  )
+  play(() => {
+    account_name = "a.volunteer.whose.address.is.wider.than.a.phone"
+    (office, (mal, _)) = (coordinator(), invited(account_name))
+    _ = mal.send(Server.account.rename(Edit.of(account_name, name)))
+    okhla = office.send(Server.areas.add("Okhla"))
+    address = "{account_name}@example.com"
+
+    tab = office.open_tab("/areas")
+    tab.resize(360, 640)
+    tab.type("Team for Okhla", address.upper_ascii())
+    expect_readable(tab, "[role=option]", address)
+    tab.click(role(:option))
+    expect_readable(tab, ".chip", address)
+    expect tab.name_of(css(".chip-remove")).contains(address)
+
+    miss(mal, add_household(mal, okhla, "B-14"), 1, :morning)
+    tab.visit("/progress")
+    expect_readable(tab, "tbody tr", address)
   })
 }
 
