@@ -3,7 +3,6 @@
 ## Open questions
 - **Should households that an earlier release closed be reopened, if nobody went back on a later date than their draw?** Here they stay unreachable until a coordinator reopens them, and nothing lists them. Each one's history has the dates.
 - **Should the spreadsheet be safe to pass to volunteers?** Here it isn't. Its rows are in the order that households were added, with their numbers of adults and visits, so a team can tell whose answers are whose. Sorting the rows and grouping those numbers would hide most of that.
-- **Should a volunteer be able to take a teammate's name?** Here they can. The history, the table of work and the team picker then show two people alike. Names could be made unique, or be shown to coordinators with an email address.
 - **Can areas overlap?** Here a door that's added to two areas gets a draw in each, and a household that was put in the wrong area can't be moved.
 - **Should a volunteer be able to go on with a household that's closed as unreachable?** Here they can only interview someone who was already drawn. To make a first draw, or record a no, a coordinator has to reopen it.
 - **Should there be a limit on households?** Here there's none, so one volunteer's script could fill the server, and they can only be removed one at a time.
@@ -26,7 +25,7 @@ Giving up
 
 Who may see and do what
 - A **visitor** sees only the sign-in form. Nobody can join without an invitation, since the app knows when homes are empty.
-- A **volunteer** sees only the areas whose team they're on. There they add households, list adults, log missed visits, book return visits, interview, and close households. They can't read answers, even ones that they took down.
+- A **volunteer** sees only the areas whose team they're on. There they add households, list adults, log missed visits, book return visits, interview, and close households. They can't read answers, even ones that they took down, and they're never sent anyone else's email address.
 - A **coordinator** can do all of that in every area. Only a coordinator sees the answers and the campaign's progress, sets up areas and teams, invites and disables people, reopens a household, and erases answers.
 
 ## Other rules
@@ -46,6 +45,7 @@ Who may see and do what
 - A missed visit can be logged up to 7 days late, but not for a date before the household was added. The history shows that it was logged late.
 - Two volunteers who log the same part of the same day are logging one visit, so the second is told that it's there. The part of the day in which the draw is made can have one visit before it and one after.
 - While a household is open, a missed visit can be taken back by whoever logged it, or by a coordinator.
+- Names may repeat. The team picker's choices and members, and the table of work, show each person's email address with their name. The picker searches by either.
 - A search has up to 250 characters, and a list of households is filtered by up to 1,000 choices.
 - A list has 1 to 20 adults, whose nicknames differ.
 - Someone who was drawn, and turns up after being closed as unreachable, can still be interviewed. A household that declined has to be reopened first.

@@ -24,7 +24,7 @@ These also hold for a mutation that's added later, and are checked again as each
 - Answers are saved only under the nickname that was drawn, never while the household is closed as declined, and are never edited. They come and go with the status of interviewed.
 - A household becomes unreachable only with missed visits on a morning, an evening and a weekend, on three different dates. If it has a draw, it also needs a missed visit on a later date than the draw, by Delhi's clock.
 - A visit is marked as since the draw, which places it in the history, just when the draw is already there and the visit's time wasn't over by then. Within the morning, afternoon or evening of the draw itself, the app can only go by which was saved first.
-- A visit is never logged for a time that hasn't begun, or under someone else's account. People choose the names that are shown, so two accounts can look alike.
+- A visit is never logged for a time that hasn't begun, or under someone else's account. People choose the names that are shown, so two accounts can look alike in a household's history.
 - Only whoever logged a visit, or a coordinator, takes it back. While a household is closed, its draw and visits don't change.
 - Only its area's team or a coordinator changes a household, and it's always saved under its own area.
 - Only a coordinator reopens a household, erases answers, changes areas and teams, or sets someone else's name.
@@ -53,6 +53,7 @@ All the rest, including bookings, invitations, every count and chart, the spread
 - Very long text in any field of a volunteer's requests has to get a prompt reply from the built server (test/largest_requests.mjs).
 - Generated lists are pasted, and each line that isn't blank has to become a household or be reported (src/pasted_lists.tests). The report has to outlast a reload and a lost reply, and 500 lines have to be readable on a phone.
 - Generated doors are written in many ways, and each has to be one door, apart from its neighbours.
+- A coordinator is shown a volunteer's email address in full, whatever name its owner takes.
 - Another team, or a visitor, is sent the same replies whether or not a household has been added, drawn, missed or booked.
 - Generated requests try to cross between teams, and to break a rule. They can't read a code from a mail, so choosing a password is tested only by scenes.
 

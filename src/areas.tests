@@ -45,7 +45,7 @@ test "a volunteer has an area only while they're on its team" with test_tabs {
     _ = office.send(Server.areas.add("Rohini"))
     tab = office.open_tab("/areas")
     tab.type("Team for Okhla", "as")
-    tab.click(role(:option, "Asha"))
+    tab.click(role(:option, "Asha Asha@example.com"))
     expect asha.send(Server.areas.mine()).map(area => area.name) == ["Okhla"]
     tab.click(css(".chip-remove"))
     expect asha.send(Server.areas.mine()).is_empty()

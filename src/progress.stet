@@ -1,11 +1,12 @@
 // How far the campaign has got, for the coordinator.
 import fields
 import server/backend { Staff, User }
+import server/http { Request }
 import ../share/terms { Stage }
 import ./access
 import ./account
 import ./household { Household }
-import ./state { State }
+import ./state { database, State }
 
 pub data StageCount { key stage: Stage, count: Int }
 
@@ -17,6 +18,7 @@ pub data AreaProgress { key name: Text, tally: Tally }
 pub data Work {
   user_id: Text,
   name: Text,
+  email: Text = "",
   draws: Int = 0,
   adults: Int = 0,
   missed: Int = 0,
@@ -28,8 +30,18 @@ pub Work is fields.Fields
 
 pub data Progress { overall: Tally, areas: List<AreaProgress>, people: List<Work> }
 
-export query show(staff: Staff, db: State) -> Progress {
-  user = User.of_staff(staff)
+// Email addresses are kept with the accounts, which can't be reached from inside a read.
+export query show(staff: Staff, request: Request) -> Progress {
+  var progress = database.read(request, db => progress_in(db, User.of_staff(staff)))
+  for edit work in progress.people { work.email = email_of(work.user_id) }
+  progress
+}
+
+fn email_of(user_id: Str) -> Text {
+  database.members().get(user_id)?.name else panic("only an unused invitation can be removed")
+}
+
+fn progress_in(db: State, user: User) -> Progress {
   listed = access.households(db, user)
   homes = listed.map(it => it.home)
   areas = access.areas(db, user).map(((id, area)) => AreaProgress {

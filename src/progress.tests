@@ -31,8 +31,11 @@ test "the coordinator sees how many households remain open, and sees that fall" 
       () => tab.texts(css(".stats > div"))[0] == "Still open 4 of 10 households",
     )
     expect tab.texts(css(".area .row")) == ["Okhla 3 of 8 open", "Rohini 1 of 2 open"]
-    expect tab.texts(css("tbody tr"))
-      == ["Asha 3 1.7 7 0 2", "Coordinator 1 3.0 0 0 1", "Ravi 1 1.0 3 1 1"]
+    expect tab.texts(css("tbody tr")) == [
+      "Asha Asha@example.com 3 1.7 7 0 2",
+      "Coordinator admin@example.com 1 3.0 0 0 1",
+      "Ravi Ravi@example.com 1 1.0 3 1 1",
+    ]
   })
 }
 

@@ -6,6 +6,7 @@ import widgets/combobox { Option }
 import ../../src/areas { Team }
 import ../../src/people { Person }
 import ./layout { Shell }
+import ./name_and_email { NameAndEmail }
 
 view AreasScreen() at "/areas" in Shell {
   live teams = await Server.areas.teams()
@@ -80,8 +81,7 @@ view RenameForm(team: Team, on.close) {
 view TeamPicker(team: Team, everyone: List<Person>) {
   var search = ""
   live members = everyone.filter(person => team.member_ids.has(person.id)).map(as_option)
-  live matches =
-    everyone.filter(person => not person.is_disabled and text_search.contains(person.name, @search))
+  live matches = everyone.filter(person => not person.is_disabled and is_found_by(person, @search))
 
   fn save(chosen: List<Option>) {
     for member in @members {
@@ -100,7 +100,23 @@ view TeamPicker(team: Team, everyone: List<Person>) {
     options={@matches.map(as_option)}
     on.search={@search = value}
     on.change={save(value)}
-  />
+  >
+    view row(option) { <PersonLabel id={option.value} everyone={everyone}/> }
+    view chip(option) { <PersonLabel id={option.value} everyone={everyone}/> }
+  </combobox.MultiSelect>
 }
 
-fn as_option(person: Person) -> Option { Option { value: person.id, label: person.name } }
+view PersonLabel(id: Text, everyone: List<Person>) {
+  person = everyone.first_where(it => it.id == id) else return
+
+  <NameAndEmail name={person.name} email={person.email}/>
+}
+
+fn is_found_by(person: Person, search: Str) -> Bool {
+  text_search.contains(person.name, search) or text_search.contains(person.email, search)
+}
+
+// A screen reader hears the label, as in a chip's "Remove" button.
+fn as_option(person: Person) -> Option {
+  Option { value: person.id, label: "{person.name} ({person.email})" }
+}

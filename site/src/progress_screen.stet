@@ -4,6 +4,7 @@ import extra/data_table
 import ../../src/progress { AreaProgress, Tally, Work }
 import ./area_filter { stage_link }
 import ./layout { Shell }
+import ./name_and_email { NameAndEmail }
 import ./stages { StageLabel, Street }
 
 view ProgressScreen() at "/progress" in Shell {
@@ -78,7 +79,7 @@ view AreaCard(area: AreaProgress) {
 
 view WorkTable(people: List<Work>) {
   live columns = [
-    data_table.column("name", "Name"),
+    data_table.column("name", "Name", cell_class: "wrap"),
     data_table.column("draws", "Draws"),
     data_table.column("average", "Adults per list", numeric: true, has_data: false),
     data_table.column("missed", "Missed visits"),
@@ -90,6 +91,7 @@ view WorkTable(people: List<Work>) {
   <data_table.Table table={@table} label="Work by person" empty="Nobody has knocked yet.">
     view cell(work, field) {
       match field {
+        "name" => <NameAndEmail name={work.name} email={work.email}/>
         "average" => if work.draws > 0 { {(F64(work.adults) / F64(work.draws)).to_fixed(1)} }
         else => "{@table.cell_text(work, field)}"
       }
