@@ -53,7 +53,7 @@ All the rest, including bookings, invitations, every count and chart, the spread
 - Very long text in any field of a volunteer's requests has to get a prompt reply from the built server (test/largest_requests.mjs).
 - Generated lists are pasted, and each line that isn't blank has to become a household or be reported (src/pasted_lists.tests). The report has to outlast a reload and a lost reply, and 500 lines have to be readable on a phone.
 - Generated doors are written in many ways, and each has to be one door, apart from its neighbours.
-- A coordinator is shown a volunteer's email address in full, whatever name its owner takes.
+- A volunteer is sent the same replies whatever a teammate's email address is. A coordinator is shown that address in full, whatever name its owner takes.
 - Another team, or a visitor, is sent the same replies whether or not a household has been added, drawn, missed or booked.
 - Generated requests try to cross between teams, and to break a rule. They can't read a code from a mail, so choosing a password is tested only by scenes.
 

@@ -1,10 +1,10 @@
 import calls { Seen }
 import server/access_test { Customer }
 import server/request_search
-import server/scenarios { TestClient, anonymous, wait }
+import server/scenarios { TestClient, anonymous, as_user, checkpoint, wait }
 import server/two_worlds
 import ../share/slots { march }
-import ./account { coordinator }
+import ./account { coordinator, mailed_code }
 import ./areas { AreaName }
 import ./bookings { promise }
 import ./campaign { Campaign, add_household, look, miss }
@@ -17,6 +17,7 @@ import ./draws
 import ./doorstep
 import ./households { Place }
 import ./plan
+import ./reset
 
 // This fails if a volunteer can see or change what's another team's, or use what's only for
 // coordinators. It finds each export by itself.
@@ -39,6 +40,43 @@ test "only a coordinator can tell what a volunteer's email address is" with scen
     )
     _ = bo.post_call(Server.interviews.save("1", "Ann", true, saying(:traffic)))
   })
+}
+
+// Signing in is left out, since the test would hand Asha her teammate's password.
+test "a volunteer can't tell a teammate's email address from anything that they've done"
+    with scenarios {
+  set_time_limit(5m)
+  two_worlds.run(
+    play,
+    worlds => {
+      Campaign { office, asha, okhla, b14, .. } = campaign.set_up()
+      since = checkpoint()
+      _ = worlds.secretly_either(
+        owner: office,
+        outsiders: [asha, anonymous()],
+        () => office.post_call(Server.people.invite("Zoya", "ann@example.com", :volunteer)),
+        () => office.post_call(Server.people.invite("Zoya", "amy@example.com", :volunteer)),
+      )
+      invitee = office.send(Server.people.list()).first_where(it => it.name == "Zoya") else never
+      mailbox = invitee.email.cut('@').0
+      anonymous().send(Server.reset.set_password(mailed_code(mailbox, since), "a-password"))
+      signing_in = Server.account.sign_in(invitee.email, "a-password")
+      zoya = as_user("Zoya").with_login(anonymous().post_call(signing_in))
+      office.send(Server.areas.set_member(okhla, invitee.id, true))
+
+      _ = campaign.draw(zoya, b14)
+      miss(zoya, b14, 1, :morning)
+      promise(zoya, b14, 9, :morning)
+      decline(zoya, add_household(zoya, okhla, "C-1"))
+      interviews.interview(zoya, add_household(zoya, okhla, "C-2"))
+
+      // These refusals say who came first.
+      expect campaign.draw(asha, b14) fails _
+      expect miss(asha, b14, 1, :morning) fails _
+      expect promise(asha, b14, 10, :morning) fails _
+    },
+    except: ["POST /_calls/account/sign_in"],
+  )
 }
 
 test "a volunteer can't tell what a household answered" with scenarios {
