@@ -2,11 +2,6 @@
 
 ## Open questions
 - **Should households that an earlier release closed be reopened, if nobody went back on a later date than their draw?** Here they stay unreachable until a coordinator reopens them, and nothing lists them. Each one's history has the dates.
-- **Should the spreadsheet be safe to pass to volunteers?** Here it isn't. Its rows are in the order that households were added, with their numbers of adults and visits, so a team can tell whose answers are whose. Sorting the rows and grouping those numbers would hide most of that.
-- **Can areas overlap?** Here a door that's added to two areas gets a draw in each, and a household that was put in the wrong area can't be moved.
-- **Should a volunteer be able to go on with a household that's closed as unreachable?** Here they can only interview someone who was already drawn. To make a first draw, or record a no, a coordinator has to reopen it.
-- **Should there be a limit on households?** Here there's none, so one volunteer's script could fill the server, and they can only be removed one at a time.
-- **Should the letters that name a phase or a sector be kept from naming a block or pocket?** Here they can name one, since only an earlier "Block" or "Pocket" takes a name. So "Phase II, Pocket H, No. 14" is read as "Phase II, Pocket 14", and "Phase II, Pocket H, 14" can get a draw of its own. "Sector C" and "Sector 18A" do the same.
 
 ## Rules that must always hold
 The draw

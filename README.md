@@ -57,7 +57,14 @@ All the rest, including bookings, invitations, every count and chart, the spread
 - Another team, or a visitor, is sent the same replies whether or not a household has been added, drawn, missed or booked.
 - Generated requests try to cross between teams, and to break a rule. They can't read a code from a mail, so choosing a password is tested only by scenes.
 
-No program can know that a volunteer listed everyone, really knocked, or spoke to the right person. The coordinator sees each volunteer's adults per list and refusals, and which visits were logged late. Saving needs a connection, so an interview that waits an hour for a signal counts as a return visit.
+No program can know that a volunteer listed everyone, really knocked, or spoke to the right person. The coordinator sees each volunteer's adults per list and refusals, and which visits were logged late.
+
+## Limits
+- Saving needs a connection, so an interview that waits an hour for a signal counts as a return visit.
+- The spreadsheet is for coordinators. From its rows' order and counts, a team could tell whose answers are whose, so it mustn't be passed to volunteers.
+- Areas mustn't overlap, since a door that's added to two gets a draw in each. A household isn't moved between areas.
+- An unreachable household has to be reopened, by a coordinator, before a first draw or a no.
+- There's no limit on households.
 
 ## Limits on telling doors apart
 The app has only an address's text to go by. Where that can't settle it, these rules do, and nobody can overrule a match. A line that a paste left out can only be reworded.
@@ -66,7 +73,7 @@ The app has only an address's text to go by. Where that can't settle it, these r
 - A floor's Roman numeral, or a word such as "two", is read only if it begins a word and has no space or dot inside it. That keeps "Phase I, II floor" apart from "Phase II, I floor", but "B-14AII floor" isn't a second floor. It has to come straight before "floor", or else straight after it at the address's end. So the I is a letter in "Block I, floor 2", but a floor in "Block I, floor 2, Ram Nagar".
 - The H of "H.No." has to begin a word too, or follow "Block" or "Pocket", so that "Shaheen Bagh, No. 14" keeps its H. "B-14H, No. 3" is read as "B-14, H.No. 3", and "Block A.H., No. 14" as "Block A, H.No. 14". Its "No" has to end a word, or run into a block of up to two letters, as in "HNoRZ-14".
 - Straight after "Block" or "Pocket", that H is a name, unless a name comes just before the word. So "Block H, No. 14" is "Block H, 14", and "C Block, H.No. 14" is "C Block, 14".
-- A name that comes first is any word of one or two letters, with or without a number after it, apart from GF, FF, SF and "No". So "Pocket H, No. 14" loses its H after "Phase II", "Sector 18A" or "D.D.A.", while "H.No. 14" is read as "H-14" after "RZF Block", "5 Block" or "FF Block". Writing "House No.", or just the number, is safe in all of these.
+- A name that comes first is any word of one or two letters, with or without a number after it, apart from GF, FF, SF and "No". So "Pocket H, No. 14" loses its H after "Phase II", "Sector 18A" or "D.D.A.", and "Phase II, Pocket H, 14" is then another household. Likewise, "H.No. 14" is read as "H-14" after "RZF Block", "5 Block" or "FF Block". Writing "House No.", or just the number, is safe in all of these.
 - An earlier block or pocket that has no name yet takes up to two letters. So "Block C, A Pocket, H.No. 7" is read as "Block C.A., Pocket H, No. 7".
 - Letters that could end the number before them are taken to. So "Gali 2, ND-14" is read as "Gali 2nd, 14", but "Gali 7, ND-14" keeps its block. "B-21, St. 4" is "B-21/4", so write "Street" in full. TH can end any number.
 - Since spaces don't count, "house", "flat", "no" and "number" are left out even inside a name. So "Guesthouse" is "Guest House", but "Manohar" is also "Mahar". A block called GF, FF or SF can't be told from that floor, nor one called NO from "No.".

@@ -1,5 +1,6 @@
-// The answers as a spreadsheet. That tends to get passed around, so it has no column for addresses
-// or nicknames. It does have the number of adults, which an analyst needs to weight each answer.
+// The answers as a spreadsheet, for coordinators. It has no column for addresses or nicknames, but
+// a team could tell its rows apart. It has the number of adults, which is needed to weight each
+// answer.
 import csv
 import server/backend { Staff }
 import server/http { Request }

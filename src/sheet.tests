@@ -1,3 +1,4 @@
+import test_tabs { css }
 import server/scenarios { anonymous }
 import ./campaign { Campaign, add_household, miss, play_campaign }
 import ./draws
@@ -16,6 +17,13 @@ test "the spreadsheet has a row for each interview, and is only for coordinators
       == "Okhla,3,1,Yes,Burning garbage,Never,Under an hour,Never,LPG or piped gas,Collect garbage and stop the burning,'=1+1"
     expect asha.get("/answers.csv").status() == 403
     expect anonymous().get("/answers.csv").status() == 401
+  })
+}
+
+test "the download comes with a warning not to pass it to volunteers" with test_tabs {
+  play_campaign((Campaign { office, .. }) => {
+    expect office.open_tab("/answers").texts(css("a[download] + p"))
+      == ["A team could tell whose answers are whose, so don't pass the spreadsheet to volunteers."]
   })
 }
 

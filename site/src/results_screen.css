@@ -1,3 +1,5 @@
+.download-warning { max-width: 21rem; margin: 0 }
+
 .chart h2 { min-height: 2lh; font-size: 1rem }
 .chart dl { display: grid; grid-template-columns: 1fr; gap: .6rem; margin: .75rem 0 0 }
 .chart dl > div { display: block }

@@ -32,6 +32,10 @@ view ResultsScreen(
       <a class="button" href="/answers.csv" download="answers.csv">
         <Icon name={icons.download}/>"Download all"
       </a>
+      <p class="fine-print download-warning">
+        <Icon name={icons.lock}/>
+        "A team could tell whose answers are whose, so don't pass the spreadsheet to volunteers."
+      </p>
     </div>
   </header>
   if total(@found.people) == 0 {
