@@ -33,8 +33,9 @@ These also hold for a mutation that's added later, and are checked again as each
 - The draw takes one random number below the size of the list, which has every nickname that was typed. The adult at that place is saved, and is the one whom the volunteer is told. No rule stops a mutation that's added later from making a first draw in some other way.
 - For its team or a coordinator, these are accepted just when they should be: saving a draw, logging a visit, taking one back, closing as unreachable, and saving an interview (src/acceptance.stet). That a valid list of adults is accepted is only tested, as are the other mutations.
 - An interview is saved with the answers that were sent. As it's saved, it counts as a return visit just when its household has a missed visit, or the draw was an hour or more before. Adding those up for the charts and the spreadsheet is only tested.
-- Visits on just two dates, or only on weekdays, are never enough to close. Nor, after a draw, are visits that had all begun within six hours of it or before it.
-- Each part of a day begins and ends at its hour in Delhi. Telling which date it is there is only tested.
+- An accepted paste loses no line. It adds as many households as it says, and those and the lines that it reports come to the number that aren't blank. That it reports the right lines, with the right addresses, is only tested.
+- Visits on just two dates, or only on weekdays, are never enough to close. After a draw, closing takes a visit whose morning, afternoon or evening began over six hours later, so the visit that made the draw is never enough.
+- Each part of a day begins and ends at its hour in Delhi. Apart from the closing rule's later date, telling which date it is there is only tested.
 - A suggestion is never for a date that has a missed visit, or for a time that's over. It's untried whenever one of the times on offer is. Listing those times, and choosing among them, are only tested.
 - A saved household is opened only for its area's team or a coordinator. The compiler checks that queries have no other way to look inside a household, and only the coordinator's way to look inside answers.
 - What a household answered makes no difference to any of a volunteer's five queries, or to the reply or refusal from eleven of their mutations, or to what those save outside the answers (src/privacy.stet). Drawing and adding many households are only tested for that. The proof doesn't cover timing, or an export that isn't listed there. Its team does see that a household has answered.

@@ -7,7 +7,7 @@ import server/backend { Tx, User }
 import ../share/slots { Slot }
 import ../share/terms { Reason }
 import ./access
-import ./households { Note }
+import ./households { AddressList, Note }
 import ./interviews { Response }
 import ./outcomes { Standing }
 import ./roles
@@ -105,5 +105,28 @@ pub fn save_interview(
       and if is_saved {
         db.saved_interview(id) == sent and db.saved_household(id)?.took_return_visit() == is_return
       }
+  )
+}
+
+// No line goes missing: those that aren't blank are as many as the new households and the lines
+// that are reported.
+pub fn add_many(
+  user: User,
+  edit db: State,
+  edit tx: Tx,
+  area_id: Text,
+  addresses: AddressList,
+) -> ProofOnly<Bool> fails nothing {
+  claim result
+
+  size_before = db.households.size()
+  pasted = households.add_many(user, edit db, edit tx, area_id, addresses) catch _ {
+    return proof_only(true)
+  }
+
+  proof_only(
+    db.households.size() == size_before + pasted.added_count
+      and pasted.added_count + pasted.left_out.size
+        == addresses.lines().count(line => not line.is_blank())
   )
 }

@@ -47,8 +47,10 @@ export mutation add_many(
 ) -> Pasted {
   _ = access.area(db, user, area_id)
   var pasted = Pasted {}
-  for (number, address) in read_addresses(addresses) {
+  for done, (number, address) in read_addresses(addresses) {
     invariant db.only_adds_households(old db, area_id)
+    invariant pasted.added_count + pasted.left_out.size == done
+    invariant db.households.size() == (old db).households.size() + pasted.added_count
 
     added = add_once(edit db, edit tx, area_id, Place { address })
     if added.is_new {
@@ -64,6 +66,10 @@ export mutation add_many(
 
 // Returns each address with the number of its line.
 fn read_addresses(text: Str) -> List<(Int, Address)> {
+  claim if succeeds {
+    result.size == text.lines().count(line => not line.is_blank())
+  }
+
   var addresses = List<(Int, Address)>()
   for i, line in text.lines() {
     if line.is_blank() { continue }
