@@ -5,7 +5,7 @@ A doorstep survey of smoke and dust, for a Delhi clean air campaign. Whoever ope
 [NOTES.md](NOTES.md) has the rules and the open questions.
 
 ## Starting it
-This needs Stet, and Node 22.15 or later.
+This needs Stet, and Node 22.15 or later. Two tests of what fits on a phone also need Chromium.
 
     ADMIN_EMAIL=you@example.com ADMIN_PASSWORD=a-long-password stet run --watch
 

@@ -75,6 +75,17 @@ test "a report stays through a reload, or the loss of its area, until it's close
   })
 }
 
+test "a report isn't left on a phone after signing out" {
+  play_campaign((Campaign { asha, .. }) => {
+    tab = asha.open_tab("/households")
+    paste(tab, "b14")
+    expect tab.stored_keys(:session).has("paste-reports")
+    asha.open_tab("/visits").click("Sign out")
+    wait(1m)
+    expect lines_left_out(tab).is_empty() and not tab.stored_keys(:session).has("paste-reports")
+  })
+}
+
 test "a paste whose reply is lost is reported as it first went" {
   play_campaign((Campaign { asha, .. }) => {
     tab = asha.open_tab("/households")
