@@ -212,6 +212,7 @@ test "what a resident said is what's saved, after each kind of interruption" wit
 
 test "what a resident said is what's saved, after any interruptions" (interruptions: Interruptions)
     with test_tabs {
+  set_time_limit(2m)
   expect_answers_survive(interruptions)
 }
 

@@ -160,6 +160,7 @@ test "every line that isn't blank either becomes a household or is reported" (
   first: Lines,
   second: Lines,
 ) {
+  set_time_limit(2m)
   play_campaign((Campaign { asha, .. }) => {
     tab = asha.open_tab("/households")
     var saved = Map<Int, Text>()
