@@ -42,6 +42,9 @@ pub fn Question.choices(self) -> List<Choice> {
   }
 }
 
+// The others are about the person who answers.
+pub fn Question.is_about_household(self) -> Bool { self is :fuel }
+
 pub data Answer { key question: Question, choice: Choice }
   where question.choices().has(choice), "Choose one of this question's answers."
 

@@ -1,16 +1,22 @@
 // What people have answered, for the coordinator.
 import server/backend { Staff, User }
-import ../share/questions { Answer, Choice, Question }
+import ../share/questions { Question }
 import ./access { Listed }
+import ./charts { Chart, Respondent }
 import ./state { Interview, State }
 
 // How many people were reached at the first visit, and how many only by going back.
 pub data Split { at_once: Int, on_return: Int }
 
-pub data ChoiceCount { key choice: Choice, people: Split }
-pub data QuestionCounts { key question: Question, choices: List<ChoiceCount> }
+pub data QuestionCharts {
+  key question: Question,
+  everyone: Chart,
+  at_once: Chart,
+  on_return: Chart,
+}
+
 pub data Comment { key household_id: Text, area: Text, text: Text }
-pub data Results { people: Split, questions: List<QuestionCounts>, comments: List<Comment> }
+pub data Results { people: Split, questions: List<QuestionCharts>, comments: List<Comment> }
 
 pub data Answered { listed: Listed, interview: Interview }
 
@@ -24,30 +30,28 @@ pub fn all_answered(db: State, staff: Staff) -> List<Answered> {
 export query show(staff: Staff, db: State, area_name: Text) -> Results {
   answered =
     all_answered(db, staff).filter(it => area_name.is_empty() or it.listed.area_name == area_name)
+  var at_once = List<Respondent>(), on_return = List<Respondent>()
+  for it in answered {
+    edit side = if it.listed.home.took_return_visit() { on_return } else { at_once }
+    side.push(respondent_of(it))
+  }
+
+  everyone = at_once + on_return
   Results {
-    people: split(answered, _ => true),
-    questions: Question.all.map(question => count_choices(answered, question)),
+    people: Split { at_once: at_once.size, on_return: on_return.size },
+    questions: Question.all.map(question => QuestionCharts {
+      question,
+      everyone: charts.chart(question, everyone),
+      at_once: charts.chart(question, at_once),
+      on_return: charts.chart(question, on_return),
+    }),
     comments: answered.filter_map(comment_of),
   }
 }
 
-fn count_choices(answered: [Answered], question: Question) -> QuestionCounts {
-  choices = question.choices().map(choice => ChoiceCount {
-    choice,
-    people: split(answered, it => it.answers.has(Answer { question, choice })),
-  })
-
-  QuestionCounts { question, choices }
-}
-
-fn split(answered: [Answered], is_counted: fn(Interview) -> Bool) -> Split {
-  var counts = Split { at_once: 0, on_return: 0 }
-  for it in answered {
-    if not is_counted(it.interview) { continue }
-    if it.listed.home.took_return_visit() { counts.on_return += 1 } else { counts.at_once += 1 }
-  }
-
-  counts
+fn respondent_of(answered: Answered) -> Respondent {
+  draw = answered.listed.home.draw else panic("an interview comes after a draw")
+  Respondent { answers: answered.interview.answers, adults: draw.adults.size }
 }
 
 fn comment_of(answered: Answered) -> Comment? {

@@ -1,8 +1,11 @@
-import test_tabs { css }
+import test_tabs { BrowserTab, css }
 import server/scenarios { TestClient, wait }
+import ../share/questions { Answer, Answers, Choice }
+import ./areas
 import ./bookings { promise }
 import ./campaign { Campaign, add_household, draw, fill_in, miss, play_campaign, wait_until }
-import ./interviews { interview }
+import ./draws
+import ./interviews { Response, interview, saying }
 import ./outcomes { as_seen }
 
 with scenarios
@@ -14,8 +17,8 @@ test "each choice shows its share of everyone, and of those who took a return vi
     tab = started.office.open_tab("/answers")
     expect tab.is_visible("3 interviews, of which 1 took a return visit.")
     expect tab.texts(css(".source dl > div"))[..3]
-      == ["Traffic 33% (1)", "Building work or road dust 0% (0)", "Burning garbage 67% (2)"]
-    expect tab.attribute(css(".source dl > :first-child .bar"), "style")?.contains("33.3%") == true
+      == ["Traffic 20% (1)", "Building work or road dust 0% (0)", "Burning garbage 80% (2)"]
+    expect tab.attribute(css(".source dl > :first-child .bar"), "style")?.contains("20%") == true
     expect tab.texts(css("blockquote")) == ["The lorries never stop.", "It burns all night."]
 
     tab.click("What going back changed")
@@ -25,6 +28,80 @@ test "each choice shows its share of everyone, and of those who took a return vi
     tab.type("Area", "Rohini")
     expect tab.texts(css(".key")) == ["Reached at the first visit (1)", "Reached by going back (0)"]
     expect tab.texts(css("blockquote")) == ["It burns all night."]
+  })
+}
+
+// Adds a household with this many adults, and interviews it at once. Returns its id.
+fn survey(who: TestClient, area_id: Str, address: Str, adults: Int, given: Response) -> Text {
+  id = add_household(who, area_id, address)
+  _ = who.send(Server.draws.draw(id, List.filled_by(adults, i => "Adult {i}")))
+  interview(who, id, given)
+  id
+}
+
+fn cooking_with(fuel: Choice, source: Choice) -> Response {
+  answers = saying(source).answers
+    .map(it => if it.question is :fuel { Answer { question: :fuel, choice: fuel } } else { it })
+
+  Response { answers: Answers.of(answers) else never }
+}
+
+// Returns the first and third bars. Those are traffic and garbage, or else gas and wood.
+fn two_bars(tab: BrowserTab, selector: Str = ".source dd") -> List<Text> {
+  bars = tab.texts(css(selector))
+  [bars[0], bars[2]]
+}
+
+test "an interview weighs as much as its list of adults, except in the cooking question"
+    with test_tabs {
+  play_campaign((Campaign { office, asha, okhla, .. }) => {
+    _ = survey(asha, okhla, "A-1", 1, cooking_with(:solid_fuel, :traffic))
+    _ = survey(asha, okhla, "A-2", 3, cooking_with(:gas, :garbage))
+    a3 = survey(asha, okhla, "A-3", 4, cooking_with(:gas, :garbage))
+    tab = office.open_tab("/answers")
+    expect two_bars(tab) == ["13% (1)", "88% (2)"]
+    expect tab.attribute(css(".source dl > :first-child .bar"), "style")?.contains("12.5%") == true
+    expect two_bars(tab, ".fuel dd") == ["67% (2)", "33% (1)"]
+    expect tab.texts(css(".fuel .basis")) == ["Counts households"]
+    expect tab.texts(css(".chart:not(.fuel) .basis")) == List.filled(5, Text("Counts adults"))
+
+    office.send(Server.interviews.erase(as_seen(office, a3)))
+    tab.reload()
+    expect two_bars(tab) == ["25% (1)", "75% (1)"]
+    expect two_bars(tab, ".fuel dd") == ["50% (1)", "50% (1)"]
+  })
+}
+
+test "those who can't say have their share too" with test_tabs {
+  play_campaign((Campaign { office, asha, okhla, .. }) => {
+    _ = survey(asha, okhla, "A-1", 5, saying(:traffic))
+    _ = survey(asha, okhla, "A-2", 20, saying(:unsaid))
+    expect office.open_tab("/answers").texts(css(".source dd"))
+      == ["20% (1)", "0% (0)", "0% (0)", "0% (0)", "0% (0)", "80% (1)"]
+  })
+}
+
+test "each area, and each side of going back, has its own shares" with test_tabs {
+  play_campaign((Campaign { office, asha, okhla, .. }) => {
+    _ = survey(asha, okhla, "A-1", 1, saying(:traffic))
+    _ = survey(asha, okhla, "A-2", 3, saying(:garbage))
+    miss(asha, add_household(asha, okhla, "A-3"), 1, :morning)
+    _ = survey(asha, okhla, "A-3", 4, saying(:traffic))
+    miss(asha, add_household(asha, okhla, "A-4"), 1, :morning)
+    _ = survey(asha, okhla, "A-4", 1, saying(:garbage))
+    _ = survey(office, office.send(Server.areas.add("Rohini")), "Z-1", 11, saying(:garbage))
+
+    tab = office.open_tab("/answers")
+    expect two_bars(tab) == ["25% (2)", "75% (3)"]
+    tab.type("Area", "Okhla")
+    expect two_bars(tab) == ["56% (2)", "44% (2)"]
+    tab.click("What going back changed")
+    expect two_bars(tab, ".source dd.at-once") == ["25% (1)", "75% (1)"]
+    expect two_bars(tab, ".source dd.on-return") == ["80% (1)", "20% (1)"]
+
+    tab.type("Area", "Rohini")
+    expect two_bars(tab, ".source dd.at-once") == ["0% (0)", "100% (1)"]
+    expect tab.texts(css("dd.on-return")) == List.filled(29, Text("0% (0)"))
   })
 }
 

@@ -1,6 +1,7 @@
 .download-warning { max-width: 21rem; margin: 0 }
 
 .chart h2 { min-height: 2lh; font-size: 1rem }
+.basis { margin: .25rem 0 0; color: var(--muted-foreground); font-size: .875rem }
 .chart dl { display: grid; grid-template-columns: 1fr; gap: .6rem; margin: .75rem 0 0 }
 .chart dl > div { display: block }
 .chart dt { color: inherit; font-size: .9rem; font-weight: 400 }

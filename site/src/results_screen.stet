@@ -1,9 +1,9 @@
 // The answers, as a bar for each choice.
 import icons { Icon }
-import locale
 import widgets/tabs
 import ../../src/areas
-import ../../src/results { Comment, QuestionCounts, Split }
+import ../../src/charts { Chart }
+import ../../src/results { Comment, QuestionCharts, Split }
 import ./area_filter { AreaFilter }
 import ./layout { Shell }
 
@@ -59,9 +59,7 @@ view ResultsScreen(
       </p>
     }
     <div class="tiles">
-      for counts in @found.questions {
-        <Chart counts={counts} people={@found.people} grouping={@grouping}/>
-      }
+      for shown in @found.questions { <ChartCard shown={shown} grouping={@grouping}/> }
     </div>
   </tabs.Panel>
   if not @found.comments.is_empty() { <Comments comments={@found.comments}/> }
@@ -69,28 +67,21 @@ view ResultsScreen(
 
 fn total(split: Split) -> Int { split.at_once + split.on_return }
 
-view Chart(counts: QuestionCounts, people: Split, grouping: Grouping) {
-  <article class="card chart {counts.question.name}">
-    <h2>{counts.question.english}</h2>
+view ChartCard(shown: QuestionCharts, grouping: Grouping) {
+  <article class="card chart {shown.question.name}">
+    <h2>{shown.question.english}</h2>
+    <p class="basis">
+      if shown.question.is_about_household() { "Counts households" } else { "Counts adults" }
+    </p>
     <dl>
-      for item in counts.choices {
+      for position, choice in shown.question.choices() key choice {
         <div>
-          <dt>{item.choice.english}</dt>
+          <dt>{choice.english}</dt>
           if grouping is :by_visit {
-            <Bar
-              class="at-once"
-              title="At the first visit"
-              count={item.people.at_once}
-              among={people.at_once}
-            />
-            <Bar
-              class="on-return"
-              title="By going back"
-              count={item.people.on_return}
-              among={people.on_return}
-            />
+            <Bar class="at-once" title="At the first visit" chart={shown.at_once} position={position}/>
+            <Bar class="on-return" title="By going back" chart={shown.on_return} position={position}/>
           } else {
-            <Bar count={total(item.people)} among={total(people)}/>
+            <Bar chart={shown.everyone} position={position}/>
           }
         </div>
       }
@@ -98,15 +89,16 @@ view Chart(counts: QuestionCounts, people: Split, grouping: Grouping) {
   </article>
 }
 
-view Bar(count: Int, among: Int, ...dd) {
-  live share = if among == 0 { 0.0 } else { F64(count) / F64(among) }
+view Bar(chart: Chart, position: Int, ...dd) {
+  live bar = chart.bars[position]
+  live share = if chart.weight == 0 { 0.0 } else { F64(@bar.weight) / F64(chart.weight) }
 
   <dd ...>
     <span class="track">
       <span class="bar" style.width="{(@share * 100.0).round_to(1)}%"></span>
     </span>
-    <strong>{locale.percent(@share)}</strong>
-    <small>" ({count})"</small>
+    <strong>"{@bar.percent}%"</strong>
+    <small>" ({@bar.count})"</small>
   </dd>
 }
 
