@@ -11,13 +11,17 @@ pub data Respondent { answers: Answers, adults: AdultCount }
 // `count` is the number of interviews that gave this choice, and `weight` is their weights' sum.
 pub data Bar { key choice: Choice, count: Int, weight: Int, percent: Int }
 
-pub data Chart { weight: Int, bars: List<Bar> }
+// The margin is in percentage points. It's none if there are too few to quote.
+pub data Chart { weight: Int, bars: List<Bar>, margin: Int? }
+
+const least_size = 30
 
 pub fn chart(question: Question, respondents: [Respondent]) -> Chart {
   whole = respondents.sum(it => it.weight_in(question))
   Chart {
     weight: whole,
     bars: question.choices().map(choice => bar(Answer { question, choice }, respondents, whole)),
+    margin: margin(whole, respondents.sum(it => it.weight_in(question) * it.weight_in(question))),
   }
 }
 
@@ -30,6 +34,15 @@ fn bar(answer: Answer, respondents: [Respondent], whole: Int) -> Bar {
   }
 
   Bar { choice: answer.choice, count, weight, percent: percent.of(weight, whole) }
+}
+
+// The effective size is sum² / squares, and the margin is 98 / √size, rounded up. This compares
+// whole numbers, since a float's error would add a point to a margin that's exactly whole.
+fn margin(sum: Int, squares: Int) -> Int? {
+  if sum == 0 or sum * sum < least_size * squares { return none }
+  var points = 1
+  while points * points * sum * sum < 98 * 98 * squares { points += 1 }
+  points
 }
 
 fn Respondent.weight_in(self, question: Question) -> Int {

@@ -33,3 +33,37 @@ test "each bar is its choice's share of the adults, or for cooking, of the house
     }
   })
 }
+
+// Each pair is a number of homes, and the adults in each of them.
+fn margin_for(groups: [(Int, AdultCount)]) -> Int? {
+  respondents =
+    groups.flat_map(((homes, adults)) => List.filled(homes, Home { adults, pick: 0 }.respondent()))
+  chart(:source, respondents).margin
+}
+
+test margin_for {
+  []                         => none
+  [(29, 3)]                  => none
+  [(30, 3)]                  => 18
+  [(48, 3)]                  => 15
+  [(49, 3)]                  => 14
+  [(195, 7)]                 => 8
+  [(196, 7)]                 => 7
+  [(9603, 20)]               => 2
+  [(9604, 20)]               => 1
+  [(20, 1), (20, 4)]         => none
+  [(20, 1), (20, 4), (1, 2)] => 18
+  [(80, 1), (1, 20)]         => none
+}
+
+test "the margin is 98 over the root of the effective size, rounded up" (
+  groups: List<(u8, AdultCount)>,
+) {
+  weights = groups.flat_map(((homes, adults)) => List.filled(Int(homes), F64(Int(adults))))
+  sum = weights.sum()
+  size = if weights.is_empty() { 0.0 } else { sum * sum / weights.sum(it => it * it) }
+
+  // Taking off a hair keeps a float's error from rounding a whole number up.
+  expected = if size < 30.0 { none } else { (98.0 / size.sqrt() - 1e-12).ceil().to_int() }
+  expect margin_for(groups.map(((homes, adults)) => (Int(homes), adults))) == expected
+}

@@ -22,8 +22,8 @@ test "each choice shows its share of everyone, and of those who took a return vi
     expect tab.texts(css("blockquote")) == ["The lorries never stop.", "It burns all night."]
 
     tab.click("What going back changed")
-    expect tab.texts(css(".source .at-once"))[..3] == ["0% (0)", "0% (0)", "100% (2)"]
-    expect tab.texts(css(".source .on-return"))[..3] == ["100% (1)", "0% (0)", "0% (0)"]
+    expect tab.texts(css(".source dd.at-once"))[..3] == ["0% (0)", "0% (0)", "100% (2)"]
+    expect tab.texts(css(".source dd.on-return"))[..3] == ["100% (1)", "0% (0)", "0% (0)"]
 
     tab.type("Area", "Rohini")
     expect tab.texts(css(".key")) == ["Reached at the first visit (1)", "Reached by going back (0)"]
@@ -52,6 +52,8 @@ fn two_bars(tab: BrowserTab, selector: Str = ".source dd") -> List<Text> {
   [bars[0], bars[2]]
 }
 
+fn on_every_chart(text: Str) -> List<Text> { List.filled(6, Text(text)) }
+
 test "an interview weighs as much as its list of adults, except in the cooking question"
     with test_tabs {
   play_campaign((Campaign { office, asha, okhla, .. }) => {
@@ -64,6 +66,7 @@ test "an interview weighs as much as its list of adults, except in the cooking q
     expect two_bars(tab, ".fuel dd") == ["67% (2)", "33% (1)"]
     expect tab.texts(css(".fuel .basis")) == ["Counts households"]
     expect tab.texts(css(".chart:not(.fuel) .basis")) == List.filled(5, Text("Counts adults"))
+    expect tab.texts(css(".margin")) == on_every_chart("Too few to quote")
 
     office.send(Server.interviews.erase(as_seen(office, a3)))
     tab.reload()
@@ -102,6 +105,55 @@ test "each area, and each side of going back, has its own shares" with test_tabs
     tab.type("Area", "Rohini")
     expect two_bars(tab, ".source dd.at-once") == ["0% (0)", "100% (1)"]
     expect tab.texts(css("dd.on-return")) == List.filled(29, Text("0% (0)"))
+    expect tab.texts(css(".margin.at-once")) == on_every_chart("First visit: Too few to quote")
+    expect tab.texts(css(".margin.on-return")) == on_every_chart("Going back: Too few to quote")
+  })
+}
+
+test "uneven weights take more interviews before a chart can be quoted" with test_tabs {
+  play_campaign((Campaign { office, asha, okhla, .. }) => {
+    for i in 0..20 {
+      _ = survey(asha, okhla, "A-{i}", 1, saying(:traffic))
+      _ = survey(asha, okhla, "C-{i}", 4, saying(:garbage))
+    }
+
+    tab = office.open_tab("/answers")
+    expect two_bars(tab) == ["20% (20)", "80% (20)"]
+    expect tab.texts(css(".source .margin, .fuel .margin")) == ["Too few to quote", "±16 points"]
+
+    _ = survey(asha, okhla, "D-1", 2, saying(:traffic))
+    tab.reload()
+    expect two_bars(tab) == ["22% (21)", "78% (20)"]
+    expect tab.texts(css(".source .margin, .fuel .margin")) == ["±18 points", "±16 points"]
+  })
+}
+
+test "the margin narrows as interviews come in" with test_tabs {
+  (count, expected) =
+    each((29, "Too few to quote"), (30, "±18 points"), (48, "±15 points"), (49, "±14 points"))
+  play_campaign((Campaign { office, asha, okhla, .. }) => {
+    for i in 0..count { _ = survey(asha, okhla, "A-{i}", 3, saying(:traffic)) }
+    expect office.open_tab("/answers").texts(css(".margin")) == on_every_chart(expected)
+  })
+}
+
+test "each area, and each side of going back, has its own margin" with test_tabs {
+  play_campaign((Campaign { office, asha, okhla, .. }) => {
+    rohini = office.send(Server.areas.add("Rohini"))
+    for i in 0..30 { _ = survey(asha, okhla, "A-{i}", 3, saying(:traffic)) }
+    for i in 0..49 {
+      miss(office, add_household(office, rohini, "Z-{i}"), 1, :morning)
+      _ = survey(office, rohini, "Z-{i}", 3, saying(:garbage))
+    }
+
+    tab = office.open_tab("/answers")
+    expect tab.texts(css(".source .margin")) == ["±12 points"]
+    tab.click("What going back changed")
+    expect tab.texts(css(".source .margin"))
+      == ["First visit: ±18 points", "Going back: ±14 points"]
+    tab.type("Area", "Okhla")
+    expect tab.texts(css(".source .margin"))
+      == ["First visit: ±18 points", "Going back: Too few to quote"]
   })
 }
 
@@ -134,8 +186,8 @@ test "drawing, booking and coming back is a return visit, with no missed one" wi
     expect tab.is_visible("1 interview, of which 1 took a return visit.")
     tab.click("What going back changed")
     expect tab.texts(css(".key")) == ["Reached at the first visit (0)", "Reached by going back (1)"]
-    expect tab.texts(css(".source .at-once"))[0] == "0% (0)"
-    expect tab.texts(css(".source .on-return"))[0] == "100% (1)"
+    expect tab.texts(css(".source dd.at-once"))[0] == "0% (0)"
+    expect tab.texts(css(".source dd.on-return"))[0] == "100% (1)"
     expect sheet_column(office, "Missed visits") == ["0"]
     expect sheet_column(office, "Return visit") == ["Yes"]
   })

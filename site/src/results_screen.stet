@@ -73,6 +73,12 @@ view ChartCard(shown: QuestionCharts, grouping: Grouping) {
     <p class="basis">
       if shown.question.is_about_household() { "Counts households" } else { "Counts adults" }
     </p>
+    if grouping is :by_visit {
+      <p class="margin at-once">"First visit: {margin_text(shown.at_once)}"</p>
+      <p class="margin on-return">"Going back: {margin_text(shown.on_return)}"</p>
+    } else {
+      <p class="margin">{margin_text(shown.everyone)}</p>
+    }
     <dl>
       for position, choice in shown.question.choices() key choice {
         <div>
@@ -87,6 +93,11 @@ view ChartCard(shown: QuestionCharts, grouping: Grouping) {
       }
     </dl>
   </article>
+}
+
+fn margin_text(chart: Chart) -> Text {
+  points = chart.margin else return "Too few to quote"
+  "±{points.with_noun("point", "points")}"
 }
 
 view Bar(chart: Chart, position: Int, ...dd) {
