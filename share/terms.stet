@@ -14,15 +14,25 @@ pub table Reason | label: Str {
   bad_time       | "It was a bad time"
 }
 
-// How far a household has got. The first four stages are open.
+// Why a door is reported as not being a home.
+pub table Finding | label: Str {
+  empty | "Empty"
+  business | "Shop or office"
+  no_such_door | "No such door"
+}
+
+// How far a household has got. The first five stages are open.
 pub table Stage | label: Str {
   not_visited   | "Not visited"
   not_listed    | "No draw yet"
   drawn         | "Drawn"
   tried_enough  | "Can be closed"
+  to_be_checked | "To be checked"
   interviewed   | "Interviewed"
   declined      | "Declined"
   unreachable   | "Unreachable"
 }
 
-pub fn Stage.is_open(self) -> Bool { self is :not_visited | :not_listed | :drawn | :tried_enough }
+pub fn Stage.is_open(self) -> Bool {
+  self is :not_visited | :not_listed | :drawn | :tried_enough | :to_be_checked
+}

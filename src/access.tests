@@ -17,6 +17,7 @@ import ./draws
 import ./doorstep
 import ./households { Place }
 import ./plan
+import ./reports { dismiss_latest, report }
 import ./reset
 
 // This fails if a volunteer can see or change what's another team's, or use what's only for
@@ -232,5 +233,8 @@ fn survey(volunteer: TestClient, area: Str, name: Str) {
   give_up(volunteer, first)
   decline(volunteer, add_household(volunteer, area, "4 {name} lane"))
   interviews.interview(volunteer, add_household(volunteer, area, "3 {name} lane"))
+  report(volunteer, second)
+  dismiss_latest(volunteer, second)
+  report(volunteer, second, :business)
   volunteer.send(Server.visits.take_back(second, look(volunteer, second).misses[0].id))
 }

@@ -2,13 +2,14 @@
 import time { Date }
 import server/backend { Now, User }
 import ../share/slots { Slot }
-import ../share/terms { Reason, Status }
+import ../share/terms { Finding, Reason, Status }
 import ./access
 import ./account
 import ./bookings { NextVisit }
-import ./household { Household, Miss, Stamp }
+import ./household { Household, Miss, Report, Stamp }
 import ./households { Place }
 import ./outcomes { Standing }
+import ./reports { ReportId }
 import ./state { State }
 import ./visits
 
@@ -29,6 +30,11 @@ pub data Missed {
 
 pub data Changed { status: Status, made: Signature }
 
+pub data Reported { finding: Finding, made: Signature, dismissed: Signature? }
+
+// The report that's to be checked.
+pub data Waiting { id: ReportId, finding: Finding, made: Signature }
+
 pub data Doorstep {
   id: Text,
   area_name: Text,
@@ -39,6 +45,8 @@ pub data Doorstep {
   misses: List<Missed>,
   standing: Standing,
   status_changes: List<Changed>,
+  reports: List<Reported>,
+  waiting: Waiting?,
   needs_later_visit: Bool,
   is_tried_enough: Bool,
   next: NextVisit?,
@@ -67,6 +75,12 @@ export query show(user: User, db: State, now: Now, id: Text) -> Doorstep {
       status: it.status,
       made: signature(db, it.made),
     }),
+    reports: home.reports.map(report => reported(db, report)),
+    waiting: home.waiting_report().map(report => Waiting {
+      id: reports.latest_id(id, home),
+      finding: report.finding,
+      made: signature(db, report.made),
+    }),
     needs_later_visit: home.needs_later_visit(),
     is_tried_enough: home.is_tried_enough(),
     next: bookings.next_visit(db, user, home, now),
@@ -81,6 +95,11 @@ fn missed(db: State, user: User, home: Household, miss: Miss) -> Missed {
   Miss { id, slot, reason, note, is_after_draw, logged } = miss
   may_take_back = home.status() == :open and access.may_take_back(user, miss)
   Missed { id, slot, reason, note, is_after_draw, logged: signature(db, logged), may_take_back }
+}
+
+fn reported(db: State, report: Report) -> Reported {
+  dismissed = if report.state is :dismissed(stamp) { some(signature(db, stamp)) } else { none }
+  Reported { finding: report.finding, made: signature(db, report.made), dismissed }
 }
 
 fn signature(db: State, stamp: Stamp) -> Signature {

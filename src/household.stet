@@ -2,7 +2,7 @@
 // mistake in one would pass the rules. Its claim is there to notice that.
 import ../share/closing
 import ../share/slots { Slot }
-import ../share/terms { Reason, Stage, Status }
+import ../share/terms { Finding, Reason, Stage, Status }
 import ./doors
 
 pub type Address = Text
@@ -37,6 +37,12 @@ pub data Booking { id: Text, slot: Slot, user_id: Text }
 
 pub data StatusChange { status: Status, made: Stamp }
 
+// A report is settled by a draw, or by closing its household in any way.
+pub type ReportState = waiting | dismissed(Stamp) | settled
+
+// Someone's word that a door isn't a home.
+pub data Report { finding: Finding, made: Stamp, state: ReportState = :waiting }
+
 pub data Household {
   area_id: Text,
   address: Address,
@@ -46,6 +52,7 @@ pub data Household {
   misses: List<Miss> = [],  // These are in the order that they happened.
   booking: Booking? = none,
   status_changes: List<StatusChange> = [],
+  reports: List<Report> = [],  // These are oldest first, and only the last can be waiting.
 }
 
 // No two households have the same door.
@@ -53,11 +60,12 @@ pub fn Household.door(self) -> (Text, Text) { (@area_id, doors.key_of(@address))
 
 pub fn Household.missed_slots(self) -> List<Slot> { @misses.map(miss => miss.slot) }
 
-// Until someone has knocked, a household may still turn out to be a slip of the keyboard.
+// Until someone has knocked or reported it, a household may still turn out to be a slip of the keyboard.
 pub fn Household.is_visited(self) -> Bool {
-  claim result == (@draw is not none or @misses.size + @status_changes.size > 0)
+  claim result == (@draw is not none or @misses.size + @status_changes.size + @reports.size > 0)
 
   @draw is not none or not @misses.is_empty() or not @status_changes.is_empty()
+    or not @reports.is_empty()
 }
 
 pub fn Household.status(self) -> Status {
@@ -70,6 +78,18 @@ pub fn Household.status(self) -> Status {
 pub fn Household.booking_at(self, now: Moment) -> Booking? {
   booking = try @booking
   if booking.slot.is_over(now) { none } else { booking }
+}
+
+pub fn Household.waiting_report(self) -> Report? {
+  claim result == if @reports is [.., latest] and latest.state == :waiting { some(latest) } else { none }
+
+  report = try @reports.last()
+  if report.state is :waiting { report } else { none }
+}
+
+// This does nothing if no report is waiting.
+pub fn Household.end_report(edit self, state: ReportState) {
+  if @waiting_report() is not none { @reports[@reports.size - 1].state = state }
 }
 
 // Someone has to go back for whoever is drawn, however often the door was tried up to that date.
@@ -111,6 +131,7 @@ pub fn Household.stage(self) -> Stage {
     :interviewed => :interviewed
     :declined => :declined
     :unreachable => :unreachable
+    :open if @waiting_report() is not none => :to_be_checked
     :open if @is_tried_enough() => :tried_enough
     :open if @draw is not none => :drawn
     :open if @misses.is_empty() => :not_visited

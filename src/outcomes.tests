@@ -85,7 +85,7 @@ test "an evening that was over before a draw at night isn't a visit since that d
   })
 }
 
-fn stage_of(who: TestClient, address: Str) -> Text {
+pub fn stage_of(who: TestClient, address: Str) -> Text {
   copy who.send(Server.directory.list(Query { search: address })).rows[0].stage.label
 }
 

@@ -19,8 +19,8 @@ test "the coordinator sees how many households remain open, and sees that fall" 
       "Unreachable 1 10% of households",
     ]
     expect tab.texts(css(".legend a")) == [
-      "Not visited 2", "No draw yet 1", "Drawn 1", "Can be closed 1", "Interviewed 3", "Declined 1",
-      "Unreachable 1",
+      "Not visited 2", "No draw yet 1", "Drawn 1", "Can be closed 1", "To be checked 0",
+      "Interviewed 3", "Declined 1", "Unreachable 1",
     ]
     expect tab.count(css(".door")) == 10 and tab.count(css(".door.interviewed")) == 3
     expect tab.name_of(css(".area:last-child .street")) == "Interviewed: 1, Not visited: 1"

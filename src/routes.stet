@@ -15,6 +15,7 @@ import ./outcomes
 import ./people
 import ./plan
 import ./progress
+import ./reports
 import ./reset
 import ./results
 import ./sheet
@@ -42,6 +43,7 @@ pub fn add(edit router: backend.Router) {
   people.add_routes(edit router)
   plan.add_routes(edit router)
   progress.add_routes(edit router)
+  reports.add_routes(edit router)
   reset.add_routes(edit router)
   results.add_routes(edit router)
   visits.add_routes(edit router)

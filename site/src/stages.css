@@ -3,6 +3,7 @@
 .not_listed { --stage: #f8d98f }
 .drawn { --stage: var(--marigold) }
 .tried_enough { --stage: #c2620f }
+.to_be_checked { --stage: light-dark(#6f9a52, #8fbd70) }
 .interviewed { --stage: light-dark(#17708f, #55b4d6) }
 .declined { --stage: #a873a5 }
 .unreachable { --stage: light-dark(#504b45, #a8a29a) }
