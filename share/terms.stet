@@ -5,7 +5,11 @@ pub table Status | label: Str {
   interviewed    | "Interviewed"
   declined       | "Declined"
   unreachable    | "Unreachable"
+  not_a_home | "Not a home"
 }
+
+// Returns a text such as "closed as not a home".
+pub fn Status.closed_as(self) -> Text { "closed as {@label.lower_ascii()}" }
 
 // Why a visit was missed.
 pub table Reason | label: Str {
@@ -31,6 +35,7 @@ pub table Stage | label: Str {
   interviewed   | "Interviewed"
   declined      | "Declined"
   unreachable   | "Unreachable"
+  not_a_home | "Not a home"
 }
 
 pub fn Stage.is_open(self) -> Bool {

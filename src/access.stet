@@ -3,7 +3,7 @@
 import calls
 import server/backend { Staff, User }
 import server/private_rows { Private }
-import ./household { Household, Miss }
+import ./household { Household, Miss, Report }
 import ./roles
 import ./state { Area, Interview, State }
 
@@ -58,7 +58,7 @@ pub fn household(db: State, user: User, id: Str) -> Household {
 pub fn open_household(db: State, user: User, id: Str) -> Household {
   home = household(db, user, id)
   if home.status() != :open {
-    fail calls.invalid("This household has already been closed as {home.status().name}.")
+    fail calls.invalid("This household has already been {home.status().closed_as()}.")
   }
 
   home
@@ -82,6 +82,9 @@ pub fn households(db: State, user: User) -> List<Listed> {
 pub fn may_take_back(user: User, miss: Miss) -> Bool {
   roles.is_coordinator(user.role) or miss.logged.user_id == user.id
 }
+
+// It takes two people, so not even a coordinator confirms their own.
+pub fn may_confirm(user: User, report: Report) -> Bool { report.made.user_id != user.id }
 
 // Only the server makes a `Staff`, and only for a coordinator.
 pub fn interview(db: State, _: Staff, household_id: Str) -> Interview? {

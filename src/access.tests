@@ -17,7 +17,7 @@ import ./draws
 import ./doorstep
 import ./households { Place }
 import ./plan
-import ./reports { dismiss_latest, report }
+import ./reports { ReportId, confirm_latest, dismiss_latest, report, seen_report }
 import ./reset
 
 // This fails if a volunteer can see or change what's another team's, or use what's only for
@@ -40,6 +40,9 @@ test "only a coordinator can tell what a volunteer's email address is" with scen
       () => office.post_call(Server.people.invite("Ann", "amy@example.com", :volunteer)),
     )
     _ = bo.post_call(Server.interviews.save("1", "Ann", true, saying(:traffic)))
+    guess = Seen.of(ReportId { household_id: "1", number: 1 })
+    _ = bo.post_call(Server.reports.confirm(guess))
+    _ = bo.post_call(Server.reports.dismiss(guess))
   })
 }
 
@@ -70,11 +73,17 @@ test "a volunteer can't tell a teammate's email address from anything that they'
       promise(zoya, b14, 9, :morning)
       decline(zoya, add_household(zoya, okhla, "C-1"))
       interviews.interview(zoya, add_household(zoya, okhla, "C-2"))
+      shop = add_household(zoya, okhla, "C-3")
+      report(zoya, shop)
+      dismiss_latest(zoya, shop)
+      report(zoya, shop)
 
       // These refusals say who came first.
       expect campaign.draw(asha, b14) fails _
       expect miss(asha, b14, 1, :morning) fails _
       expect promise(asha, b14, 10, :morning) fails _
+      expect report(asha, shop) fails _
+      confirm_latest(asha, shop)
     },
     except: ["POST /_calls/account/sign_in"],
   )
@@ -111,6 +120,7 @@ test "nobody outside its team can tell that a household is there, or when it's e
     office.send(Server.areas.set_member(rohini, mal_id, true))
     survey(mal, rohini, "main")
     _ = worlds.secretly(owner: asha, outsiders: [mal, anonymous()], () => {
+      report(asha, b14)
       _ = campaign.draw(asha, b14)
       miss(asha, b14, 7, :evening)
       promise(asha, b14, 9, :morning)
@@ -126,6 +136,10 @@ test "nobody outside its team can tell that a household is there, or when it's e
     expect campaign.draw(mal, b14) fails _
     expect miss(mal, b14, 7, :evening) fails _
     expect promise(mal, b14, 9, :morning) fails _
+    expect report(mal, b14) fails _
+    guess = Seen.of(ReportId { household_id: b14, number: 1 })
+    expect mal.send(Server.reports.confirm(guess)) fails _
+    expect mal.send(Server.reports.dismiss(guess)) fails _
   })
 }
 
@@ -135,6 +149,9 @@ test "a volunteer who is taken off a team can do nothing more with its household
     campaign.try_enough(ravi, b14)
     promise(ravi, b14, 7, :evening)
     home = look(ravi, b14)
+    shop = add_household(ravi, okhla, "C-1")
+    report(ravi, shop)
+    his_report = seen_report(ravi, shop)
     office.send(Server.areas.set_member(okhla, ravi_id, false))
 
     replies = [
@@ -148,10 +165,14 @@ test "a volunteer who is taken off a team can do nothing more with its household
       ravi.post_call(Server.outcomes.close_unreachable(Seen.of(home.standing))),
       ravi.post_call(Server.outcomes.close_declined(Seen.of(home.standing))),
       ravi.post_call(Server.interviews.save(b14, person, true, saying(:dust))),
+      ravi.post_call(Server.reports.add(shop, :empty)),
+      ravi.post_call(Server.reports.confirm(his_report)),
+      ravi.post_call(Server.reports.dismiss(his_report)),
     ]
 
     expect replies.all(reply => reply.status() == 404)
     expect ravi.send(Server.plan.show("", none)).mine.is_empty()
+    confirm_latest(office, shop)
   })
 }
 
@@ -204,6 +225,10 @@ fn make_corrections(office: TestClient, volunteer: TestClient, area: Str, name: 
 
   office.send(Server.people.set_role(people.id_of(office, "next-{name}"), :coordinator))
   office.send(Server.people.withdraw(people.id_of(office, "new-{name}")))
+
+  shop = add_household(volunteer, area, "7 {name} lane")
+  report(office, shop, :business)
+  confirm_latest(volunteer, shop)
 
   regretted = add_household(volunteer, area, "6 {name} lane")
   interviews.interview(volunteer, regretted)

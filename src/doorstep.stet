@@ -33,7 +33,7 @@ pub data Changed { status: Status, made: Signature }
 pub data Reported { finding: Finding, made: Signature, dismissed: Signature? }
 
 // The report that's to be checked.
-pub data Waiting { id: ReportId, finding: Finding, made: Signature }
+pub data Waiting { id: ReportId, finding: Finding, made: Signature, may_confirm: Bool }
 
 pub data Doorstep {
   id: Text,
@@ -80,6 +80,7 @@ export query show(user: User, db: State, now: Now, id: Text) -> Doorstep {
       id: reports.latest_id(id, home),
       finding: report.finding,
       made: signature(db, report.made),
+      may_confirm: access.may_confirm(user, report),
     }),
     needs_later_visit: home.needs_later_visit(),
     is_tried_enough: home.is_tried_enough(),

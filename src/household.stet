@@ -74,6 +74,9 @@ pub fn Household.status(self) -> Status {
   @status_changes.last()?.status else :open
 }
 
+// A door counts as a home, open or closed, until a report that it isn't one is confirmed.
+pub fn Household.is_home(self) -> Bool { @status() != :not_a_home }
+
 // A booking that nobody kept lapses, so that the household isn't forgotten.
 pub fn Household.booking_at(self, now: Moment) -> Booking? {
   booking = try @booking
@@ -131,6 +134,7 @@ pub fn Household.stage(self) -> Stage {
     :interviewed => :interviewed
     :declined => :declined
     :unreachable => :unreachable
+    :not_a_home => :not_a_home
     :open if @waiting_report() is not none => :to_be_checked
     :open if @is_tried_enough() => :tried_enough
     :open if @draw is not none => :drawn

@@ -60,6 +60,6 @@ export mutation reopen(staff: Staff, edit db: State, edit tx: Tx, seen: Seen<Sta
     :open => fail calls.invalid("This household is already open.")
     :interviewed =>
       fail calls.invalid("This household has been interviewed, so it can't be reopened.")
-    :declined | :unreachable => set_status(edit db, tx, id, home, :open)
+    :declined | :unreachable | :not_a_home => set_status(edit db, tx, id, home, :open)
   }
 }

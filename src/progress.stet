@@ -10,6 +10,7 @@ import ./state { database, State }
 
 pub data StageCount { key stage: Stage, count: Int }
 
+// `total` is the number of homes, so it leaves out the doors that are at the stage "Not a home".
 pub data Tally { total: Int, open: Int, stages: List<StageCount> }
 
 pub data AreaProgress { key name: Text, tally: Tally }
@@ -24,6 +25,7 @@ pub data Work {
   missed: Int = 0,
   interviewed: Int = 0,
   declined: Int = 0,
+  not_homes: Int = 0,  // These are their reports that were confirmed.
 }
 
 pub Work is fields.Fields
@@ -55,7 +57,7 @@ fn progress_in(db: State, user: User) -> Progress {
 fn tally(homes: [Household]) -> Tally {
   stages = homes.map(home => home.stage())
   Tally {
-    total: homes.size,
+    total: homes.count(home => home.is_home()),
     open: stages.count(stage => stage.is_open()),
     stages: Stage.all.map(stage => StageCount { stage, count: stages.count(it => it == stage) }),
   }
@@ -74,6 +76,10 @@ fn work_done(db: State, homes: [Household]) -> List<Work> {
     closed = home.status_changes.last() else continue
     if closed.status == :interviewed { work_of(edit people, closed.made.user_id).interviewed += 1 }
     if closed.status == :declined { work_of(edit people, closed.made.user_id).declined += 1 }
+    if closed.status == :not_a_home {
+      confirmed = home.reports.last() else panic("only a report leads to that status")
+      work_of(edit people, confirmed.made.user_id).not_homes += 1
+    }
   }
 
   people.map((user_id, work) => Work { ..work, name: account.name_of(db, user_id) })

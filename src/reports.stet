@@ -6,6 +6,7 @@ import ../share/terms { Finding }
 import ./access
 import ./account
 import ./household { Household, Report, Stamp }
+import ./outcomes
 import ./state { State }
 
 // Names the report that someone saw. A household's reports are numbered from 1, so a later one
@@ -31,6 +32,16 @@ fn check_can_be_reported(db: State, home: Household) {
   first = home.waiting_report() else return
   name = account.name_of(db, first.made.user_id)
   fail calls.invalid("{name} has already reported this door as “{first.finding.label}”.")
+}
+
+export mutation confirm(user: User, edit db: State, edit tx: Tx, seen: Seen<ReportId>) {
+  id = seen.value.household_id
+  home = access.open_household(db, user, id)
+  if not access.may_confirm(user, report_seen(home, seen)) {
+    fail calls.forbidden("You made this report, so someone else has to confirm it.")
+  }
+
+  outcomes.set_status(edit db, tx, id, home, :not_a_home)
 }
 
 export mutation dismiss(user: User, edit db: State, edit tx: Tx, seen: Seen<ReportId>) {

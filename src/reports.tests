@@ -1,10 +1,14 @@
+import calls { Edit }
 import tasks
-import extra/data_table { Query }
+import test_tabs { css }
 import server/scenarios { TestClient }
-import ./campaign { Campaign, draw, look, miss, play_campaign, try_enough }
-import ./directory
-import ./households { Place }
-import ./outcomes { as_seen, decline, stage_of }
+import ./bookings { promise }
+import ./campaign { Campaign, draw, family, look, miss, play_campaign, try_enough }
+import ./draws
+import ./households { LeftOut, Place }
+import ./outcomes { as_seen, decline, give_up, stage_of }
+import ./progress
+import ./people { invited }
 
 with scenarios
 
@@ -19,6 +23,16 @@ pub fn seen_report(who: TestClient, id: Str) -> Seen<ReportId> {
 
 pub fn dismiss_latest(who: TestClient, id: Str) {
   who.send(Server.reports.dismiss(seen_report(who, id)))
+}
+
+pub fn confirm_latest(who: TestClient, id: Str) {
+  who.send(Server.reports.confirm(seen_report(who, id)))
+}
+
+// Closes a household as not a home.
+pub fn rule_out(id: Str, reporter: TestClient, checker: TestClient) {
+  report(reporter, id)
+  confirm_latest(checker, id)
 }
 
 test "a reported door is to be checked whatever its visits, until the report is dismissed" {
@@ -77,5 +91,114 @@ test "a door that declines takes no report, and its earlier one doesn't come bac
     expect report(asha, b14) fails e and e.message.ends_with("closed as declined.")
     office.send(Server.outcomes.reopen(as_seen(office, b14)))
     expect stage_of(asha, "B-14") == "Not visited" and look(asha, b14).waiting is none
+  })
+}
+
+test "it takes two people to close a door as not a home, and a coordinator to reopen it"
+    with test_tabs {
+  play_campaign((Campaign { office, asha, ravi, okhla, b14, .. }) => {
+    promise(ravi, b14, 3, :evening)
+    report(asha, b14, :business)
+    reported = look(office, b14)
+    expect reported.standing.status is :open and reported.next?.booked?.name == "Ravi"
+    expect confirm_latest(asha, b14) fails e and e.kind is :forbidden
+    expect report(ravi, b14, :empty) fails e
+      and e.message == "Asha has already reported this door as “Shop or office”."
+    (stranger, seen) = (invited("Mal").0, seen_report(asha, b14))
+    expect stranger.send(Server.reports.confirm(seen)) fails e and e.kind is :not_found
+    expect stranger.send(Server.reports.dismiss(seen)) fails e and e.kind is :not_found
+    expect look(office, b14) == reported
+
+    confirm_latest(ravi, b14)
+    expect stage_of(asha, "B-14") == "Not a home" and look(ravi, b14).next is none
+    refusal = "This household has already been closed as not a home."
+    expect draw(ravi, b14) fails e and e.message == refusal
+    expect miss(ravi, b14, 1, :morning) fails e and e.message == refusal
+    expect ravi.send(Server.households.remove(b14, Seen.of(reported.place))) fails e
+      and e.message.contains("can't be removed")
+    expect asha.send(Server.households.add_many(okhla, "b 14")).left_out
+      == [LeftOut { number: 1, text: "b 14", taken_for: "B-14" }]
+    expect office.send(Server.progress.show()).people.map(it => (it.name, it.not_homes))
+      == [("Asha", 1)]
+    expect asha.open_tab("/households/{b14}/interview")
+      .is_visible("This household has been closed as not a home.")
+
+    expect asha.send(Server.outcomes.reopen(as_seen(asha, b14))) fails e and e.kind is :forbidden
+    tab = office.open_tab("/households/{b14}")
+    expect tab.texts(css(".outcome h2")) == ["Not a home"]
+    tab.click("Reopen")
+    expect look(ravi, b14).waiting is none and look(ravi, b14).next?.booked is none
+    expect ravi.send(Server.reports.confirm(seen)) fails e
+      and e.message == "That report no longer stands."
+
+    report(office, b14, :no_such_door)
+    expect confirm_latest(office, b14) fails e and e.kind is :forbidden
+    confirm_latest(asha, b14)
+    tab.reload()
+    expect tab.texts(css(".history li > div"))[1..] == [
+      "Reported as “Shop or office” Mon 1 Mar · Asha",
+      "Confirmed as not a home Mon 1 Mar · Ravi",
+      "Reopened Mon 1 Mar · Coordinator",
+      "Reported as “No such door” Mon 1 Mar · Coordinator",
+      "Confirmed as not a home Mon 1 Mar · Asha",
+    ]
+  })
+}
+
+test "the two people go by their accounts, and not by their names" {
+  play_campaign((Campaign { asha, ravi, b14, .. }) => {
+    report(asha, b14)
+    _ = asha.send(Server.account.rename(Edit.of("Asha", "Pooja")))
+    _ = ravi.send(Server.account.rename(Edit.of("Ravi", "Pooja")))
+    expect confirm_latest(asha, b14) fails e and e.kind is :forbidden
+    confirm_latest(ravi, b14)
+  })
+}
+
+test "confirming and dismissing don't reach a later report, even one that says the same" {
+  play_campaign((Campaign { asha, ravi, b14, .. }) => {
+    report(asha, b14)
+    first = seen_report(ravi, b14)
+    dismiss_latest(asha, b14)
+    report(asha, b14)
+    second = look(ravi, b14)
+    expect ravi.send(Server.reports.confirm(first)) fails e and e.code == "changed_elsewhere"
+    expect ravi.send(Server.reports.dismiss(first)) fails e and e.code == "changed_elsewhere"
+    expect look(ravi, b14) == second and second.waiting is not none
+  })
+}
+
+test "of a draw and a confirmation that arrive together, exactly one is accepted" {
+  drawer = each(0, 1)
+  play_campaign((Campaign { asha, ravi, b14, .. }) => {
+    report(asha, b14)
+    confirming = Server.reports.confirm(seen_report(ravi, b14))
+    simulate(only: [], () => {
+      replies = tasks.map_index(2, i => if i == drawer {
+        asha.post_call(Server.draws.draw(b14, family))
+      } else {
+        ravi.post_call(confirming)
+      })
+
+      expect replies.map(reply => reply.status()).sorted() == [200, 400]
+      is_drawn = replies[drawer].status() == 200
+      expect stage_of(asha, "B-14") == if is_drawn { "Drawn" } else { "Not a home" }
+      expect (look(asha, b14).drawn is not none) == is_drawn
+    })
+  })
+}
+
+test "a reported door can still be closed as unreachable, which ends the report for good" {
+  play_campaign((Campaign { office, asha, ravi, b14, .. }) => {
+    try_enough(asha, b14)
+    report(asha, b14)
+    dismiss_latest(ravi, b14)
+    report(asha, b14)
+    confirming = Server.reports.confirm(seen_report(ravi, b14))
+    give_up(asha, b14)
+    expect ravi.send(confirming) fails e and e.message.ends_with("closed as unreachable.")
+    office.send(Server.outcomes.reopen(as_seen(office, b14)))
+    expect ravi.send(confirming) fails e and e.message == "That report no longer stands."
+    expect stage_of(asha, "B-14") == "Can be closed"
   })
 }

@@ -65,6 +65,7 @@ pub view ClosedCard(home: Doorstep, is_coordinator: Bool) {
         match @status {
           :interviewed => "{@person} has answered. Nobody needs to go back."
           :unreachable => "{@person} couldn't be reached on a morning, an evening or a weekend."
+          :not_a_home => "Two people have found that nobody lives here. Nobody needs to go back."
           else => "This household chose not to take part. Please don't knock again."
         }
       </p>

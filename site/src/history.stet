@@ -28,8 +28,20 @@ fn entries(home: Doorstep) -> List<Entry> {
   }
 
   for miss in home.misses { timed.push((time_of(miss, home), :miss(miss))) }
+  for report in home.reports {
+    timed.push((report.made.at, :milestone("Reported as “{report.finding.label}”", report.made)))
+    if report.dismissed is some(dismissed) {
+      timed.push((dismissed.at, :milestone("Report dismissed", dismissed)))
+    }
+  }
+
   for change in home.status_changes {
-    title = if change.status is :open { "Reopened" } else { "Closed as {change.status.name}" }
+    title: Text = match change.status {
+      :open => "Reopened"
+      :not_a_home => "Confirmed as not a home"
+      else => "Closed as {change.status.name}"
+    }
+
     timed.push((change.made.at, :milestone(title, change.made)))
   }
 

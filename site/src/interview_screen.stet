@@ -17,8 +17,8 @@ view InterviewScreen(id: Text) at "/households/{id}/interview" in Shell {
   <title>"Interview at {@home.place.address}"</title>
   <div class="stack interview">
     <a href="/households/{id}">"← {@home.place.address}"</a>
-    if @home.standing.status is :interviewed | :declined {
-      <p class="alert">"This household has been closed as {@home.standing.status.name}."</p>
+    if @home.standing.status is :interviewed | :declined | :not_a_home {
+      <p class="alert">"This household has been {@home.standing.status.closed_as()}."</p>
     } else if @home.drawn is some(drawn) {
       <div class="row">
         <h1>"Interview {drawn.person}"</h1>

@@ -1,6 +1,6 @@
 // A coordinator's first screen, which says how many households remain open, and where.
-import locale
 import extra/data_table
+import ../../share/percent
 import ../../src/progress { AreaProgress, Tally, Work }
 import ./area_filter { stage_link }
 import ./layout { Shell }
@@ -12,7 +12,7 @@ view ProgressScreen() at "/progress" in Shell {
 
   <title>"Progress"</title>
   <h1>"Progress"</h1>
-  if @campaign.overall.total == 0 {
+  if @campaign.overall.stages.all(item => item.count == 0) {
     <FirstSteps/>
     return
   }
@@ -61,7 +61,11 @@ view Totals(overall: Tally) {
       <div>
         <dt>{item.stage.label}</dt>
         <dd>{item.count.with_commas()}</dd>
-        <dd>"{locale.percent(F64(item.count) / F64(overall.total))} of households"</dd>
+        if item.stage is :not_a_home {
+          <dd>"left out of the totals"</dd>
+        } else {
+          <dd>"{percent.of(item.count, overall.total)}% of households"</dd>
+        }
       </div>
     }
   </dl>
@@ -84,6 +88,7 @@ view WorkTable(people: List<Work>) {
     data_table.column("average", "Adults per list", numeric: true, has_data: false),
     data_table.column("missed", "Missed visits"),
     data_table.column("declined", "Declined"),
+    data_table.column("not_homes", "Not a home"),
     data_table.column("interviewed", "Interviews"),
   ]
   live table = data_table.table(people, work => work.user_id, @columns, default_sort: "name")
