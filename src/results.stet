@@ -16,20 +16,32 @@ pub data QuestionCharts {
 }
 
 pub data Comment { key household_id: Text, area: Text, text: Text }
-pub data Results { people: Split, questions: List<QuestionCharts>, comments: List<Comment> }
+
+// `homes` is how many could have answered.
+pub data Results {
+  homes: Int,
+  people: Split,
+  questions: List<QuestionCharts>,
+  comments: List<Comment>,
+}
 
 pub data Answered { listed: Listed, interview: Interview }
 
 pub fn all_answered(db: State, staff: Staff) -> List<Answered> {
-  access.households(db, User.of_staff(staff)).filter_map(listed => {
+  answered_among(db, staff, access.households(db, User.of_staff(staff)))
+}
+
+fn answered_among(db: State, staff: Staff, doors: [Listed]) -> List<Answered> {
+  doors.filter_map(listed => {
     access.interview(db, staff, listed.id).map(interview => Answered { listed, interview })
   })
 }
 
 // An empty `area_name` is for every area.
 export query show(staff: Staff, db: State, area_name: Text) -> Results {
-  answered =
-    all_answered(db, staff).filter(it => area_name.is_empty() or it.listed.area_name == area_name)
+  var doors = access.households(db, User.of_staff(staff))
+  doors.retain(it => area_name.is_empty() or it.area_name == area_name)
+  answered = answered_among(db, staff, doors)
   var at_once = List<Respondent>(), on_return = List<Respondent>()
   for it in answered {
     edit side = if it.listed.home.took_return_visit() { on_return } else { at_once }
@@ -38,6 +50,7 @@ export query show(staff: Staff, db: State, area_name: Text) -> Results {
 
   everyone = at_once + on_return
   Results {
+    homes: doors.count(it => it.home.is_home()),
     people: Split { at_once: at_once.size, on_return: on_return.size },
     questions: Question.all.map(question => QuestionCharts {
       question,

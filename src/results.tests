@@ -1,3 +1,4 @@
+import calls { Seen }
 import test_tabs { BrowserTab, css }
 import server/scenarios { TestClient, wait }
 import ../share/questions { Answer, Answers, Choice }
@@ -5,8 +6,10 @@ import ./areas
 import ./bookings { promise }
 import ./campaign { Campaign, add_household, draw, fill_in, miss, play_campaign, wait_until }
 import ./draws
+import ./households { Place }
 import ./interviews { Response, interview, saying }
 import ./outcomes { as_seen }
+import ./progress { add_some_that_are_not_homes }
 
 with scenarios
 
@@ -56,7 +59,8 @@ fn on_every_chart(text: Str) -> List<Text> { List.filled(6, Text(text)) }
 
 test "an interview weighs as much as its list of adults, except in the cooking question"
     with test_tabs {
-  play_campaign((Campaign { office, asha, okhla, .. }) => {
+  play_campaign((Campaign { office, asha, okhla, b14, .. }) => {
+    asha.send(Server.households.remove(b14, Seen.of(Place { address: "B-14" })))
     _ = survey(asha, okhla, "A-1", 1, cooking_with(:solid_fuel, :traffic))
     _ = survey(asha, okhla, "A-2", 3, cooking_with(:gas, :garbage))
     a3 = survey(asha, okhla, "A-3", 4, cooking_with(:gas, :garbage))
@@ -72,6 +76,7 @@ test "an interview weighs as much as its list of adults, except in the cooking q
     tab.reload()
     expect two_bars(tab) == ["25% (1)", "75% (1)"]
     expect two_bars(tab, ".fuel dd") == ["50% (1)", "50% (1)"]
+    expect tab.is_visible("2 of 3 homes answered (67%)")
   })
 }
 
@@ -154,6 +159,28 @@ test "each area, and each side of going back, has its own margin" with test_tabs
     tab.type("Area", "Okhla")
     expect tab.texts(css(".source .margin"))
       == ["First visit: ±18 points", "Going back: Too few to quote"]
+  })
+}
+
+test "the response rate is of every household in the area that may be a home" with test_tabs {
+  play_campaign(started => {
+    shop = add_some_that_are_not_homes(started)
+    tab = started.office.open_tab("/answers")
+    expect tab.texts(css(".response-rate")) == ["3 of 8 homes answered (38%)"]
+    tab.type("Area", "Rohini")
+    expect tab.texts(css(".response-rate")) == ["No homes to count"]
+    tab.type("Area", "Okhla")
+    expect tab.texts(css(".response-rate")) == ["3 of 8 homes answered (38%)"]
+
+    started.office.send(Server.outcomes.reopen(as_seen(started.office, shop)))
+    tab.reload()
+    expect tab.texts(css(".response-rate")) == ["3 of 9 homes answered (33%)"]
+  })
+}
+
+test "there's a response rate before anyone has answered" with test_tabs {
+  play_campaign((Campaign { office, .. }) => {
+    expect office.open_tab("/answers").is_visible("0 of 1 home answered (0%)")
   })
 }
 

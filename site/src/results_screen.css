@@ -1,3 +1,4 @@
+.response-rate { color: var(--foreground); font-weight: 600 }
 .download-warning { max-width: 21rem; margin: 0 }
 
 .chart h2 { min-height: 2lh; font-size: 1rem }

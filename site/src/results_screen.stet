@@ -1,6 +1,7 @@
 // The answers, as a bar for each choice.
 import icons { Icon }
 import widgets/tabs
+import ../../share/percent
 import ../../src/areas
 import ../../src/charts { Chart }
 import ../../src/results { Comment, QuestionCharts, Split }
@@ -23,6 +24,7 @@ view ResultsScreen(
   <header>
     <hgroup>
       <h1>"Answers"</h1>
+      <p class="response-rate">{response_rate(total(@found.people), @found.homes)}</p>
       <p>
         "{total(@found.people).with_noun("interview", "interviews")}, of which {@found.people.on_return} took a return visit."
       </p>
@@ -66,6 +68,11 @@ view ResultsScreen(
 }
 
 fn total(split: Split) -> Int { split.at_once + split.on_return }
+
+fn response_rate(answered: Int, homes: Int) -> Text {
+  if homes == 0 { return "No homes to count" }
+  "{answered.with_commas()} of {homes.with_noun("home", "homes")} answered ({percent.of(answered, homes)}%)"
+}
 
 view ChartCard(shown: QuestionCharts, grouping: Grouping) {
   <article class="card chart {shown.question.name}">
