@@ -33,7 +33,7 @@ pub data Changed { status: Status, made: Signature }
 pub data Reported { finding: Finding, made: Signature, dismissed: Signature? }
 
 // The report that's to be checked.
-pub data Waiting { id: ReportId, finding: Finding, made: Signature, may_confirm: Bool }
+pub data Waiting { finding: Finding, made: Signature, may_confirm: Bool }
 
 pub data Doorstep {
   id: Text,
@@ -46,6 +46,7 @@ pub data Doorstep {
   standing: Standing,
   status_changes: List<Changed>,
   reports: List<Reported>,
+  latest_report: ReportId,
   waiting: Waiting?,
   needs_later_visit: Bool,
   is_tried_enough: Bool,
@@ -76,8 +77,8 @@ export query show(user: User, db: State, now: Now, id: Text) -> Doorstep {
       made: signature(db, it.made),
     }),
     reports: home.reports.map(report => reported(db, report)),
+    latest_report: reports.latest_id(id, home),
     waiting: home.waiting_report().map(report => Waiting {
-      id: reports.latest_id(id, home),
       finding: report.finding,
       made: signature(db, report.made),
       may_confirm: access.may_confirm(user, report),

@@ -20,6 +20,7 @@ pub data Plan {
   mine: List<Stop>,   // These are the user's own bookings, on any date.
   not_visited_count: Int,
   tried_enough_count: Int,
+  to_be_checked_count: Int,
 }
 
 // An empty `area_name` is for all of the user's areas. With no date, or one that has passed, this
@@ -44,6 +45,7 @@ export query show(user: User, db: State, now: Now, area_name: Text, date: Date?)
     mine: stops.filter(stop => stop.next.booked?.is_mine == true),
     not_visited_count: homes.count(it => it.home.stage() == :not_visited),
     tried_enough_count: homes.count(it => it.home.stage() == :tried_enough),
+    to_be_checked_count: homes.count(it => it.home.stage() == :to_be_checked),
   }
 }
 

@@ -2,9 +2,10 @@ import test_tabs { css }
 import server/scenarios { becomes_true }
 import ../share/slots { march }
 import ./bookings { promise }
-import ./campaign { Campaign, fill_in, miss, play_campaign, wait_until }
+import ./campaign { Campaign, add_household, fill_in, miss, play_campaign, wait_until }
 import ./interviews { interview }
 import ./people { invited }
+import ./reports { confirm_latest, report }
 import ./visits
 
 with scenarios
@@ -36,6 +37,37 @@ test "the plan can be narrowed to one area" with test_tabs {
     expect tab.count(css(".stop")) == 0
     tab.click("1 not visited")
     expect tab.texts(css(".row-link")) == ["9"]
+  })
+}
+
+test "doors to be checked are counted, linked to, and planned like any that was visited"
+    with test_tabs {
+  play_campaign(started => {
+    Campaign { office, asha, ravi, okhla, b14, .. } = started
+    fill_in(started)
+    promise(ravi, b14, 7, :evening)
+    report(asha, b14, :business)
+    report(asha, add_household(asha, okhla, "A-5"))
+    c1 = add_household(asha, okhla, "C-1")
+    report(asha, c1)
+
+    tab = office.open_tab("/visits")
+    expect tab.is_visible("1 not visited") and tab.is_visible("0 can be closed")
+    expect tab.texts(css(".afternoon .stop"))
+      == ["B-8 List the adults Okhla · 1 missed", "C-1 Check whether it's a home Okhla · 0 missed"]
+    tab.click("Tomorrow 2")
+    expect tab.texts(css(".stop strong")) == ["A-5", "B-14"] and tab.is_visible("Ravi is going")
+    tab.type("Area", "Rohini")
+    expect tab.is_visible("0 to be checked")
+    tab.type("Area", "Okhla")
+    tab.click("3 to be checked")
+    expect tab.texts(css(".row-link")) == ["A-5", "B-14", "C-1"]
+
+    confirm_latest(ravi, c1)
+    confirm_latest(ravi, b14)
+    later = ravi.send(Server.plan.show("", none))
+    expect later.to_be_checked_count == 1 and later.mine.is_empty()
+    expect later.stops.map(stop => stop.home.address) == ["B-8", "B-9"]
   })
 }
 

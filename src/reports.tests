@@ -1,7 +1,7 @@
 import calls { Edit }
 import tasks
 import test_tabs { css }
-import server/scenarios { TestClient }
+import server/scenarios { TestClient, wait }
 import ./bookings { promise }
 import ./campaign { Campaign, draw, family, look, miss, play_campaign, try_enough }
 import ./draws
@@ -18,7 +18,7 @@ pub fn report(who: TestClient, id: Str, finding: Finding = :empty) {
 
 // The household's latest report, whether or not it still stands.
 pub fn seen_report(who: TestClient, id: Str) -> Seen<ReportId> {
-  Seen.of(ReportId { household_id: id, number: look(who, id).reports.size })
+  Seen.of(look(who, id).latest_report)
 }
 
 pub fn dismiss_latest(who: TestClient, id: Str) {
@@ -200,5 +200,82 @@ test "a reported door can still be closed as unreachable, which ends the report 
     office.send(Server.outcomes.reopen(as_seen(office, b14)))
     expect ravi.send(confirming) fails e and e.message == "That report no longer stands."
     expect stage_of(asha, "B-14") == "Can be closed"
+  })
+}
+
+// ## The page
+
+test "one volunteer reports a door, and another confirms it" with test_tabs {
+  play_campaign((Campaign { asha, ravi, b14, .. }) => {
+    (hers, his) = (asha.open_tab("/households/{b14}"), ravi.open_tab("/households/{b14}"))
+    hers.click("It isn't a home")
+    hers.click("Shop or office")
+    hers.click("Report it")
+    wait(5s)
+    expect hers.texts(css(".report h2")) == ["To be checked Shop or office"]
+    expect hers.texts(css(".report p"))
+      == ["Reported by Asha on Mon 1 Mar. Someone else has to confirm it."]
+    expect hers.texts(css(".report button")) == ["Dismiss the report"]
+    expect his.is_visible("Draw one") and not his.is_visible("It isn't a home")
+
+    his.click("Confirm the report")
+    his.click("Close it")
+    expect his.texts(css(".outcome h2")) == ["Not a home"] and not his.is_visible("Reopen")
+  })
+}
+
+test "someone whose form is open when a teammate reports is told who did" with test_tabs {
+  play_campaign((Campaign { asha, ravi, b14, .. }) => {
+    tab = ravi.open_tab("/households/{b14}")
+    tab.click("It isn't a home")
+    tab.click("Empty")
+    report(asha, b14, :business)
+    wait(5s)
+    tab.click("Report it")
+    expect tab.has_text(css("dialog"), "Asha has already reported this door as “Shop or office”.")
+    expect look(ravi, b14).reports.map(it => it.finding) == [Finding.business]
+  })
+}
+
+test "a press that was meant for one report doesn't reach the next" with test_tabs {
+  (pause, is_already_asking) = (each(0s, 5s), each(false, true))
+  play_campaign((Campaign { asha, ravi, b14, .. }) => {
+    report(asha, b14)
+    tab = ravi.open_tab("/households/{b14}")
+    if is_already_asking { tab.click("Confirm the report") }
+    dismiss_latest(asha, b14)
+    wait(pause)
+    report(asha, b14)
+    wait(pause)
+
+    // If his screen has shown the dismissal, the question went with the button that asked it.
+    expect tab.is_visible("Close it") == (is_already_asking and pause == 0s)
+    if not tab.is_visible("Close it") { tab.click("Confirm the report") }
+    tab.click("Close it")
+    expect stage_of(asha, "B-14") == "To be checked"
+
+    wait(5s)
+    tab.click("Dismiss the report")
+    expect tab.texts(css(".history li > div"))[1..] == [
+      "Reported as “Empty” Mon 1 Mar · Asha",
+      "Report dismissed Mon 1 Mar · Asha",
+      "Reported as “Empty” Mon 1 Mar · Asha",
+      "Report dismissed Mon 1 Mar · Ravi",
+    ]
+    tab.click("Edit")
+    expect not tab.is_visible("Remove")
+  })
+}
+
+test "a lost reply doesn't make a report look like a second one" with test_tabs {
+  play_campaign((Campaign { asha, b14, .. }) => {
+    tab = asha.open_tab("/households/{b14}")
+    tab.click("It isn't a home")
+    tab.click("No such door")
+    tab.set_network(each(:lost_request(1), :lost_reply(1), :repeat(5s)))
+    tab.click("Report it")
+    wait(45s)
+    expect look(asha, b14).reports.map(it => it.finding) == [Finding.no_such_door]
+    expect not tab.has_text(css("body"), "already reported")
   })
 }

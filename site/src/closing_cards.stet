@@ -6,7 +6,7 @@ import ../../share/closing
 import ../../src/doorstep { Doorstep }
 import ../../src/outcomes
 
-const reopening = "Nobody will be sent here again, unless a coordinator reopens it."
+pub const reopening = "Nobody will be sent here again, unless a coordinator reopens it."
 
 pub view ClosingCard(home: Doorstep) {
   live decision = calls.deciding_on(home.standing)

@@ -9,6 +9,7 @@ import ./layout { Shell }
 import ./miss_form { MissButton }
 import ./next_visit { NextVisitCard }
 import ./place_form { EditButton }
+import ./report_cards { ReportButton, WaitingReportCard }
 import ./response_card { ResponseCard }
 
 view HouseholdScreen(id: Text) at "/households/{id}" in Shell {
@@ -53,10 +54,11 @@ view AtTheDoor(home: Doorstep) {
       </div>
     </DrawnCard>
   } else {
+    <WaitingReportCard home={home}/>
     <ListingForm id={home.id}/>
     <article class="card stack">
       <h2>"Can't list the adults?"</h2>
-      <div class="actions"><MissButton home={home}/></div>
+      <div class="actions"><MissButton home={home}/><ReportButton home={home}/></div>
     </article>
   }
 }

@@ -33,6 +33,9 @@ view PlanScreen(edit area: Text = "", edit date: Date? = none) at "/visits" in S
     <a class="button" href={stage_link(:tried_enough, @area)}>
       "{@week.tried_enough_count} can be closed"
     </a>
+    <a class="button" href={stage_link(:to_be_checked, @area)}>
+      "{@week.to_be_checked_count} to be checked"
+    </a>
   </div>
   if not @week.mine.is_empty() { <MyBookings week={@week}/> }
   <div class="days" role="group" aria-label="Day">
@@ -93,5 +96,6 @@ view PartColumn(part: Part, stops: List<Stop>) {
 }
 
 fn errand(stop: Stop) -> Text {
+  if stop.home.stage is :to_be_checked { return "Check whether it's a home" }
   if stop.home.person.is_empty() { "List the adults" } else { "Ask for {stop.home.person}" }
 }

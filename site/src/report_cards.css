@@ -1,0 +1,1 @@
+.report { border-color: var(--marigold); background: var(--marigold-wash) }
