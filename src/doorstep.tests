@@ -9,6 +9,8 @@ import ./draws
 import ./interviews { saying }
 import ./outcomes
 import ./people { invited }
+import ./progress
+import ./reports
 import ./results { Split }
 
 type Person = asha | ravi | coordinator | stranger
@@ -47,6 +49,9 @@ type Action =
   | interview
   | interview_someone_else
   | erase
+  | report
+  | confirm
+  | dismiss
 
 type Step = act(Person, Action) | wait(Pause) | restart
 type Steps = List<Step> where it.size <= 20
@@ -65,6 +70,9 @@ data Model {
   answered_at: Int? = none,
   visits: List<Visit> = [],
   booked: Time? = none,
+  reporter: Person? = none,  // This is whoever made the report that stands.
+  credited: Person? = none,
+  report_count: Int = 0,
 }
 
 fn day_of(hour: Int) -> Int { hour / 24 + 1 }
@@ -118,15 +126,22 @@ fn Model.apply(edit self, who: Person, action: Action) -> Bool {
     :cancel if @booked is not none => @booked = none
     :give_up if is_open and @is_tried_enough() => @status = :unreachable
     :decline if is_open => @status = :declined
-    :reopen if is_coordinator and @status is :declined | :unreachable => @status = :open
+    :reopen if is_coordinator and @status is :declined | :unreachable | :not_a_home =>
+      (@status, @credited) = (:open, none)
     :interview if @drawn_at is not none and @status is :open | :unreachable =>
       (@status, @answered_at) = (:interviewed, @hour)
     :erase if is_coordinator and @status is :interviewed =>
       (@status, @answered_at) = (:declined, none)
+    :report if is_open and @drawn_at is none and @reporter is none =>
+      (@reporter, @report_count) = (who, @report_count + 1)
+    :confirm if @reporter is not none and @reporter != who =>
+      (@status, @credited) = (:not_a_home, @reporter)
+    :dismiss if @reporter is not none => @reporter = none
     else => return false
   }
 
   if @status is not :open { @booked = none }
+  if @status is not :open or @drawn_at is not none { @reporter = none }
   true
 }
 
@@ -162,6 +177,9 @@ fn send(client: TestClient, home: Doorstep, action: Action) -> Reply {
       client.post_call(Server.interviews.save(id, other, true, saying(:dust)))
     }
     :erase => client.post_call(Server.interviews.erase(seen))
+    :report => client.post_call(Server.reports.add(id, :empty))
+    :confirm => client.post_call(Server.reports.confirm(calls.Seen.of(home.latest_report)))
+    :dismiss => client.post_call(Server.reports.dismiss(calls.Seen.of(home.latest_report)))
   }
 }
 
@@ -179,12 +197,21 @@ fn expect_same(home: Doorstep, model: Model) {
     )
   booked = if home.next is some(next) and next.booked is not none { some(next.slot) } else { none }
   expect booked == model.booked.map(time => march(time.day, time.part))
+  expect home.waiting?.made.name.lower_ascii() == model.reporter.map(who => Text(who.name))
+  expect home.reports.size == model.report_count
 }
 
 fn expect_same_counts(office: TestClient, model: Model) {
   went_back = model.took_return_visit()
-  expect office.send(Server.results.show("")).people
+  results = office.send(Server.results.show(""))
+  expect results.people
     == Split { at_once: Int(went_back == false), on_return: Int(went_back == true) }
+  expect results.homes == Int(model.status is not :not_a_home)
+
+  campaign = office.send(Server.progress.show())
+  expect campaign.overall.total == results.homes
+  expect campaign.people.first_where(it => it.not_homes > 0)?.name.lower_ascii()
+    == model.credited.map(who => Text(who.name))
 }
 
 // The steps begin at 5 in the evening on Monday 8 March, a week after the household was added.
@@ -243,6 +270,10 @@ type Stage =
   | just_drawn
   | drawn_an_hour_ago
   | erased
+  | reported
+  | reported_by_coordinator
+  | tried_and_reported
+  | not_a_home
 
 fn steps_to(stage: Stage) -> List<Step> {
   match stage {
@@ -272,6 +303,10 @@ fn steps_to(stage: Stage) -> List<Step> {
       :act(:coordinator, :erase),
       :act(:coordinator, :reopen),
     ]
+    :reported => steps_to(:booked) + [Step.act(:asha, :report)]
+    :reported_by_coordinator => [:act(:coordinator, :report)]
+    :tried_and_reported => steps_to(:tried) + [Step.act(:asha, :report)]
+    :not_a_home => steps_to(:reported) + [Step.act(:ravi, :confirm)]
   }
 }
 
@@ -291,6 +326,9 @@ test "the server does what the model does, for each person's every action at eve
     :interview,
     :interview_someone_else,
     :erase,
+    :report,
+    :confirm,
+    :dismiss,
   )
 
   // Reopening shows what a closed household has kept.
