@@ -19,16 +19,19 @@ pub fn latest_id(household_id: Str, home: Household) -> ReportId {
 
 export mutation add(user: User, edit db: State, edit tx: Tx, id: Text, finding: Finding) {
   var home = access.open_household(db, user, id)
-  check_can_be_reported(db, home)
+  check_has_no_draw(home)
+  check_is_first(db, home)
   home.reports.push(Report { finding, made: Stamp { user_id: tx.user_id, at: tx.now } })
   db.put_household(id, home)
 }
 
-fn check_can_be_reported(db: State, home: Household) {
+fn check_has_no_draw(home: Household) {
   if home.draw is not none {
-    fail calls.invalid("Someone has been drawn here, so it can't be reported as not a home.")
+    fail calls.invalid("Someone has been drawn here, so it's a home.")
   }
+}
 
+fn check_is_first(db: State, home: Household) {
   first = home.waiting_report() else return
   name = account.name_of(db, first.made.user_id)
   fail calls.invalid("{name} has already reported this door as “{first.finding.label}”.")
@@ -37,6 +40,7 @@ fn check_can_be_reported(db: State, home: Household) {
 export mutation confirm(user: User, edit db: State, edit tx: Tx, seen: Seen<ReportId>) {
   id = seen.value.household_id
   home = access.open_household(db, user, id)
+  check_has_no_draw(home)
   if not access.may_confirm(user, report_seen(home, seen)) {
     fail calls.forbidden("You made this report, so someone else has to confirm it.")
   }

@@ -21,6 +21,7 @@ pub State is saved_state.Stored {
 
     if not roles.is_coordinator(tx.role) { limit_volunteer(before, after, edit tx) }
     protect_doors(before, after, edit tx)
+    protect_reports(before, after, edit tx)
   }
 
   // A release also tests these on the rows that it starts with, since the proofs rely on them.
@@ -83,6 +84,23 @@ fn protect_visits(before: State, after: State, edit tx: saved_state.Tx) {
   is_open = households.all_changes(before.households, (_, was, now) => works_while_open(was, now))
   kept_closed = tx.keeps_rule("a closed household's draw and visits don't change", is_open)
   proved require kept_closed
+}
+
+fn protect_reports(before: State, after: State, edit tx: saved_state.Tx) {
+  State { households, .. } = after
+
+  is_agreed = households.all_changes(before.households, (_, was, now) => takes_two(was, now, tx))
+  kept_agreement = tx.keeps_rule("not a home takes two accounts' word, and no draw", is_agreed)
+  proved require kept_agreement
+
+  // Otherwise one person could confirm a report that they'd made in another's name.
+  is_true = households.all_changes(before.households, (_, was, now) => reports_truly(was, now, tx))
+  kept_truth = tx.keeps_rule("reports are signed, made one at a time, and kept", is_true)
+  proved require kept_truth
+
+  is_ended = households.all_changes(before.households, (_, was, now) => ends_reports(was, now))
+  kept_ending = tx.keeps_rule("a report waits only at an open household with no draw", is_ended)
+  proved require kept_ending
 }
 
 fn protect_answers(before: State, after: State, edit tx: saved_state.Tx) {
@@ -206,6 +224,40 @@ fn marks_truly(was: Row, now: Row) -> Bool {
 fn works_while_open(was: Row, now: Row) -> Bool {
   home = inside(was) else return true
   home.status() == :open or (inside(now)?.draw == home.draw and misses_in(now) == home.misses)
+}
+
+// One word is the report that was waiting, and the other is this change.
+fn takes_two(was: Row, now: Row, tx: saved_state.Tx) -> Bool {
+  home = inside(now) else return true
+  if home.status() != :not_a_home or inside(was)?.status() == :not_a_home { return true }
+  report = inside(was)?.waiting_report() else return false
+  report.made.user_id != tx.user_id
+    and home.status_changes.last()?.made == Stamp { user_id: tx.user_id, at: tx.now }
+    and home.draw is none
+}
+
+fn reports_in(row: Row) -> List<Report> { inside(row)?.reports else [] }
+
+// A change can end the report that's waiting, or add one if none is.
+fn reports_truly(was: Row, now: Row, tx: saved_state.Tx) -> Bool {
+  (earlier, reports) = (reports_in(was), reports_in(now))
+  if reports == earlier { return true }
+  latest = reports.last() else return false
+  (others, stamp) = (reports[..reports.size - 1], Stamp { user_id: tx.user_id, at: tx.now })
+  waiting = inside(was)?.waiting_report()
+    else return others == earlier and latest == Report { finding: latest.finding, made: stamp }
+  others == earlier[..earlier.size - 1]
+    and (latest == Report { ..waiting, state: :settled }
+      or latest == Report { ..waiting, state: :dismissed(stamp) })
+}
+
+// This is put as a change for the same reason as `keeps_trying`.
+fn ends_reports(was: Row, now: Row) -> Bool { not has_stale_report(now) or has_stale_report(was) }
+
+fn has_stale_report(row: Row) -> Bool {
+  inside(row) is some(home)
+    and home.waiting_report() is not none
+    and (home.status() != :open or home.draw is not none)
 }
 
 // Someone who was unreachable may still turn up and be interviewed.

@@ -118,9 +118,13 @@ test "a household keeps its door, whether or not it has been visited" {
   expect on_changing("meera", home, Household { ..home, area_id: "rohini" }) == rule
 }
 
-test "a household can be removed only until it has a visit or an outcome" {
+test "a household can be removed only until it has a visit, a report or an outcome" {
   expect verdict(sample_state(), "meera", db => db.households.remove("1")) == allowed
-  home = each(with_misses(b14(), [(1, :morning)]), closed(b14(), :declined))
+  home = each(
+    with_misses(b14(), [(1, :morning)]),
+    closed(b14(), :declined),
+    reported(long_ago, :dismissed(long_ago)),
+  )
   expect verdict(sample_state(home), "meera", db => db.households.remove("1"))
     == "a household that has been visited is never removed"
 }
@@ -210,6 +214,63 @@ test "a household that an earlier release closed on the date of its draw can sti
     == allowed
 }
 
+// ## Doors that aren't homes
+
+fn reported(made: Stamp, state: household.ReportState = :waiting) -> Household {
+  Household { ..b14(), reports: [Report { finding: :empty, made, state }] }
+}
+
+fn ruled_out(home: Household, made: Stamp) -> Household {
+  var changed = copy home
+  changed.end_report(:settled)
+  changed.status_changes.push(household.StatusChange { status: :not_a_home, made })
+  changed
+}
+
+test "not a home takes two accounts' word, and no draw" {
+  rule = "not a home takes two accounts' word, and no draw"
+  who = each("asha", "meera")
+  (ravis, own, stamp) = (reported(just_now("ravi")), reported(just_now(who)), just_now(who))
+  expect on_changing(who, ravis, ruled_out(ravis, stamp)) == allowed
+  expect on_changing(who, own, ruled_out(own, stamp)) == rule
+  expect on_changing(who, ravis, ruled_out(ravis, just_now("ravi"))) == rule
+  expect on_changing(who, b14(), ruled_out(each(b14(), ravis), stamp)) == rule
+
+  ended = reported(just_now("ravi"), each(:settled, :dismissed(long_ago)))
+  expect on_changing(who, ended, ruled_out(ended, stamp)) == rule
+
+  with_draw = Household { ..ravis, draw: drawn(["Dadi"], 0, stamp).draw }
+  expect on_changing(who, each(ravis, with_draw), ruled_out(with_draw, stamp)) == rule
+}
+
+test "a report or a dismissal isn't backdated, or made in someone else's name" {
+  rule = "reports are signed, made one at a time, and kept"
+  (stamp, expected) = each((just_now("asha"), allowed), (just_now("ravi"), rule), (long_ago, rule))
+  expect on_changing("asha", b14(), reported(stamp)) == expected
+  expect on_changing("asha", reported(long_ago), reported(long_ago, :dismissed(stamp))) == expected
+}
+
+test "a report isn't doubled, rewritten, erased or brought back, even by a coordinator" {
+  rule = "reports are signed, made one at a time, and kept"
+  (waiting, ended, fresh) =
+    (reported(long_ago), reported(long_ago, :settled), reported(just_now("meera")))
+  expect on_changing("meera", ended, Household { ..ended, reports: ended.reports + fresh.reports })
+    == allowed
+  doubled = Household { ..waiting, reports: waiting.reports + fresh.reports }
+  expect on_changing("meera", waiting, doubled) == rule
+  expect on_changing("meera", each(waiting, ended), each(b14(), fresh)) == rule
+  expect on_changing("meera", ended, waiting) == rule
+}
+
+test "a draw, or closing, leaves no report waiting" {
+  rule = "a report waits only at an open household with no draw"
+  (state, expected) = each<(household.ReportState, Str)>((:settled, allowed), (:waiting, rule))
+  (was, now) = (reported(long_ago), reported(long_ago, state))
+  draw = drawn(["Dadi"], 0, just_now("asha")).draw
+  expect on_changing("asha", was, each(closed(now, :declined), Household { ..now, draw }))
+    == expected
+}
+
 // ## Answers
 
 // Saves answers and closes the household, without any of the mutation's checks.
@@ -244,6 +305,8 @@ test "only a coordinator reopens a household, or erases its answers" {
   rule = "only a coordinator reopens a household, or erases its answers"
   ((who, expected), home) = (each(("asha", rule), ("meera", allowed)), drawn(["Dadi"], 0))
   expect on_changing(who, closed(home, :declined), closed(home, :open)) == expected
+
+  expect on_changing(who, closed(b14(), :not_a_home), closed(b14(), :open)) == expected
 
   tried = with_misses(home, [(1, :morning), (2, :evening), (6, :afternoon)])
   expect on_changing(who, closed(tried, :unreachable), closed(tried, :open)) == expected

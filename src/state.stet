@@ -8,7 +8,7 @@ import server/private_rows { Private }
 import server/saved_state
 import server/store
 import ../share/questions { Answers }
-import ./household { Household, Miss, Note, Stamp }
+import ./household { Household, Miss, Note, Report, Stamp }
 import ./roles { Role }
 
 // A form shows the message that follows each `where`.
