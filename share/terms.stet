@@ -5,7 +5,7 @@ pub table Status | label: Str {
   interviewed    | "Interviewed"
   declined       | "Declined"
   unreachable    | "Unreachable"
-  not_a_home | "Not a home"
+  not_a_home     | "Not a home"
 }
 
 // Returns a text such as "closed as not a home".
@@ -20,9 +20,9 @@ pub table Reason | label: Str {
 
 // Why a door is reported as not being a home.
 pub table Finding | label: Str {
-  empty | "Empty"
-  business | "Shop or office"
-  no_such_door | "No such door"
+  empty           | "Empty"
+  business        | "Shop or office"
+  no_such_door    | "No such door"
 }
 
 // How far a household has got. The first five stages are open.
@@ -35,7 +35,7 @@ pub table Stage | label: Str {
   interviewed   | "Interviewed"
   declined      | "Declined"
   unreachable   | "Unreachable"
-  not_a_home | "Not a home"
+  not_a_home    | "Not a home"
 }
 
 pub fn Stage.is_open(self) -> Bool {

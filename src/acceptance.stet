@@ -89,7 +89,7 @@ pub fn save_interview(
   spec is_valid = access.within_reach(db, user, id) is some(home)
     and home.draw?.person() == respondent
     and has_agreed
-    and home.status() != :declined
+    and home.status() is not :declined | :not_a_home
     and db.interviews.row(id) is none
 
   sent = Interview { respondent, answers: response.answers, comment: response.comment }

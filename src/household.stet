@@ -60,11 +60,14 @@ pub fn Household.door(self) -> (Text, Text) { (@area_id, doors.key_of(@address))
 
 pub fn Household.missed_slots(self) -> List<Slot> { @misses.map(miss => miss.slot) }
 
-// Until someone has knocked or reported it, a household may still turn out to be a slip of the keyboard.
+// Until someone has knocked or reported it, a household may still turn out to be a slip of the
+// keyboard.
 pub fn Household.is_visited(self) -> Bool {
   claim result == (@draw is not none or @misses.size + @status_changes.size + @reports.size > 0)
 
-  @draw is not none or not @misses.is_empty() or not @status_changes.is_empty()
+  @draw is not none
+    or not @misses.is_empty()
+    or not @status_changes.is_empty()
     or not @reports.is_empty()
 }
 
@@ -84,15 +87,20 @@ pub fn Household.booking_at(self, now: Moment) -> Booking? {
 }
 
 pub fn Household.waiting_report(self) -> Report? {
-  claim result == if @reports is [.., latest] and latest.state == :waiting { some(latest) } else { none }
+  claim result
+    == if @reports is [.., latest] and latest.state == :waiting { some(latest) } else { none }
 
   report = try @reports.last()
   if report.state is :waiting { report } else { none }
 }
 
 // This does nothing if no report is waiting.
-pub fn Household.end_report(edit self, state: ReportState) {
-  if @waiting_report() is not none { @reports[@reports.size - 1].state = state }
+pub fn Household.end_report(edit self, state: ReportState) { @reports = ended(@reports, state) }
+
+fn ended(reports: [Report], state: ReportState) -> List<Report> {
+  latest = reports.last() else return reports
+  if latest.state is not :waiting { return reports }
+  reports[..reports.size - 1] + [Report { ..latest, state }]
 }
 
 // Someone has to go back for whoever is drawn, however often the door was tried up to that date.

@@ -21,6 +21,10 @@ export mutation save(
   response: Response,
 ) {
   home = access.household(db, user, id)
+  if not home.is_home() {
+    fail calls.invalid("This household has been closed as not a home.")
+  }
+
   draw = home.draw else fail calls.invalid("List the adults and draw one first.")
   if respondent != draw.person() {
     fail calls.invalid(

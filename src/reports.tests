@@ -6,6 +6,7 @@ import ./bookings { promise }
 import ./campaign { Campaign, draw, family, look, miss, play_campaign, try_enough }
 import ./draws
 import ./households { LeftOut, Place }
+import ./interviews { saying }
 import ./outcomes { as_seen, decline, give_up, stage_of }
 import ./progress
 import ./people { invited }
@@ -114,6 +115,8 @@ test "it takes two people to close a door as not a home, and a coordinator to re
     refusal = "This household has already been closed as not a home."
     expect draw(ravi, b14) fails e and e.message == refusal
     expect miss(ravi, b14, 1, :morning) fails e and e.message == refusal
+    expect ravi.send(Server.interviews.save(b14, "Dadi", true, saying(:dust))) fails e
+      and e.message.ends_with("closed as not a home.")
     expect ravi.send(Server.households.remove(b14, Seen.of(reported.place))) fails e
       and e.message.contains("can't be removed")
     expect asha.send(Server.households.add_many(okhla, "b 14")).left_out

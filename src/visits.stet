@@ -39,7 +39,12 @@ export mutation log_miss(
   }
 
   check_is_new(db, home, miss)
+  spec earlier = home.misses
+  spec added = miss
   home.misses = in_order(home.misses + [miss])
+
+  // The rules' proofs need this, to see that only one visit is new.
+  prove every it in home.misses { earlier.has(it) or it == added }
   if home.booking?.slot == slot { home.booking = none }
   db.put_household(id, home)
 }

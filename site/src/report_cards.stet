@@ -33,7 +33,9 @@ view ReportDialog(home: Doorstep, on.close) {
       <fieldset class="choices">
         <legend>"What did you find?"</legend>
         for finding in Finding.all {
-          <label><input type="radio" name="finding" value={finding.name} required/>{finding.label}</label>
+          <label>
+            <input type="radio" name="finding" value={finding.name} required/>{finding.label}
+          </label>
         }
       </fieldset>
       <footer>
@@ -67,8 +69,12 @@ pub view WaitingReportCard(home: Doorstep) {
         }
       </p>
       <div class="actions">
-        if report.may_confirm { <button on.click={await confirm()}>"Confirm the report"</button> }
-        <button on.click={await Server.reports.dismiss(@decision.seen)}>"Dismiss the report"</button>
+        if report.may_confirm {
+          <button on.click={await confirm()}>"Confirm the report"</button>
+        }
+        <button on.click={await Server.reports.dismiss(@decision.seen)}>
+          "Dismiss the report"
+        </button>
       </div>
     </article>
   }

@@ -91,8 +91,18 @@ view ChartCard(shown: QuestionCharts, grouping: Grouping) {
         <div>
           <dt>{choice.english}</dt>
           if grouping is :by_visit {
-            <Bar class="at-once" title="At the first visit" chart={shown.at_once} position={position}/>
-            <Bar class="on-return" title="By going back" chart={shown.on_return} position={position}/>
+            <Bar
+              class="at-once"
+              title="At the first visit"
+              chart={shown.at_once}
+              position={position}
+            />
+            <Bar
+              class="on-return"
+              title="By going back"
+              chart={shown.on_return}
+              position={position}
+            />
           } else {
             <Bar chart={shown.everyone} position={position}/>
           }
