@@ -5,11 +5,13 @@ import calls { CallError, Seen }
 import error
 import server/backend { Tx, User }
 import ../share/slots { Slot }
-import ../share/terms { Reason }
+import ../share/terms { Finding, Reason }
 import ./access
+import ./household
 import ./households { AddressList, Note }
 import ./interviews { Response }
 import ./outcomes { Standing }
+import ./reports { ReportId }
 import ./roles
 import ./state { Interview, State }
 import ./visits
@@ -73,6 +75,69 @@ pub fn close_unreachable(
 
   is_saved = is_accepted(() => outcomes.close_unreachable(user, edit db, edit tx, seen))
   proof_only(is_saved == is_valid)
+}
+
+pub fn report(
+  user: User,
+  edit db: State,
+  edit tx: Tx,
+  id: Text,
+  finding: Finding,
+) -> ProofOnly<Bool> fails nothing {
+  claim result
+
+  spec is_valid = access.within_reach(db, user, id) is some(home)
+    and home.status() == :open
+    and home.draw is none
+    and home.waiting_report() is none
+
+  is_saved = is_accepted(() => reports.add(user, edit db, edit tx, id, finding))
+  proof_only(
+    is_saved == is_valid
+      and if is_saved { db.saved_household(id)?.waiting_report()?.finding == finding }
+  )
+}
+
+// The report that `seen` names, if it's still waiting and the user may work on its household.
+spec fn report_named(db: State, user: User, seen: ReportId) -> household.Report? {
+  home = try access.within_reach(db, user, seen.household_id)
+  if home.status() == :open and home.reports.size == seen.number {
+    home.waiting_report()
+  } else {
+    none
+  }
+}
+
+pub fn confirm(user: User, edit db: State, edit tx: Tx, seen: Seen<ReportId>) -> ProofOnly<Bool>
+    fails nothing {
+  claim result
+
+  id = seen.value.household_id
+  spec is_valid = report_named(db, user, seen.value) is some(named)
+    and named.made.user_id != user.id
+    and db.saved_household(id)?.draw is none
+
+  is_saved = is_accepted(() => reports.confirm(user, edit db, edit tx, seen))
+  proof_only(
+    is_saved == is_valid and if is_saved { db.saved_household(id)?.status() == :not_a_home }
+  )
+}
+
+pub fn dismiss(user: User, edit db: State, edit tx: Tx, seen: Seen<ReportId>) -> ProofOnly<Bool>
+    fails nothing {
+  claim result
+
+  spec is_valid = report_named(db, user, seen.value) is not none
+
+  is_saved = is_accepted(() => reports.dismiss(user, edit db, edit tx, seen))
+  proof_only(
+    is_saved == is_valid
+      and if is_saved {
+        db.saved_household(seen.value.household_id) is some(home)
+          and home.status() == :open
+          and home.waiting_report() is none
+      }
+  )
 }
 
 pub fn save_interview(

@@ -8,7 +8,7 @@ import extra/data_table { Query }
 import server/backend { Now, Tx, User }
 import server/private_rows { Private }
 import ../share/slots { Slot }
-import ../share/terms { Reason }
+import ../share/terms { Finding, Reason }
 import ./account { UserName }
 import ./areas
 import ./bookings
@@ -18,6 +18,7 @@ import ./households { Note, Place }
 import ./interviews { Response }
 import ./outcomes { Standing }
 import ./plan
+import ./reports { ReportId }
 import ./state { Interview, State }
 import ./visits
 
@@ -179,6 +180,24 @@ pub fn close_declined(worlds: Worlds, user: User, seen: Seen<Standing>) -> Alike
   claim result
 
   worlds.write_alike((db, tx) => outcomes.close_declined(user, edit db, edit tx, seen))
+}
+
+pub fn report(worlds: Worlds, user: User, id: Text, finding: Finding) -> Alike fails nothing {
+  claim result
+
+  worlds.write_alike((db, tx) => reports.add(user, edit db, edit tx, id, finding))
+}
+
+pub fn confirm(worlds: Worlds, user: User, seen: Seen<ReportId>) -> Alike fails nothing {
+  claim result
+
+  worlds.write_alike((db, tx) => reports.confirm(user, edit db, edit tx, seen))
+}
+
+pub fn dismiss(worlds: Worlds, user: User, seen: Seen<ReportId>) -> Alike fails nothing {
+  claim result
+
+  worlds.write_alike((db, tx) => reports.dismiss(user, edit db, edit tx, seen))
 }
 
 pub fn save_interview(
