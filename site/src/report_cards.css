@@ -1,1 +1,2 @@
 .report { border-color: var(--marigold); background: var(--marigold-wash) }
+.report p { margin: 0 }

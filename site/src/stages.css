@@ -7,7 +7,6 @@
 .interviewed { --stage: light-dark(#17708f, #55b4d6) }
 .declined { --stage: #a873a5 }
 .unreachable { --stage: light-dark(#504b45, #a8a29a) }
-.not_a_home { --stage: transparent }
 
 .stage-label { display: inline-flex; gap: .45rem; align-items: center; vertical-align: top; white-space: nowrap }
 .stage-label::before { content: ""; flex: none; width: .7rem; height: .9rem; border-radius: .35rem .35rem 1px 1px; background: var(--stage) }
