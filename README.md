@@ -1,6 +1,6 @@
 # Ask the Right Resident
 
-A doorstep survey of smoke and dust, for a Delhi clean air campaign. Whoever opens the door is often the one who stays home most, so a volunteer lists the adults and the server draws one. The app then plans return visits, each at an untried time, until that person is reached. The questions are in English and Hindi, but no speaker has checked the Hindi. A coordinator sees how many households remain open, what people answered, and what going back changed.
+A doorstep survey of smoke and dust, for a Delhi clean air campaign. Whoever opens the door is often the one who stays home most, so a volunteer lists the adults and the server draws one. The app then plans return visits, each at an untried time, until that person is reached. The questions are in English and Hindi, but no speaker has checked the Hindi. Two people can agree that a door isn't a home. A coordinator sees how many households remain open, the response rate, what people answered, and what going back changed. The charts are weighted, and each has its margin of error.
 
 [NOTES.md](NOTES.md) has the rules and the open questions.
 
@@ -20,9 +20,11 @@ The proofs take Stet's libraries on trust, including its store, its random numbe
 ### For every mutation
 These also hold for a mutation that's added later, and are checked again as each change is saved (src/rules.stet). They're about changes, so they say nothing of rows that an earlier release saved.
 - A draw, with its list of adults, is never changed or removed. It has the time at which it was saved, and the account of whoever made it.
-- A household never turns into another door, so a request can't reach one that its sender didn't see. While it has a draw or a visit, it can't be removed. Telling when two addresses are the same door is only tested.
+- A household never turns into another door, so a request can't reach one that its sender didn't see. While it has a draw or a visit, or once it has ever been reported, it can't be removed. Telling when two addresses are the same door is only tested.
 - Answers are saved only under the nickname that was drawn, never while the household is closed as declined, and are never edited. They come and go with the status of interviewed.
 - A household becomes unreachable only with missed visits on a morning, an evening and a weekend, on three different dates. If it has a draw, it also needs a missed visit on a later date than the draw, by Delhi's clock.
+- A door becomes "Not a home" only if it has no draw, and a report is waiting that another account made. It gets no draw until it's reopened.
+- A report or a dismissal has the time at which it was saved, and the account of whoever made it. There's one report at a time, and it waits only while its household is open and has no draw. None is rewritten, erased or brought back.
 - A visit is marked as since the draw, which places it in the history, just when the draw is already there and the visit's time wasn't over by then. Within the morning, afternoon or evening of the draw itself, the app can only go by which was saved first.
 - A visit is never logged for a time that hasn't begun, or under someone else's account. People choose the names that are shown, so two accounts can look alike in a household's history.
 - Only whoever logged a visit, or a coordinator, takes it back. While a household is closed, its draw and visits don't change.
@@ -31,14 +33,15 @@ These also hold for a mutation that's added later, and are checked again as each
 
 ### Of the functions that decide
 - The draw takes one random number below the size of the list, which has every nickname that was typed. The adult at that place is saved, and is the one whom the volunteer is told. No rule stops a mutation that's added later from making a first draw in some other way.
-- For its team or a coordinator, these are accepted just when they should be: saving a draw, logging a visit, taking one back, closing as unreachable, and saving an interview (src/acceptance.stet). That a valid list of adults is accepted is only tested, as are the other mutations.
+- For its team or a coordinator, these are accepted just when they should be: saving a draw, logging a visit, taking one back, closing as unreachable, saving an interview, and making, confirming or dismissing a report (src/acceptance.stet). Those last two are accepted only for the report that the request names. That the page names the one that the person saw is only tested. That a valid list of adults is accepted is only tested, as are the other mutations.
 - An interview is saved with the answers that were sent. As it's saved, it counts as a return visit just when its household has a missed visit, or the draw was an hour or more before. Adding those up for the charts and the spreadsheet is only tested.
+- Each interview that a chart is given counts toward exactly one bar, with its number of adults as its weight, or 1 for cooking. Each bar's percentage is its share of the weight, with halves rounded up. The margin is rounded up exactly, and is withheld just when the effective size is below 30 (src/charts.stet). Picking the interviews of an area or a side, reading each one's number of adults from its draw, and drawing the bars are only tested.
 - An accepted paste loses no line. It adds as many households as it says, and those and the lines that it reports come to the number that aren't blank. That it reports the right lines, with the right addresses, is only tested.
 - Visits on just two dates, or only on weekdays, are never enough to close. After a draw, closing takes a visit whose morning, afternoon or evening began over six hours later, so the visit that made the draw is never enough.
 - Each part of a day begins and ends at its hour in Delhi. Apart from the closing rule's later date, telling which date it is there is only tested.
 - A suggestion is never for a date that has a missed visit, or for a time that's over. It's untried whenever one of the times on offer is. Listing those times, and choosing among them, are only tested.
 - A saved household is opened only for its area's team or a coordinator. The compiler checks that queries have no other way to look inside a household, and only the coordinator's way to look inside answers.
-- What a household answered makes no difference to any of a volunteer's five queries, or to the reply or refusal from eleven of their mutations, or to what those save outside the answers (src/privacy.stet). Drawing and adding many households are only tested for that. The proof doesn't cover timing, or an export that isn't listed there. Its team does see that a household has answered.
+- What a household answered makes no difference to any of a volunteer's five queries, or to the reply or refusal from fourteen of their mutations, or to what those save outside the answers (src/privacy.stet). Drawing and adding many households are only tested for that. The proof doesn't cover timing, or an export that isn't listed there. Its team does see that a household has answered.
 
 ## What's only checked at run time
 - No two households have the same door's key, which a unique index checks on each change.
@@ -46,9 +49,10 @@ These also hold for a mutation that's added later, and are checked again as each
 - Stet's server keeps visitors out, and keeps volunteers from the exports that take `Staff`. The tests check which exports those are.
 
 ## What's only tested
-All the rest, including bookings, invitations, every count and chart, the spreadsheet and the page.
+All the rest, including bookings, invitations, the response rate and every other count, the spreadsheet and the page.
 - A household is compared with a plain model of the rules, for each person's every action at every stage, and for generated steps (src/doorstep.tests).
 - Lists of every size from 1 to 20 are drawn from, and each place has to come up.
+- Generated interviews are charted, and compared with a model that counts their adults one by one (src/charts.tests).
 - People act at once, replies are lost, and the server crashes during a draw.
 - An interview is interrupted by reloads, links, a closed tab and a change of language, and has to be saved as it was answered. Forms are left open while the clock and other people move on, and have to save what they showed.
 - Very long text in any field of a volunteer's requests has to get a prompt reply from the built server (test/largest_requests.mjs).
@@ -58,7 +62,12 @@ All the rest, including bookings, invitations, every count and chart, the spread
 - Another team, or a visitor, is sent the same replies whether or not a household has been added, drawn, missed or booked.
 - Generated requests try to cross between teams, and to break a rule. They can't read a code from a mail, so choosing a password is tested only by scenes.
 
-No program can know that a volunteer listed everyone, really knocked, or spoke to the right person. The coordinator sees each volunteer's adults per list and refusals, and which visits were logged late.
+No program can know that a volunteer listed everyone, really knocked, or spoke to the right person, or that two accounts are two people. The coordinator sees each volunteer's adults per list, refusals and confirmed reports, and which visits were logged late.
+
+## Limits on the figures
+- They speak for the listed homes, and not for all of Delhi.
+- The margin is the approximate 95% one for a share of 50%.
+- Nothing corrects for people who didn't answer.
 
 ## Limits
 - Saving needs a connection, so an interview that waits an hour for a signal counts as a return visit.
@@ -81,7 +90,7 @@ The app has only an address's text to go by. Where that can't settle it, these r
 
 ## The code
 - src/ is the server. Start with household.stet, rules.stet and access.stet.
-- share/ has what the page needs too: Delhi's clock, the closing rule and the questions.
+- share/ has what the page needs too: Delhi's clock, the closing rule, the questions and the rounding of percentages.
 - site/ is the page. It uses Stet's look, data_table, dialog, toasts, tabs, menus, combobox and icons.
 
 Stet's parts were left in three places where they might have fitted. The adults are plain numbered fields and not a MultiSelect, which holds a set of choices, since a second "Bhabhi" has to be pointed out and given her own nickname. The grid of six times is a small diagram and not a data_table, since it has nothing to sort or filter. A paste's report is a plain list, since it's read in one order, and a data_table would draw only some of its lines for a phone's Find to search.
@@ -95,3 +104,5 @@ For a hosting service, run `stet release --verify --target x86_64-linux-gnu` and
 - DATA is the folder that it saves in, which has to be on a disk that lasts. After the first start, set DATA_THERE=1, so that it won't start empty if that disk is missing. Back it up with `out/backup --from FOLDER --to NEW_FOLDER`, and never with cp.
 - ADMIN_EMAIL and ADMIN_PASSWORD add a coordinator. Use an address that's yours, since its mail can reset the password. If no coordinator can sign in, a new address adds another.
 - SMTP is the mail relay's HOST:PORT, and SMTP_LOGIN is user:password@HOST if it needs a login. MAIL_FROM is the sender's address, and SITE_URL is where a mail's links lead.
+
+Back up before you upgrade from a release that had no "Not a home", since that can't read what this one saves.
