@@ -77,7 +77,7 @@ test "a coordinator can tell namesakes apart, and a volunteer isn't sent their a
     miss(ravi, b14, 1, :morning)
     miss(mal, b14, 1, :afternoon)
     tab.visit("/progress")
-    expect tab.texts(css("tbody tr")).sorted() == both.map(person => "{person} 0 1 0 0")
+    expect tab.texts(css("tbody tr")).sorted() == both.map(person => "{person} 0 1 0 0 0")
 
     hers = asha.open_tab("/households/{b14}")
     expect hers.texts(css(".history li > div"))[1..] == [
