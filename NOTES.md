@@ -1,7 +1,7 @@
 # Notes
 
 ## Open questions
-- **Should a reporter who has been taken off the team still be able to dismiss their report?** Here they can't, since a volunteer sees only their own areas. The report stands, for the team or a coordinator to confirm or dismiss.
+- **What should happen when a mistaken visit is one that closing as unreachable depended on?** A visit can be taken back however its household was closed, and that doesn't reopen it. But this one would leave a household given up on without the visits that the spec requires. So here it's refused, with a message that a coordinator has to reopen the household first. The other way would be to reopen it at once.
 
 ## Rules that must always hold
 The draw
@@ -16,7 +16,12 @@ The draw
 Giving up
 - A household is closed as unreachable only after three missed visits on three different dates: one on a morning, one on an evening and one on a weekend. A Saturday morning counts as the morning or as the weekend, but not as both.
 - Nobody who was drawn is given up on until a visit on a later date than their draw, by Delhi's clock, has missed them. Visits from before the draw, or on its own date, can still be the morning, the evening or the weekend.
+- While a household is closed as unreachable, no visit is taken back that either of those two rules needs.
 - A visit can't be logged for a time that hasn't begun, or under someone else's account.
+
+Taking back a visit
+- Only whoever logged a visit, or a coordinator, takes it back.
+- Taking back a visit removes that visit alone, and never changes a draw or any answers.
 
 Figures that can be published
 - A door becomes "Not a home" only on the word of two different accounts, and never once it has a draw. Nobody confirms their own report, even a coordinator.
@@ -37,27 +42,28 @@ Who may see and do what
 - A paste's report says how many households were added. It gives each line that was left out, in order, with its number, its text and the address that it was taken for. Blank lines have numbers too, and a repeat of an earlier line is reported like any other. It stays, even through a reload, until it's closed, or its tab is, or they sign out.
 - The morning is 6 to noon, the afternoon is noon to 5, and the evening is 5 to 9, by Delhi's clock. The weekend is Saturday and Sunday, and holidays don't count.
 - A household that says no is closed as *declined*, at any time while it's open, and is counted apart from *unreachable*.
-- Households that were closed as unreachable before that took a visit on a later date than the draw stay closed.
+- Households that were closed as unreachable before that took a visit on a later date than the draw stay closed. They have to keep their morning, evening and weekend, and any other visit can be taken back.
 - An interview asks the six questions in share/questions.stet.
 - An unfinished interview stays on the volunteer's phone, through a reload or a closed tab, but consent has to be ticked again. It's erased when it's saved or discarded, when they sign out, when they see that the household has declined or answered, or after six months.
 - The suggested time is a kind that hasn't been tried, of six: a morning, an afternoon or an evening, on a weekday or a weekend. Among those it prefers one that counts toward closing, then a new part of the day, then the soonest. It's within a week, and never on a date that already has a missed visit.
 - A volunteer can book the next visit, up to 30 days ahead, and that replaces the suggestion. A household has one booking, which anyone on the team can cancel. It lapses when its time is over, when a visit is logged for that time, or when the household is closed.
 - A missed visit can be logged up to 7 days late, but not for a date before the household was added. The history shows that it was logged late.
 - Two volunteers who log the same part of the same day are logging one visit, so the second is told that it's there. The part of the day in which the draw is made can have one visit before it and one after.
-- While a household is open, a missed visit can be taken back by whoever logged it, or by a coordinator.
+- A missed visit can be taken back at any time, from an open or a closed household, by a coordinator or by whoever logged it while they're on the team. It then counts nowhere, and a closed household stays closed. Of two people who take it back together, the second is told that it's already gone.
+- An unreachable household's visit can be taken back if those that are left would be enough to close it. The others have the button too, and the refusal says to have it reopened.
 - Names may repeat. The team picker's choices and members, and the table of work, show each person's email address with their name. The picker searches by either.
 - A search has up to 250 characters, and a list of households is filtered by up to 1,000 choices.
 - A list has 1 to 20 adults, whose nicknames differ.
 - Someone who was drawn, and turns up after being closed as unreachable, can still be interviewed. A household that declined has to be reopened first.
-- A closed household takes no draw and no visit. A reopened household keeps its draw and its visits.
+- A closed household takes no draw and no new visit. A reopened household keeps its draw and its visits.
 - Erasing a household's answers, as when they take back their consent, closes it as declined. If it's then reopened, the person who was drawn can answer afresh. Erased answers can stay in the server's files for a day, and in any backup that was made before then.
-- An interview "took a return visit" if its household has any missed visit, or if it was saved an hour or more after the draw. Answers that are given afresh after an erasure go by when the new ones were saved.
+- An interview "took a return visit" if its household has any missed visit that hasn't been taken back, or if it was saved an hour or more after the draw. Answers that are given afresh after an erasure go by when the new ones were saved.
 - The spreadsheet has no column for addresses or nicknames. It has each household's number of adults, for weighting, and says whether its interview took a return visit.
 
 Doors that aren't homes
 - Its team or a coordinator can report an open household that has no draw as "Empty", "Shop or office" or "No such door". It has one report at a time, and a second reporter is told who made it.
 - A reported household stays open, at the stage "To be checked", whatever its visits. Visits counts these, links to them, and plans them like any visited door. It can still be visited, booked, drawn from and closed in the other ways.
-- Anyone else who's on the team or a coordinator can confirm the report, which closes it as "Not a home" with no missed visits needed. Any of them, or the reporter, can dismiss it. Both apply only to the report that the person saw.
+- Anyone else who's on the team or a coordinator can confirm the report, which closes it as "Not a home" with no missed visits needed. Any of them, or the reporter, can dismiss it. Both apply only to the report that the person saw. A reporter who has been taken off the team can't dismiss their report.
 - A draw, or closing it another way, also ends the report. No report comes back when a household is reopened.
 - Once its report has ended, an open household's stage goes by its visits again, so it's "Not visited" if it has none.
 - The history shows each report, confirmation and dismissal, with who and when.
