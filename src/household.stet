@@ -103,6 +103,9 @@ fn ended(reports: [Report], state: ReportState) -> List<Report> {
   reports[..reports.size - 1] + [Report { ..latest, state }]
 }
 
+// These are a morning, an evening and a weekend, on three different dates.
+pub fn Household.has_three_visits(self) -> Bool { closing.is_covered(@missed_slots()) }
+
 // Someone has to go back for whoever is drawn, however often the door was tried up to that date.
 pub fn Household.needs_later_visit(self) -> Bool {
   draw = @draw else return false
@@ -118,7 +121,7 @@ pub fn Household.is_tried_enough(self) -> Bool {
         any miss in @misses { draw.made.at < miss.slot.date.start_of_day() - 5h - 30m }
       })
 
-  closing.is_covered(@missed_slots()) and not @needs_later_visit()
+  @has_three_visits() and not @needs_later_visit()
 }
 
 // No knock from before the draw, or from the visit that made it, can pass for going back, however

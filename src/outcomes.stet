@@ -1,7 +1,6 @@
 // Closing a household without an interview, and opening it again.
 import calls { Seen }
 import server/backend { Staff, Tx, User }
-import ../share/closing
 import ../share/terms { Status }
 import ./access
 import ./household { Household, Stamp, StatusChange }
@@ -34,7 +33,7 @@ fn check_tried_enough(home: Household) {
   // The rule would also hold if closing were always refused, so this says just when it isn't.
   claim succeeds == home.is_tried_enough()
 
-  if not closing.is_covered(home.missed_slots()) {
+  if not home.has_three_visits() {
     fail calls.invalid(
       "It needs missed visits on a morning, an evening and a weekend first, all on different dates."
     )

@@ -82,7 +82,7 @@ fn protect_visits(before: State, after: State, edit tx: saved_state.Tx) {
   proved require kept_marks
 
   is_open = households.all_changes(before.households, (_, was, now) => works_while_open(was, now))
-  kept_closed = tx.keeps_rule("a closed household's draw and visits don't change", is_open)
+  kept_closed = tx.keeps_rule("a closed household gets no draw and no new visit", is_open)
   proved require kept_closed
 }
 
@@ -188,11 +188,19 @@ fn stays_if_visited(was: Row, now: Row) -> Bool {
 }
 
 // No household starts out given up on, and this lets none become so. It's put as a change because a
-// proof begins from any rows at all, even ones that this program can't save.
-fn keeps_trying(was: Row, now: Row) -> Bool { not is_given_up_early(now) or is_given_up_early(was) }
+// proof begins from any rows at all, even ones that this program can't save. Each need is kept by
+// itself, since an earlier release closed some without the later visit.
+fn keeps_trying(was: Row, now: Row) -> Bool {
+  (not lacks_three_visits(now) or lacks_three_visits(was))
+    and (not lacks_later_visit(now) or lacks_later_visit(was))
+}
 
-fn is_given_up_early(row: Row) -> Bool {
-  inside(row) is some(home) and home.status() == :unreachable and not home.is_tried_enough()
+fn lacks_three_visits(row: Row) -> Bool {
+  inside(row) is some(home) and home.status() == :unreachable and not home.has_three_visits()
+}
+
+fn lacks_later_visit(row: Row) -> Bool {
+  inside(row) is some(home) and home.status() == :unreachable and home.needs_later_visit()
 }
 
 fn draws_truly(was: Row, now: Row, tx: saved_state.Tx) -> Bool {
@@ -223,7 +231,17 @@ fn marks_truly(was: Row, now: Row) -> Bool {
 
 fn works_while_open(was: Row, now: Row) -> Bool {
   home = inside(was) else return true
-  home.status() == :open or (inside(now)?.draw == home.draw and misses_in(now) == home.misses)
+  home.status() == :open
+    or (inside(now)?.draw == home.draw and loses_one_at_most(home.misses, misses_in(now)))
+}
+
+fn loses_one_at_most(earlier: [Miss], misses: [Miss]) -> Bool {
+  if misses == earlier { return true }
+  for gone in 0..earlier.size {
+    if misses == earlier[..gone] + earlier[gone + 1..] { return true }
+  }
+
+  false
 }
 
 // One word is the report that was waiting, and the other is this change.

@@ -174,13 +174,25 @@ test "only whoever logged a visit, or a coordinator, takes it back" {
   expect on_changing("ravi", two, taken_over) == rule
 }
 
-test "a closed household gets no draw, and no visit is logged or taken back there" {
-  rule = "a closed household's draw and visits don't change"
+test "a closed household gets no draw and no new visit" {
+  rule = "a closed household gets no draw and no new visit"
   (home, tried) = (closed(b14(), :declined), closed(with_misses(b14(), [(1, :morning)]), :declined))
   expect on_changing("asha", home, tried) == rule
-  expect on_changing(each("asha", "meera"), tried, home) == rule
   expect on_changing("asha", home, closed(drawn(["Dadi"], 0, just_now("asha")), :declined)) == rule
   expect on_changing("asha", tried, Household { ..tried, directions: "Blue gate" }) == allowed
+}
+
+test "a closed household can lose one visit, and the others stay as they were" {
+  rule = "a closed household gets no draw and no new visit"
+  home = closed(with_misses(b14(), [(1, :morning), (2, :evening), (3, :morning)]), :declined)
+  [a, b, c] = home.misses else never
+  fewer = each<List<Miss>>([b, c], [a, c], [a, b])
+  expect on_changing(each("asha", "meera"), home, Household { ..home, misses: fewer }) == allowed
+  expect on_changing("ravi", home, Household { ..home, misses: fewer })
+    == "only whoever logged a visit, or a coordinator, takes it back"
+
+  other = each<List<Miss>>([a], [c, a], [a, a], [a, a, c], [a, Miss { ..b, note: "Reworded" }])
+  expect on_changing("asha", home, Household { ..home, misses: other }) == rule
 }
 
 test "a household is unreachable only if it was tried enough" {
@@ -201,6 +213,20 @@ test "a household is unreachable only if it was tried enough" {
   marked =
     with_misses(drawn(["Dadi"], 0, Stamp { user_id: "asha", at: march_at(day, clock) }), visits)
   expect on_changing(who, marked, closed(marked, :unreachable)) == expected
+}
+
+test "an unreachable household keeps the visits that closing needs, whichever release closed it" {
+  rule = "a household is unreachable only if it was tried enough"
+
+  // The second is an earlier release's, since no visit has a later date than its draw.
+  (drawn_on, without_last) = each((7, rule), (8, allowed))
+  home = drawn(["Dadi"], 0, Stamp { user_id: "asha", at: march_at(drawn_on, "07:00") })
+  visits = [(1, Part.morning), (2, :evening), (3, :afternoon), (6, :afternoon), (8, :morning)]
+  given_up = closed(with_misses(home, visits), :unreachable)
+  (gone, expected) = each((0, allowed), (1, rule), (2, allowed), (3, rule), (4, without_last))
+  var fewer = copy given_up
+  _ = fewer.misses.remove(gone)
+  expect on_changing("meera", given_up, fewer) == expected
 }
 
 test "a household that an earlier release closed on the date of its draw can still be worked on" {
