@@ -6,7 +6,7 @@ import ../share/terms { Finding, Reason, Status }
 import ./access
 import ./account
 import ./bookings { NextVisit }
-import ./household { Household, Miss, Report, Stamp }
+import ./household { Miss, Report, Stamp }
 import ./households { Place }
 import ./outcomes { Standing }
 import ./reports { ReportId }
@@ -70,7 +70,7 @@ export query show(user: User, db: State, now: Now, id: Text) -> Doorstep {
       person: draw.person(),
       made: signature(db, draw.made),
     }),
-    misses: home.misses.map(miss => missed(db, user, home, miss)),
+    misses: home.misses.map(miss => missed(db, user, miss)),
     standing: outcomes.standing(id, home),
     status_changes: home.status_changes.map(it => Changed {
       status: it.status,
@@ -93,9 +93,9 @@ export query show(user: User, db: State, now: Now, id: Text) -> Doorstep {
   }
 }
 
-fn missed(db: State, user: User, home: Household, miss: Miss) -> Missed {
+fn missed(db: State, user: User, miss: Miss) -> Missed {
   Miss { id, slot, reason, note, is_after_draw, logged } = miss
-  may_take_back = home.status() == :open and access.may_take_back(user, miss)
+  may_take_back = access.may_take_back(user, miss)
   Missed { id, slot, reason, note, is_after_draw, logged: signature(db, logged), may_take_back }
 }
 

@@ -113,11 +113,7 @@ fn Model.apply(edit self, who: Person, action: Action) -> Bool {
   match action {
     :draw if is_open and @drawn_at is none => @drawn_at = @hour
     :miss(day, part) if is_open => return @log(who, Time { day: @today() + day.offset, part })
-    :take_back(n) if is_open and not @visits.is_empty() => {
-      position = Int(n) % @visits.size
-      if @visits[position].by != who and not is_coordinator { return false }
-      _ = @visits.remove(position)
-    }
+    :take_back(n) if not @visits.is_empty() => return @take_back(who, Int(n) % @visits.size)
     :book(day, part) if is_open and @booked is none => {
       time = Time { day: @today() + day.offset, part }
       if time.ends() <= @hour { return false }
@@ -152,6 +148,15 @@ fn Model.log(edit self, by: Person, time: Time) -> Bool {
   @visits.push(Visit { time, by, is_since_draw })
   @visits.sort_by(visit => visit.time.begins())
   if @booked == time { @booked = none }
+  true
+}
+
+fn Model.take_back(edit self, who: Person, position: Int) -> Bool {
+  if @visits[position].by != who and who is not :coordinator { return false }
+  var without = copy self
+  _ = without.visits.remove(position)
+  if @status is :unreachable and not without.is_tried_enough() { return false }
+  @visits = without.visits
   true
 }
 
@@ -210,6 +215,7 @@ fn expect_same_counts(office: TestClient, model: Model) {
 
   campaign = office.send(Server.progress.show())
   expect campaign.overall.total == results.homes
+  expect campaign.people.sum(it => it.missed) == model.visits.size
   expect campaign.people.first_where(it => it.not_homes > 0)?.name.lower_ascii()
     == model.credited.map(who => Text(who.name))
 }
@@ -267,6 +273,7 @@ type Stage =
   | unreachable
   | declined
   | interviewed
+  | interviewed_after_a_slip
   | just_drawn
   | drawn_an_hour_ago
   | erased
@@ -274,6 +281,7 @@ type Stage =
   | reported_by_coordinator
   | tried_and_reported
   | not_a_home
+  | tried_and_not_a_home
 
 fn steps_to(stage: Stage) -> List<Step> {
   match stage {
@@ -294,6 +302,11 @@ fn steps_to(stage: Stage) -> List<Step> {
     :unreachable => steps_to(:gone_back_for) + [Step.act(:asha, :give_up)]
     :declined => steps_to(:drawn) + [Step.act(:asha, :decline)]
     :interviewed => steps_to(:drawn) + [Step.act(:asha, :interview)]
+    :interviewed_after_a_slip => [
+      :act(:asha, :miss(:today, :evening)),
+      :act(:asha, :draw),
+      :act(:asha, :interview),
+    ]
     :just_drawn => [:act(:asha, :draw)]
     :drawn_an_hour_ago => [:act(:asha, :draw), :wait(:hour)]
     :erased => [
@@ -307,6 +320,7 @@ fn steps_to(stage: Stage) -> List<Step> {
     :reported_by_coordinator => [:act(:coordinator, :report)]
     :tried_and_reported => steps_to(:tried) + [Step.act(:asha, :report)]
     :not_a_home => steps_to(:reported) + [Step.act(:ravi, :confirm)]
+    :tried_and_not_a_home => steps_to(:tried_and_reported) + [Step.act(:ravi, :confirm)]
   }
 }
 
@@ -318,6 +332,8 @@ test "the server does what the model does, for each person's every action at eve
     :miss(:today, :morning),
     :miss(:today, :evening),
     :take_back(0),
+    :take_back(1),
+    :take_back(4),
     :book(:tomorrow, :morning),
     :cancel,
     :give_up,

@@ -38,7 +38,7 @@ test "closing is offered and accepted only once the checklist is full" with test
     tab.click("Close as unreachable")
     tab.click("Close it")
     expect tab.has_text(css(".outcome"), "{person} couldn't be reached")
-    expect not tab.is_visible("Reopen") and tab.count(css(".history button")) == 0
+    expect not tab.is_visible("Reopen") and tab.count(css(".history button")) == 4
     expect asha.send(Server.outcomes.reopen(as_seen(asha, b14))) fails e and e.kind is :forbidden
   })
 }

@@ -1,8 +1,10 @@
 import tasks
 import test_tabs { css, role }
-import server/scenarios
+import server/scenarios { TestClient }
 import ../share/slots { march }
-import ./campaign { Campaign, draw, look, miss, play_campaign, wait_until }
+import ./campaign { Campaign, draw, look, miss, play_campaign, try_enough, wait_until }
+import ./interviews { interview }
+import ./outcomes { as_seen, give_up, stage_of }
 
 with scenarios
 
@@ -73,6 +75,69 @@ test "only whoever logged a visit, or a coordinator, can take it back" {
     expect ravi.send(taking_back) fails e and e.kind is :forbidden
     office.send(taking_back)
     expect asha.send(taking_back) fails e and e.message == "That visit has already been taken back."
+  })
+}
+
+// ## Taking back a closed household's visit
+
+// The visit is at this position in the history.
+fn take_back_at(who: TestClient, id: Str, position: Int) {
+  who.send(Server.visits.take_back(id, look(who, id).misses[position].id))
+}
+
+const reopen_first = "Without that visit, this household couldn't be closed as unreachable. A coordinator has to reopen it first."
+
+test "a visit that giving up depended on is taken back only once the household is reopened"
+    with test_tabs {
+  (position, visit) =
+    each((0, "Mon 1 Mar, morning"), (1, "Tue 2 Mar, evening"), (2, "Sat 6 Mar, afternoon"))
+  play_campaign((Campaign { office, asha, b14, .. }) => {
+    try_enough(asha, b14)
+    give_up(asha, b14)
+    tab = asha.open_tab("/households/{b14}")
+    tab.click("Take back {visit}")
+    tab.click("Take it back")
+    expect tab.is_visible(reopen_first)
+    expect take_back_at(office, b14, position) fails e and e.message == reopen_first
+    expect stage_of(asha, "B-14") == "Unreachable" and look(asha, b14).misses.size == 3
+
+    office.send(Server.outcomes.reopen(as_seen(office, b14)))
+    take_back_at(asha, b14, position)
+    expect stage_of(asha, "B-14") == "No draw yet" and look(asha, b14).misses.size == 2
+  })
+}
+
+test "an unreachable household keeps its only visit on a later date than the draw" {
+  play_campaign((Campaign { asha, b14, .. }) => {
+    try_enough(asha, b14)
+    _ = draw(asha, b14)
+    wait_until(8, "15:00")
+    miss(asha, b14, 8, :afternoon)
+    give_up(asha, b14)
+    expect take_back_at(asha, b14, 3) fails e and e.message == reopen_first
+
+    // Nobody is being given up on once they've turned up.
+    interview(asha, b14)
+    for _ in 0..4 { take_back_at(asha, b14, 0) }
+    expect stage_of(asha, "B-14") == "Interviewed"
+  })
+}
+
+test "of an unreachable household's two mornings, taken back together, one is kept" {
+  play_campaign((Campaign { office, asha, b14, .. }) => {
+    try_enough(asha, b14)
+    miss(asha, b14, 3, :morning)
+    give_up(asha, b14)
+    simulate(only: [], () => {
+      [monday, _, wednesday, _] = look(asha, b14).misses else never
+      (pair, mornings) = ([asha, office], [monday.id, wednesday.id])
+      replies =
+        tasks.map_index(2, i => pair[i].post_call(Server.visits.take_back(b14, mornings[i])))
+      expect replies.map(reply => reply.status()).sorted() == [200, 400]
+      home = look(asha, b14)
+      expect home.standing.status is :unreachable and home.is_tried_enough
+      expect home.misses.size == 3
+    })
   })
 }
 
