@@ -193,7 +193,7 @@ test "a missed visit from before the draw makes an interview one that took a ret
 }
 
 // Returns one column of the spreadsheet, whose first few have no commas in them.
-fn sheet_column(office: TestClient, heading: Str) -> List<Text> {
+pub fn sheet_column(office: TestClient, heading: Str) -> List<Text> {
   rows = office.get("/answers.csv").body
     .replace(`"`, "")
     .lines()

@@ -1,10 +1,17 @@
+import calls { Seen }
 import tasks
 import test_tabs { css, role }
-import server/scenarios { TestClient }
+import server/scenarios { TestClient, wait }
 import ../share/slots { march }
 import ./campaign { Campaign, draw, look, miss, play_campaign, try_enough, wait_until }
-import ./interviews { interview }
-import ./outcomes { as_seen, give_up, stage_of }
+import ./interviews { interview, saying }
+import ./outcomes { as_seen, decline, give_up, stage_of }
+import ./people { id_of }
+import ./reports { rule_out }
+import ./results { sheet_column }
+import ./areas
+import ./plan
+import ./progress
 
 with scenarios
 
@@ -83,6 +90,141 @@ test "only whoever logged a visit, or a coordinator, can take it back" {
 // The visit is at this position in the history.
 fn take_back_at(who: TestClient, id: Str, position: Int) {
   who.send(Server.visits.take_back(id, look(who, id).misses[position].id))
+}
+
+// Returns the start of the spreadsheet's only row.
+fn sheet_row(office: TestClient) -> List<Text> {
+  ["Adults", "Missed visits", "Return visit"].flat_map(heading => sheet_column(office, heading))
+}
+
+test "a slip that's taken back after the interview counts nowhere" with test_tabs {
+  play_campaign((Campaign { office, asha, b14, .. }) => {
+    miss(asha, b14, 1, :afternoon)
+    interview(asha, b14, saying(:garbage))
+    drawn = look(asha, b14).drawn else never
+    answers = office.open_tab("/answers")
+    expect answers.is_visible("1 interview, of which 1 took a return visit.")
+
+    tab = asha.open_tab("/households/{b14}")
+    tab.click("Take back Mon 1 Mar, afternoon")
+    expect tab.is_visible("Take back this visit?") and look(asha, b14).misses.size == 1
+    tab.click("Take it back")
+    expect tab.texts(css(".outcome h2")) == ["Interviewed"]
+    expect tab.texts(css(".history li > div")) == [
+      "Added Mon 1 Mar · Asha",
+      "{drawn.person} was drawn Mon 1 Mar · Asha",
+      "Closed as interviewed Mon 1 Mar · Asha",
+    ]
+    expect look(asha, b14).drawn == drawn
+    expect office.send(Server.interviews.response(b14)) == saying(:garbage)
+
+    answers.reload()
+    expect answers.is_visible("1 interview, of which 0 took a return visit.")
+    expect answers.is_visible("1 of 1 home answered (100%)")
+    answers.click("What going back changed")
+    expect answers.texts(css(".source dd.at-once"))[2] == "100% (1)"
+    expect answers.texts(css(".source dd.on-return"))[2] == "0% (0)"
+    expect sheet_row(office) == ["3", "0", "No"]
+    expect office.open_tab("/progress").texts(css("tbody tr"))
+      == ["Asha Asha@example.com 1 3.0 0 0 0 1"]
+  })
+}
+
+test "an interview two hours after its draw took a return visit, even with no missed one left"
+    with test_tabs {
+  play_campaign((Campaign { office, asha, b14, .. }) => {
+    miss(asha, b14, 1, :afternoon)
+    _ = draw(asha, b14)
+    wait(2h)
+    interview(asha, b14, saying(:garbage))
+    take_back_at(asha, b14, 0)
+    expect sheet_row(office) == ["3", "0", "Yes"]
+    expect office.open_tab("/answers").is_visible("1 interview, of which 1 took a return visit.")
+  })
+}
+
+test "ten days after the interview, a volunteer takes back only her own visit" with test_tabs {
+  play_campaign((Campaign { office, asha, ravi, b14, .. }) => {
+    miss(asha, b14, 1, :afternoon)
+    wait_until(2, "18:00")
+    miss(ravi, b14, 2, :evening)
+    wait_until(3, "10:00")
+    interview(asha, b14)
+
+    wait_until(13, "10:00")
+    tab = asha.open_tab("/households/{b14}")
+    expect tab.count(css(".history button")) == 1
+    expect take_back_at(asha, b14, 1) fails e and e.kind is :forbidden
+    tab.click("Take back Mon 1 Mar, afternoon")
+    tab.click("Take it back")
+    expect sheet_row(office) == ["3", "1", "Yes"]
+
+    desk = office.open_tab("/households/{b14}")
+    desk.click("Take back Tue 2 Mar, evening")
+    desk.click("Take it back")
+    expect sheet_row(office) == ["3", "0", "No"]
+  })
+}
+
+test "a declined household's visit is taken back only from within its team, and it stays closed" {
+  play_campaign((Campaign { office, asha, ravi, okhla, b14, .. }) => {
+    miss(asha, b14, 1, :afternoon)
+    decline(ravi, b14)
+    (home, asha_id) = (look(asha, b14), id_of(office, "Asha"))
+    taking_back = Server.visits.take_back(b14, home.misses[0].id)
+    office.send(Server.areas.set_member(okhla, asha_id, false))
+    expect asha.send(taking_back) fails e and e.kind is :not_found
+    office.send(Server.areas.set_member(okhla, asha_id, true))
+    asha.send(taking_back)
+
+    expect stage_of(asha, "B-14") == "Declined"
+    planned = asha.send(Server.plan.show("", none))
+    expect planned.days.all(day => day.stop_count == 0) and planned.not_visited_count == 0
+    refusal = "This household has already been closed as declined."
+    expect miss(asha, b14, 1, :afternoon) fails e and e.message == refusal
+    expect draw(asha, b14) fails e and e.message == refusal
+    expect asha.send(Server.households.remove(b14, Seen.of(home.place))) fails e
+      and e.message.contains("can't be removed")
+
+    office.send(Server.outcomes.reopen(as_seen(office, b14)))
+    expect stage_of(asha, "B-14") == "Not visited"
+  })
+}
+
+test "a door that isn't a home keeps its report when its visit is taken back" with test_tabs {
+  play_campaign((Campaign { office, asha, ravi, b14, .. }) => {
+    miss(asha, b14, 1, :afternoon)
+    rule_out(b14, reporter: asha, checker: ravi)
+    tab = asha.open_tab("/households/{b14}")
+    tab.click("Take back Mon 1 Mar, afternoon")
+    tab.click("Take it back")
+    expect tab.texts(css(".outcome h2")) == ["Not a home"]
+    expect tab.texts(css(".history li > div")) == [
+      "Added Mon 1 Mar · Asha",
+      "Reported as “Empty” Mon 1 Mar · Asha",
+      "Confirmed as not a home Mon 1 Mar · Ravi",
+    ]
+    expect office.send(Server.progress.show()).people.map(it => (it.name, it.missed, it.not_homes))
+      == [("Asha", 0, 1)]
+    expect office.open_tab("/answers").is_visible("No homes to count")
+  })
+}
+
+test "of two people who take back one visit together, the second is told that it's gone" {
+  play_campaign((Campaign { office, asha, b14, .. }) => {
+    miss(asha, b14, 1, :afternoon)
+    wait_until(2, "09:00")
+    miss(asha, b14, 2, :morning)
+    decline(asha, b14)
+    simulate(only: [], () => {
+      [monday, tuesday] = look(asha, b14).misses else never
+      (pair, taking_back) = ([asha, office], Server.visits.take_back(b14, monday.id))
+      replies = tasks.map_index(2, i => pair[i].post_call(taking_back))
+      expect replies.map(reply => reply.status()).sorted() == [200, 404]
+      expect replies.count(reply => reply.contains("That visit has already been taken back.")) == 1
+      expect look(asha, b14).misses == [tuesday]
+    })
+  })
 }
 
 const reopen_first = "Without that visit, this household couldn't be closed as unreachable. A coordinator has to reopen it first."
