@@ -4,10 +4,11 @@
 import calls { CallError, Seen }
 import error
 import server/backend { Tx, User }
+import ../share/closing
 import ../share/slots { Slot }
 import ../share/terms { Finding, Reason }
 import ./access
-import ./household
+import ./household { Household }
 import ./households { AddressList, Note }
 import ./interviews { Response }
 import ./outcomes { Standing }
@@ -51,12 +52,42 @@ pub fn take_back(user: User, edit db: State, id: Text, miss_id: Text) -> ProofOn
   claim result
 
   spec is_valid = access.within_reach(db, user, id) is some(home)
-    and home.status() == :open
-    and home.misses.first_where(miss => miss.id == miss_id) is some(named)
-    and (named.logged.user_id == user.id or roles.is_coordinator(user.role))
+    and home.misses.find_where(miss => miss.id == miss_id) is some(position)
+    and (home.misses[position].logged.user_id == user.id or roles.is_coordinator(user.role))
+    and if home.status() == :unreachable { can_spare(home, position) }
 
   is_saved = is_accepted(() => visits.take_back(user, edit db, id, miss_id))
   proof_only(is_saved == is_valid)
+}
+
+// The other visits have a morning, an evening and a weekend. They also have one on a later date
+// than any draw, unless an earlier release closed the household without that.
+spec fn can_spare(home: Household, position: Int) -> Bool {
+  others = home.misses[..position] + home.misses[position + 1..]
+  closing.is_covered(others.map(miss => miss.slot))
+    and if home.draw is some(draw) and home.is_tried_enough() {
+      any miss in others { draw.made.at < miss.slot.date.start_of_day() - 5h - 30m }
+    }
+}
+
+// That visit goes, and nothing else that's saved changes: no other visit, draw, status or answer.
+pub fn take_back_alone(user: User, edit db: State, id: Text, miss_id: Text) -> ProofOnly<Bool>
+    fails nothing {
+  claim result
+
+  spec before = db
+  visits.take_back(user, edit db, id, miss_id) catch _ { return proof_only(true) }
+  proof_only(
+    before.saved_household(id) is some(was)
+      and db.saved_household(id) is some(home)
+      and was.misses.find_where(miss => miss.id == miss_id) is some(position)
+      and home.misses == was.misses[..position] + was.misses[position + 1..]
+      and identical(home, Household { ..was, misses: home.misses })
+      and identical(db, State { ..before, households: db.households })
+      and every other: Text {
+        other == id or identical(db.households.row(other), before.households.row(other))
+      }
+  )
 }
 
 pub fn close_unreachable(

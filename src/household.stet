@@ -104,7 +104,11 @@ fn ended(reports: [Report], state: ReportState) -> List<Report> {
 }
 
 // These are a morning, an evening and a weekend, on three different dates.
-pub fn Household.has_three_visits(self) -> Bool { closing.is_covered(@missed_slots()) }
+pub fn Household.has_three_visits(self) -> Bool {
+  claim result == closing.is_covered(@misses.map(miss => miss.slot))
+
+  closing.is_covered(@missed_slots())
+}
 
 // Someone has to go back for whoever is drawn, however often the door was tried up to that date.
 pub fn Household.needs_later_visit(self) -> Bool {

@@ -188,19 +188,19 @@ fn stays_if_visited(was: Row, now: Row) -> Bool {
 }
 
 // No household starts out given up on, and this lets none become so. It's put as a change because a
-// proof begins from any rows at all, even ones that this program can't save. Each need is kept by
-// itself, since an earlier release closed some without the later visit.
+// proof begins from any rows at all, even ones that this program can't save. Those that an earlier
+// release closed without the later visit still have to keep the other three.
 fn keeps_trying(was: Row, now: Row) -> Bool {
-  (not lacks_three_visits(now) or lacks_three_visits(was))
-    and (not lacks_later_visit(now) or lacks_later_visit(was))
+  (not is_given_up_early(now) or is_given_up_early(was))
+    and (not lacks_three_visits(now) or lacks_three_visits(was))
+}
+
+fn is_given_up_early(row: Row) -> Bool {
+  inside(row) is some(home) and home.status() == :unreachable and not home.is_tried_enough()
 }
 
 fn lacks_three_visits(row: Row) -> Bool {
   inside(row) is some(home) and home.status() == :unreachable and not home.has_three_visits()
-}
-
-fn lacks_later_visit(row: Row) -> Bool {
-  inside(row) is some(home) and home.status() == :unreachable and home.needs_later_visit()
 }
 
 fn draws_truly(was: Row, now: Row, tx: saved_state.Tx) -> Bool {

@@ -79,25 +79,25 @@ fn check_time(home: Household, slot: Slot, now: Moment) {
 }
 
 export mutation take_back(user: User, edit db: State, id: Text, miss_id: Text) {
-  var home = access.household(db, user, id)
-  position = home.misses.find_where(miss => miss.id == miss_id)
+  was = access.household(db, user, id)
+  position = was.misses.find_where(miss => miss.id == miss_id)
     else fail calls.not_found("That visit has already been taken back.")
-  if not access.may_take_back(user, home.misses[position]) {
+  if not access.may_take_back(user, was.misses[position]) {
     fail calls.forbidden("Only whoever logged a visit, or a coordinator, can take it back.")
   }
 
-  had_later_visit = not home.needs_later_visit()
+  var home = copy was
   _ = home.misses.remove(position)
-
-  // Nobody stays given up on without the visits that that takes. An earlier release closed some
-  // households that never had the later one.
-  is_needed = home.status() == :unreachable
-    and (not home.has_three_visits() or (had_later_visit and home.needs_later_visit()))
-  if is_needed {
-    fail calls.invalid(
-      "Without that visit, this household couldn't be closed as unreachable. A coordinator has to reopen it first."
-    )
-  }
-
+  if was.status() == :unreachable { check_still_tried_enough(was, home) }
   db.put_household(id, home)
+}
+
+// An unreachable household keeps the visits that closing it needs. One that an earlier release
+// closed, with none on a later date than its draw, has only the other three to keep.
+fn check_still_tried_enough(was: Household, home: Household) {
+  if home.is_tried_enough() { return }
+  if home.has_three_visits() and not was.is_tried_enough() { return }
+  fail calls.invalid(
+    "Without that visit, this household couldn't be closed as unreachable. A coordinator has to reopen it first."
+  )
 }
