@@ -237,8 +237,9 @@ fn works_while_open(was: Row, now: Row) -> Bool {
 
 fn loses_one_at_most(earlier: [Miss], misses: [Miss]) -> Bool {
   if misses == earlier { return true }
+  if misses.size != earlier.size - 1 { return false }
   for gone in 0..earlier.size {
-    if misses == earlier[..gone] + earlier[gone + 1..] { return true }
+    if misses[gone..] == earlier[gone + 1..] and misses[..gone] == earlier[..gone] { return true }
   }
 
   false
