@@ -22,19 +22,20 @@ These also hold for a mutation that's added later, and are checked again as each
 - A draw, with its list of adults, is never changed or removed. It has the time at which it was saved, and the account of whoever made it.
 - A household never turns into another door, so a request can't reach one that its sender didn't see. While it has a draw or a visit, or once it has ever been reported, it can't be removed. Telling when two addresses are the same door is only tested.
 - Answers are saved only under the nickname that was drawn, never while the household is closed as declined, and are never edited. They come and go with the status of interviewed.
-- A household becomes unreachable only with missed visits on a morning, an evening and a weekend, on three different dates. If it has a draw, it also needs a missed visit on a later date than the draw, by Delhi's clock.
+- A household becomes unreachable only with missed visits on a morning, an evening and a weekend, on three different dates. If it has a draw, it also needs a missed visit on a later date than the draw, by Delhi's clock. While it's closed that way, it never loses a visit that those need. One that an earlier release closed without the later visit keeps the other three.
 - A door becomes "Not a home" only if it has no draw, and a report is waiting that another account made. It gets no draw until it's reopened.
 - A report or a dismissal has the time at which it was saved, and the account of whoever made it. There's one report at a time, and it waits only while its household is open and has no draw. None is rewritten, erased or brought back.
 - A visit is marked as since the draw, which places it in the history, just when the draw is already there and the visit's time wasn't over by then. Within the morning, afternoon or evening of the draw itself, the app can only go by which was saved first.
 - A visit is never logged for a time that hasn't begun, or under someone else's account. People choose the names that are shown, so two accounts can look alike in a household's history.
-- Only whoever logged a visit, or a coordinator, takes it back. While a household is closed, its draw and visits don't change.
+- Only whoever logged a visit, or a coordinator, takes it back. While a household is closed, it gets no draw and no new visit. A change can take away one of its visits, and the others stay as they were.
 - Only its area's team or a coordinator changes a household, and it's always saved under its own area.
 - Only a coordinator reopens a household, erases answers, changes areas and teams, or sets someone else's name.
 
 ### Of the functions that decide
 - The draw takes one random number below the size of the list, which has every nickname that was typed. The adult at that place is saved, and is the one whom the volunteer is told. No rule stops a mutation that's added later from making a first draw in some other way.
 - For its team or a coordinator, these are accepted just when they should be: saving a draw, logging a visit, taking one back, closing as unreachable, saving an interview, and making, confirming or dismissing a report (src/acceptance.stet). Those last two are accepted only for the report that the request names. That the page names the one that the person saw is only tested. That a valid list of adults is accepted is only tested, as are the other mutations.
-- An interview is saved with the answers that were sent. As it's saved, it counts as a return visit just when its household has a missed visit, or the draw was an hour or more before. Adding those up for the charts and the spreadsheet is only tested.
+- A visit can be taken back from an open or a closed household, unless it's closed as unreachable and needs that visit. That removes the visit that the request names, and changes no other visit, draw, status, report or answers. That it's then gone from the history, the table of work, the charts and the spreadsheet is only tested.
+- An interview is saved with the answers that were sent. As it's saved, it counts as a return visit just when its household has a missed visit, or the draw was an hour or more before. Counting it afresh once a visit is taken back, and adding those up for the charts and the spreadsheet, are only tested.
 - Each interview that a chart is given counts toward exactly one bar, with its number of adults as its weight, or 1 for cooking. Each bar's percentage is its share of the weight, with halves rounded up. The margin is rounded up exactly, and is withheld just when the effective size is below 30 (src/charts.stet). Picking the interviews of an area or a side, reading each one's number of adults from its draw, and drawing the bars are only tested.
 - An accepted paste loses no line. It adds as many households as it says, and those and the lines that it reports come to the number that aren't blank. That it reports the right lines, with the right addresses, is only tested.
 - Visits on just two dates, or only on weekdays, are never enough to close. After a draw, closing takes a visit whose morning, afternoon or evening began over six hours later, so the visit that made the draw is never enough.
@@ -73,7 +74,7 @@ No program can know that a volunteer listed everyone, really knocked, or spoke t
 - Saving needs a connection, so an interview that waits an hour for a signal counts as a return visit.
 - The spreadsheet is for coordinators. From its rows' order and counts, a team could tell whose answers are whose, so it mustn't be passed to volunteers.
 - Areas mustn't overlap, since a door that's added to two gets a draw in each. A household isn't moved between areas.
-- An unreachable household has to be reopened, by a coordinator, before a first draw or a no.
+- An unreachable household has to be reopened, by a coordinator, before a first draw or a no, or before taking back a visit that closing it needed.
 - There's no limit on households.
 
 ## Limits on telling doors apart
