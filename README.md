@@ -15,34 +15,39 @@ Sign in at http://127.0.0.1:8081, as the first coordinator. Invite volunteers, a
     stet test --thorough --scripts
 
 ## What's proved
-The proofs take Stet's libraries on trust, including its store, its random numbers and its word for who is signed in.
+The proofs are about the server. That the page sends what a person entered, and shows what was saved, is only tested. They take Stet's libraries on trust, including its store, its random numbers and its word for who is signed in.
 
-### For every mutation
-These also hold for a mutation that's added later, and are checked again as each change is saved (src/rules.stet). They're about changes, so they say nothing of rows that an earlier release saved.
-- A draw, with its list of adults, is never changed or removed. It has the time at which it was saved, and the account of whoever made it.
-- A household never turns into another door, so a request can't reach one that its sender didn't see. While it has a draw or a visit, or once it has ever been reported, it can't be removed. Telling when two addresses are the same door is only tested.
-- Answers are saved only under the nickname that was drawn, never while the household is closed as declined, and are never edited. They come and go with the status of interviewed.
-- A household becomes unreachable only with missed visits on a morning, an evening and a weekend, on three different dates. If it has a draw, it also needs a missed visit on a later date than the draw, by Delhi's clock. While it's closed that way, it never loses a visit that those need. One that an earlier release closed without the later visit keeps the other three.
-- A door becomes "Not a home" only if it has no draw, and a report is waiting that another account made. It gets no draw until it's reopened.
-- A report or a dismissal has the time at which it was saved, and the account of whoever made it. There's one report at a time, and it waits only while its household is open and has no draw. None is rewritten, erased or brought back.
-- A visit is marked as since the draw, which places it in the history, just when the draw is already there and the visit's time wasn't over by then. Within the morning, afternoon or evening of the draw itself, the app can only go by which was saved first.
-- A visit is never logged for a time that hasn't begun, or under someone else's account. People choose the names that are shown, so two accounts can look alike in a household's history.
-- Only whoever logged a visit, or a coordinator, takes it back. While a household is closed, it gets no draw and no new visit. A change can take away one of its visits, and the others stay as they were.
+### For every change that's saved
+These also hold for a mutation that's added later, and are checked again as each change is saved (src/rules.stet). They say nothing of rows that an earlier release saved.
+- A household's draw, with its list of adults, is never changed or removed. That a door has only one household, and so one draw, isn't proved: telling when two addresses are the same door is only tested.
+- A household never turns into another door. While it has a draw or a visit, or once it has ever been reported, it can't be removed.
+- Answers are saved only under the nickname that was drawn, never while the household is closed as declined, and are never edited. A household counts as interviewed just while it has answers.
+- A household becomes unreachable only with missed visits on a morning, an evening and a weekend, on three different dates. If it has a draw, it also needs a missed visit on a later date than the draw, by Delhi's clock.
+- While a household is unreachable, it never loses a visit that closing it needs. If an earlier release closed it without the later visit, it keeps the other three.
+- A door becomes "Not a home" only if it has no draw, and a report is waiting that another account made.
+- A door has one report at a time, which waits only while its household is open and has no draw. No report is rewritten, erased or brought back.
+- A draw, a visit, a report and a dismissal each record when they were saved, and by which account. People choose the names that are shown, so two accounts can look alike in a household's history.
+- A visit is never logged for a time that hasn't begun.
+- A visit is marked as coming after the draw just when the draw was saved first, and was made before the visit's morning, afternoon or evening ended.
+- A closed household gets no draw and no new visit. Its visits can be taken back one at a time, and the others stay as they were.
+- Only whoever logged a visit, or a coordinator, takes it back.
 - Only its area's team or a coordinator changes a household, and it's always saved under its own area.
 - Only a coordinator reopens a household, erases answers, changes areas and teams, or sets someone else's name.
 
-### Of the functions that decide
-- The draw takes one random number below the size of the list, which has every nickname that was typed. The adult at that place is saved, and is the one whom the volunteer is told. No rule stops a mutation that's added later from making a first draw in some other way.
-- For its team or a coordinator, these are accepted just when they should be: saving a draw, logging a visit, taking one back, closing as unreachable, saving an interview, and making, confirming or dismissing a report (src/acceptance.stet). Those last two are accepted only for the report that the request names. That the page names the one that the person saw is only tested. That a valid list of adults is accepted is only tested, as are the other mutations.
-- A visit can be taken back from an open or a closed household, unless it's closed as unreachable and needs that visit. That removes the visit that the request names, and changes no other visit, draw, status, report or answers. That it's then gone from the history, the table of work, the charts and the spreadsheet is only tested.
+### Of today's code
+A mutation or a query that's added later isn't held to these.
+- The draw takes one random number below the size of the list, which has every nickname that was sent. The adult at that place is the one who is saved. That the household's screen then names that person is only tested.
+- These requests are accepted just when the rules in NOTES.md allow them: saving a draw, logging a visit, taking one back, closing as unreachable, saving an interview, and making, confirming or dismissing a report (src/acceptance.stet). Confirming and dismissing apply only to the report that the request names. When any other request is accepted is only tested, as is which lists of adults are valid.
+- That an accepted visit is saved as it was entered, beside the earlier ones, is only tested. So is that an accepted closing leaves the household unreachable.
+- A visit can be taken back from an open or a closed household, unless it's closed as unreachable and needs that visit. That removes the named visit, and changes nothing else that's saved. That it's then gone from the history, the table of work, the charts and the spreadsheet is only tested.
 - An interview is saved with the answers that were sent. As it's saved, it counts as a return visit just when its household has a missed visit, or the draw was an hour or more before. Counting it afresh once a visit is taken back, and adding those up for the charts and the spreadsheet, are only tested.
-- Each interview that a chart is given counts toward exactly one bar, with its number of adults as its weight, or 1 for cooking. Each bar's percentage is its share of the weight, with halves rounded up. The margin is rounded up exactly, and is withheld just when the effective size is below 30 (src/charts.stet). Picking the interviews of an area or a side, reading each one's number of adults from its draw, and drawing the bars are only tested.
-- An accepted paste loses no line. It adds as many households as it says, and those and the lines that it reports come to the number that aren't blank. That it reports the right lines, with the right addresses, is only tested.
-- Visits on just two dates, or only on weekdays, are never enough to close. After a draw, closing takes a visit whose morning, afternoon or evening began over six hours later, so the visit that made the draw is never enough.
-- Each part of a day begins and ends at its hour in Delhi. Apart from the closing rule's later date, telling which date it is there is only tested.
-- A suggestion is never for a date that has a missed visit, or for a time that's over. It's untried whenever one of the times on offer is. Listing those times, and choosing among them, are only tested.
-- A saved household is opened only for its area's team or a coordinator. The compiler checks that queries have no other way to look inside a household, and only the coordinator's way to look inside answers.
-- What a household answered makes no difference to any of a volunteer's five queries, or to the reply or refusal from fourteen of their mutations, or to what those save outside the answers (src/privacy.stet). Drawing and adding many households are only tested for that. The proof doesn't cover timing, or an export that isn't listed there. Its team does see that a household has answered.
+- Each interview that a chart is given counts toward exactly one bar, with its number of adults as its weight, or 1 for cooking. Each bar's percentage is its share of the weight, with halves rounded up. The margin is rounded up exactly, and is withheld just when the effective size is below 30 (src/charts.stet). Choosing which interviews a chart is given, and reading each one's number of adults from its draw, are only tested.
+- An accepted paste adds as many households as it says. Those and the lines that it reports add up to the number of lines that aren't blank. That it adds and reports the right lines, with the right addresses, is only tested.
+- Visits on just two dates, or only on weekdays, are never enough to close a household as unreachable. Nor is the visit that made the draw: it takes another, in a part of a day that began over six hours later.
+- The morning, the afternoon and the evening begin and end at their hours in Delhi. Telling which date it is there is only tested, except for the visit on a later date than the draw.
+- A suggestion is never for a date that has a missed visit, or for a time that's over. It's untried whenever one of the times on offer is. Which times are on offer, and which of them is preferred, are only tested.
+- A saved household is read only for its area's team or a coordinator, and saved answers only for a coordinator. The compiler checks that a query has no other way to read either. That nothing else gives away another team's households, such as the index of their addresses, is only tested.
+- What a household answered makes no difference to any of a volunteer's five queries. Nor does it change the reply to fourteen of their mutations, or what those save outside the answers (src/privacy.stet). Drawing and adding many households are only tested for that. The proof doesn't cover timing, or an unfinished interview on a phone. Its team does see that a household has answered.
 
 ## What's only checked at run time
 - No two households have the same door's key, which a unique index checks on each change.
