@@ -45,3 +45,37 @@ README.md or NOTES.md allows each of these. They were tried, and could do harm.
 - **A visit can be logged for hours before its household was added.** B-14 was added at 2:30 pm, and a visit for that morning was accepted as the morning that closing needs.
 - **A disabled volunteer's booking stays,** for up to 30 days. The team is told that Ravi is going, and gets no suggestion until someone cancels it.
 - **Erasing answers changes the table of work.** The volunteer loses the interview, and the coordinator gains a "Declined".
+
+## 8 January 2027, of 5cb67e6
+
+This looked where the review above didn't. The code is the same, so its five bugs are still open.
+
+### What was tried
+- **The built server:** upgrading from two earlier releases, a saved file cut short, two servers on one folder, an ADMIN_EMAIL that's taken, odd email addresses, 12 odd pastes, addresses in Hindi, and the spreadsheet with Hindi, quotes and line breaks. With 10,000 households that each had a draw and 1 to 6 missed visits, Visits, Progress and a search each took under 0.2 s.
+- **Scenes, some in Chromium:** sessions that end, 16 interrupted saves of an interview, a reload with a long list of adults, Back during a question, odd area names, searches, the team picker on a bad network, a coordinator who's demoted with Answers open, screens left open for days, a phone in another time zone, long text on a small phone, and 600 random steps.
+
+There are two more bugs, and no proved rule was broken. Each starts from the campaign in src/campaign.tests, where Asha signs in on Monday 1 March at 2:30 pm.
+
+### Bugs, worst first
+
+**1. An unsaved interview is erased when the volunteer's session ends, though she never signed out.**
+- Input: on 31 March at 2 pm, Asha draws at B-14, answers the six questions, types "The dump burns" and ticks consent. She presses "Save answers" with no signal, and closes the tab. An hour later she opens the interview. Her session has ended, as each does 30 days after signing in, so she signs in again.
+- Right: the answers are there to save. By NOTES.md, an interview stays "through a reload or a closed tab", and is erased when it's saved or discarded, "when they sign out", when they see that the household has declined or answered, or after six months. None of those happened.
+- Seen, in Chromium too: the form is empty, the answers are gone from the phone, and B-14 is still open. She's only told "Your last change may not have been saved before you left. Please check." It's the same on any day if she changes her password on a laptop and then reloads the phone. They do survive if she signs in at the "Your session has ended" dialog without a reload, but that dialog's "Forgot your password?" erases them.
+
+**2. A paste of 251 addresses is refused for not being "1 to 500 addresses".**
+- Input: under "Paste a list", enter L-0 to L-250 with a blank line between each, as text from a document often has.
+- Right: 251 households, or else a message that blank lines count toward the limit. NOTES.md allows blank lines, and 251 is within the limit that the form gives.
+- Seen: "Enter from 1 to 500 addresses.", and none is added. Nothing is lost, but the message doesn't say what to change.
+
+### For the owner to decide
+No rule forbids these. They were tried, and could do harm.
+- **Several names in one field are drawn as one adult, for good.** With "Dadi, Pinky and Chhotu" as Adult 1, the question reads "You've listed Dadi, Pinky and Chhotu", which is one comma away from what three fields give. The screen then says "Ask for Dadi, Pinky and Chhotu", from a list of 1. Should the question give the number of adults?
+- **"Add household" ignores the area that's on the screen.** Ravi is on two teams, and has narrowed Visits to Rohini, where C-1 has a draw. The form starts at Okhla, and unless he notices, C-1 becomes a second household there, ready for another draw. The form also forgets his last area at a reload.
+- **Nothing reminds a volunteer of an interview that didn't save.** Once she has left its screen, Visits says "Ask for Chhotu", and her team is sent back there. Signing out then erases the answers without asking first.
+- **Logging a visit cancels a booking for that part of the day, without saying so.** At 5:10 pm Asha is told "back at 8", books this evening, and then logs the missed visit. The screen goes from "You're going" to "Try next", tomorrow morning. A visit that's logged on the wrong door cancels a teammate's booking too, and taking it back doesn't restore that.
+- **Going back to check a report counts as a first visit.** Asha reports B-14 as "Empty" on Monday. On Wednesday Ravi finds someone in, draws and interviews. "What going back changed" has them at the first visit, and the spreadsheet says "No".
+- **A visit that's logged late on its own date isn't marked.** A morning visit that's logged at 8:30 pm looks like any other in the history, so a coordinator can't tell.
+- **A search misses a door under spellings that are the same door.** "RZ-14" doesn't find "R.Z. 14", "H. No. B-14" doesn't find "B-14", and neither "C-9, SF" nor "C-9, II floor" finds "C-9, 2nd floor".
+- **Addresses in Hindi get none of the help that English ones do.** "मकान नं. 14", "मकान नंबर 14" and "मकान 14" are three households, and "B-14, दूसरी मंज़िल" and "B-14, दूसरी मंजिल" are two.
+- **Matching more spellings can stop a server that has data.** On data from d3f9bf8 with draws at both "C Block, 14" and "C Block, H.No. 14", today's release doesn't start. It changes nothing, and says to mend or remove them in the old release, which refuses to remove a visited door. No campaign had data at that ticket, but this will matter for the earlier review's bug 1 if one has now.
