@@ -151,6 +151,22 @@ test "each floor of a house is one household, however it's written" with test_ta
   })
 }
 
+test "a third floor is one door with no space in it, whether it's added, pasted or corrected" {
+  play_campaign((Campaign { asha, okhla, b14, .. }) => {
+    third = add_household(asha, okhla, "B-14, Third floor")
+    _ = draw(asha, third)
+    expect add_household(asha, okhla, "B-14 Thirdfloor") == third
+
+    lines = "B14thirdfloor\nB-14 Thirdflr\nB-14, 3rd floor\nB-14 Fourthfloor"
+    pasted = asha.send(Server.households.add_many(okhla, lines))
+    expect pasted.added_count == 1 and pasted.left_out.map(line => line.number) == [1, 2, 3]
+    expect pasted.left_out.all(line => line.taken_for == "B-14, Third floor")
+
+    expect readdress(asha, b14, "B-14 Thirdfloor") fails e
+      and e.message == "That door is already on the list."
+  })
+}
+
 test "the H of Block H is its name, even when a No. follows it" {
   play_empty_area((Campaign { asha, okhla, .. }) => {
     addresses = ["Block H, No. 14", "Block H, 14", "Block H, H.No. 14", "Block 14"]
