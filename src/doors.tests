@@ -114,7 +114,7 @@ fn write(edit rng: Rng, door: Door, order: Order) -> Text {
     :name_pocket => "{block} {respace(edit rng, "Pocket")}, {label}{door.number}"
   }
 
-  floor = pick(edit rng, floors[door.floor])
+  floor = respace_floor(edit rng, pick(edit rng, floors[door.floor]))
 
   // A name that comes first is known by where its word begins, so the street sheds no letter to it.
   is_name_first = door.layout is :name_block | :name_pocket
@@ -143,6 +143,14 @@ fn respace(edit rng: Rng, text: Str) -> Text {
   }
 
   respaced
+}
+
+// A Roman numeral, or a word such as "two", has to stay whole.
+fn respace_floor(edit rng: Rng, floor: Str) -> Text {
+  word = floor.cut(' ').0
+  is_name = Numeral.from_name(word) is not none
+  whole = if is_name { word.size } else { word.bytes.skip(0, ascii_set("IVX")) }
+  "{floor[..whole]}{pick(edit rng, ["", " "])}{respace(edit rng, floor[whole..].trim())}"
 }
 
 test "a door has one key, however its address is written" (seed: u32, order: Order) {
@@ -230,12 +238,24 @@ test "doors with a different block, number or floor have different keys" (seed: 
   }
 }
 
+test "a floor may run into whatever comes before it" {
+  leads = (
+    short_names() + Numeral.all.map(it => Text(it.name)) + ["", "Fla", "Chou", "Flat"]
+  ).flat_map(name => ["1", "2", "3", "14"].map(number => Text("B-{number} {name}")))
+  spellings = floors[each(2..12)]
+  (in_digits, in_words) = (spellings[0], spellings[2])
+  for lead in leads {
+    written = [Text("{lead}, {in_words}"), "{lead}{in_words}", "{lead}{in_words}".replace(" ", "")]
+    expect written.filter(it => not is_one_door(it, "{lead}, {in_digits}")) == []
+  }
+}
+
 // These have no Roman numeral and no "H.No.", which are known by where a word begins.
 const phrases: List<Text> = [
   "A", "F", "G", "N", "O", "S", "1", "2", "14", "Block", "Gali No", "House", "Flat", "Number",
   "Guest House", "Noor Nagar", "Street", "1st", "2nd", "3rd", "5th Lane", "Second", "fifth floor",
-  "ground", "floor", "flr", "GF", "FF", "SF", "राम नगर",
-]
+  "ground", "floor", "flr", "GF", "FF", "SF", "राम नगर", "T", "Tent", "Eight Lane", "3",
+] + Numeral.all.flat_map(it => [Text("{it.ordinal} Lane"), "{it.ordinal} floor"])
 
 test "spaces and punctuation between letters make no difference" (seed: u32) {
   var rng = random.new(seed)
