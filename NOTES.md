@@ -8,7 +8,7 @@ The draw
 - A household's draw happens once. If two volunteers submit together, one list is drawn from, and the other volunteer is told who was drawn.
 - The server draws, and every listed adult has the same chance.
 - Nobody can be substituted. Neither the list nor the draw can be changed, even by a coordinator, and answers are only saved for the person who was drawn.
-- A door is in its area once, and gets one draw, in whichever of the ways below its address is written. Once it has a draw or a visit, or has ever been reported, it can't be removed or changed to another door, so it can't be added again for a second draw.
+- A door is in its area once, and gets one draw, in whichever of the ways below its address is written, and however its floor is spaced. Once it has a draw or a visit, or has ever been reported, it can't be removed or changed to another door, so it can't be added again for a second draw.
 - A different house number, block or floor is a different household.
 - Every line of an accepted paste that isn't blank either becomes a household or is reported.
 - A household gives one set of answers, and nobody can edit them.

@@ -63,7 +63,7 @@ All the rest, including bookings, invitations, the response rate and every other
 - An interview is interrupted by reloads, links, a closed tab and a change of language, and has to be saved as it was answered. Forms are left open while the clock and other people move on, and have to save what they showed.
 - Very long text in any field of a volunteer's requests has to get a prompt reply from the built server (test/largest_requests.mjs).
 - Generated lists are pasted, and each line that isn't blank has to become a household or be reported (src/pasted_lists.tests). The report has to outlast a reload and a lost reply, and 500 lines have to be readable on a phone.
-- Generated doors are written in many ways, and each has to be one door, apart from its neighbours.
+- Generated doors are written in many ways, with their floors run together or broken up, and each has to be one door, apart from its neighbours.
 - A volunteer is sent the same replies whatever a teammate's email address is. A coordinator is shown that address in full, whatever name its owner takes.
 - Another team, or a visitor, is sent the same replies whether or not a household has been added, drawn, missed or booked.
 - Generated requests try to cross between teams, and to break a rule. They can't read a code from a mail, so choosing a password is tested only by scenes.
@@ -86,12 +86,12 @@ No program can know that a volunteer listed everyone, really knocked, or spoke t
 The app has only an address's text to go by. Where that can't settle it, these rules do, and nobody can overrule a match. A line that a paste left out can only be reworded.
 - An address in other words, or in another order, is another door. So "floor 2" isn't "2nd floor".
 - "House" and "Flat" don't say which number is which, so "House 3, Flat 2" is "Flat 3, House 2". A number just before "floor" is taken for that floor's, so "Flat 1, Floor 2" is "FF-2".
-- A floor's Roman numeral, or a word such as "two", is read only if it begins a word and has no space or dot inside it. That keeps "Phase I, II floor" apart from "Phase II, I floor", but "B-14AII floor" isn't a second floor. It has to come straight before "floor", or else straight after it at the address's end. So the I is a letter in "Block I, floor 2", but a floor in "Block I, floor 2, Ram Nagar".
+- A floor's Roman numeral, or a word such as "two", is read only if it begins a word and has no space or dot inside it. That keeps "Phase I, II floor" apart from "Phase II, I floor", but "B-14AII floor" isn't a second floor. It has to come straight before "floor", or else straight after it at the address's end. So the I is a letter in "Block I, floor 2", but a floor in "Block I, floor 2, Ram Nagar". "S, IXth floor" is a ninth floor, so "sixth" can't have a space inside its "six" either.
 - The H of "H.No." has to begin a word too, or follow "Block" or "Pocket", so that "Shaheen Bagh, No. 14" keeps its H. "B-14H, No. 3" is read as "B-14, H.No. 3", and "Block A.H., No. 14" as "Block A, H.No. 14". Its "No" has to end a word, or run into a block of up to two letters, as in "HNoRZ-14".
 - Straight after "Block" or "Pocket", that H is a name, unless a name comes just before the word. So "Block H, No. 14" is "Block H, 14", and "C Block, H.No. 14" is "C Block, 14".
 - A name that comes first is any word of one or two letters, with or without a number after it, apart from GF, FF, SF and "No". So "Pocket H, No. 14" loses its H after "Phase II", "Sector 18A" or "D.D.A.", and "Phase II, Pocket H, 14" is then another household. Likewise, "H.No. 14" is read as "H-14" after "RZF Block", "5 Block" or "FF Block". Writing "House No.", or just the number, is safe in all of these.
 - An earlier block or pocket that has no name yet takes up to two letters. So "Block C, A Pocket, H.No. 7" is read as "Block C.A., Pocket H, No. 7".
-- Letters that could end the number before them are taken to. So "Gali 2, ND-14" is read as "Gali 2nd, 14", but "Gali 7, ND-14" keeps its block. "B-21, St. 4" is "B-21/4", so write "Street" in full. TH can end any number.
+- Letters that could end the number before them are taken to. So "Gali 2, ND-14" is read as "Gali 2nd, 14", but "Gali 7, ND-14" keeps its block. "B-21, St. 4" is "B-21/4", so write "Street" in full. TH can end any number. Nothing is taken from "third", from "house", or from a floor's word, so "B-14 Thirdfloor" is a third floor.
 - Since spaces don't count, "house", "flat", "no" and "number" are left out even inside a name. So "Guesthouse" is "Guest House", but "Manohar" is also "Mahar". A block called GF, FF or SF can't be told from that floor, nor one called NO from "No.".
 
 ## The code
@@ -112,3 +112,5 @@ For a hosting service, run `stet release --verify --target x86_64-linux-gnu` and
 - SMTP is the mail relay's HOST:PORT, and SMTP_LOGIN is user:password@HOST if it needs a login. MAIL_FROM is the sender's address, and SITE_URL is where a mail's links lead.
 
 Back up before you upgrade from a release that had no "Not a home", since that can't read what this one saves.
+
+An earlier release may have saved one door twice in an area, as "B-14, Third floor" and "B-14 Thirdfloor". This one then doesn't start. It changes nothing, and logs the households' ids, and the earlier release still runs on that data. There, remove one of the two, or correct it to another door, and upgrade again. If both have been visited, drawn from, reported or closed, that's refused, and the data can't be carried over.

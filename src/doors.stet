@@ -6,7 +6,7 @@ import unicode
 // numbers stay apart.
 pub fn key_of(address: Str) -> Text {
   var key = ""
-  for word in wording_of(address).words() {
+  for word in usual_wording(respaced(words_of(address))).words() {
     if is_number(word) {
       key.add(" {word} ")
     } else {
@@ -16,6 +16,48 @@ pub fn key_of(address: Str) -> Text {
 
   key.words().list().join(" ")
 }
+
+// A word that's run into its neighbour can lose letters to it, as the Th of "14 Thirdfloor" would
+// to the 14, or the H of "Tenthouse" to "tenth". So such words are set apart first, however they're
+// spaced.
+fn respaced(words: [Text]) -> List<Text> {
+  var wording = words.join(" ")
+  wording = mend_each(wording, floor_set_apart)
+  for word in ["third", "house"] {
+    wording = mend_each(wording, start => strip_spaced(start, word).map(it => Text("{it} {word} ")))
+  }
+
+  wording.words().map(word => Text(word))
+}
+
+// Copies the wording, and after each letter lets `mend` replace all that has been copied.
+fn mend_each(wording: Str, mend: fn(Str) -> Text?) -> Text {
+  var copied = ""
+  for letter in wording.chars {
+    copied.push_char(letter)
+    if letter != ' ' and mend(copied) is some(mended) { copied = mended }
+  }
+
+  copied
+}
+
+// Returns none unless the wording ends with a floor's number and "floor". "GF, LR" doesn't.
+fn floor_set_apart(wording: Str) -> Text? {
+  before = strip_spaced(wording, "floor") else try strip_spaced(wording, "flr")
+  for numeral in Numeral.all {
+    if numeral is :six { continue }  // "Staff Quarters, IXth floor" isn't a sixth floor.
+    rest = strip_spaced(before, numeral.ordinal) else continue
+    ending = numeral.ordinal[numeral.ordinal.size - 2..]
+    return "{rest} {numeral.digits} {ending} floor"
+  }
+
+  if not number_endings.any(it => strip_spaced(before, it) is not none) { return none }
+  "{before} floor"
+}
+
+const number_endings: List<Text> = ordinal_endings
+  + List.filled_by(10, digit => Text("{digit}"))
+  + Numeral.all.flat_map(it => [Text(it.name), it.roman])
 
 // "Guesthouse" has to come out as "Guest House" does, so endings are shortened even inside a word.
 fn add_letter(edit key: Text, letter: Char) {
@@ -62,10 +104,9 @@ table Numeral | digits: Str | ordinal: Str | roman: Str {
 
 // Returns the words and numbers of an address, without most of what varies in how people write
 // them. The words stay apart and whole, for sorting and searching.
-pub fn wording_of(address: Str) -> Text {
-  // An "H.No." has to begin a word, so "C BlockHNo 14" is given a space.
-  text = unicode.name_key(address).replace("blockh", "block h").replace("pocketh", "pocket h")
-  words = words_of(text)
+pub fn wording_of(address: Str) -> Text { usual_wording(words_of(address)) }
+
+fn usual_wording(words: [Text]) -> Text {
   var kept = List<Text>()
   for i, written in words {
     var word: Str = written
@@ -207,7 +248,9 @@ fn is_number(word: Str) -> Bool { word.get(0) is some('0'..='9') }
 
 // Splits at punctuation and spaces, and also between a letter and a digit. Digits of any script
 // become 0 to 9.
-fn words_of(text: Str) -> List<Text> {
+fn words_of(address: Str) -> List<Text> {
+  // An "H.No." has to begin a word, so "C BlockHNo 14" is given a space.
+  text = unicode.name_key(address).replace("blockh", "block h").replace("pocketh", "pocket h")
   var spaced = "", was_digit = false
   for character in text.chars {
     if unicode.is_default_ignorable(character) { continue }

@@ -20,33 +20,41 @@ test "neighbours are different doors" {
 fn is_one_door(one: Str, another: Str) -> Bool { key_of(one) == key_of(another) }
 
 test is_one_door {
-  "Block HNo 14", "Block H, 14"                       => true
-  "C Block, House No. 14", "C Block, 14"              => true
-  "CBlockHNo14", "C Block, 14"                        => true
-  "A PocketH.No. 7", "A Pocket, 7"                    => true
-  "C Block, H. N. O. 14", "C Block, 14"               => true
-  "सी Block, H.No. 14", "सी Block, 14"                => true
-  "M.I.G., F Block, H.No. 14", "MIG F Block, 14"      => true
-  "Gali N.O. 5, Block H, No. 14", "Gali 5 Block H 14" => true
-  "C Block, H, Noor Nagar", "C Block, Noor Nagar"     => false
-  "4, 21st Street", "4, 21 Street"                    => true
-  "C-9, 2rd floor", "C-9 SF"                          => true
-  "HNoRZ14", "H. N. O. R.Z. 14"                       => true
-  "H.No. RZF-14", "RZF-14"                            => true
-  "14-H, Noor Nagar", "14 Noor Nagar"                 => false
-  "Shaheen Bagh, No. 14", "Shaheen Bagh, H.No. 14"    => true
-  "B14AGF", "B-14A, ground floor"                     => true
-  "C9IIndFloor", "C-9, II nd floor"                   => true
-  "C-9, floor II", "C-9, floor 2"                     => true
-  "C-9, II floor, 3", "C-9, 2nd floor, 3"             => true
-  "V floor, 9", "5th floor, 9"                        => true
-  "C-9, 2nd floor, I", "C-9, 2nd floor, 1"            => false
-  "C-9, IInd floor, V", "C-9, second floor, V"        => true
-  "C-9, ground floor, I", "C-9 GF, I"                 => true
-  "14 Block I, floor 2", "14 Block 1, floor 2"        => false
-  "Phase I, II floor", "Phase II, I floor"            => false
-  "V-14", "5-14"                                      => false
-  "1/99999999999999999999", "199999999999999999999"   => false
+  "Block HNo 14", "Block H, 14"                        => true
+  "C Block, House No. 14", "C Block, 14"               => true
+  "CBlockHNo14", "C Block, 14"                         => true
+  "A PocketH.No. 7", "A Pocket, 7"                     => true
+  "C Block, H. N. O. 14", "C Block, 14"                => true
+  "सी Block, H.No. 14", "सी Block, 14"                 => true
+  "M.I.G., F Block, H.No. 14", "MIG F Block, 14"       => true
+  "Gali N.O. 5, Block H, No. 14", "Gali 5 Block H 14"  => true
+  "C Block, H, Noor Nagar", "C Block, Noor Nagar"      => false
+  "4, 21st Street", "4, 21 Street"                     => true
+  "C-9, 2rd floor", "C-9 SF"                           => true
+  "HNoRZ14", "H. N. O. R.Z. 14"                        => true
+  "H.No. RZF-14", "RZF-14"                             => true
+  "14-H, Noor Nagar", "14 Noor Nagar"                  => false
+  "Shaheen Bagh, No. 14", "Shaheen Bagh, H.No. 14"     => true
+  "B14AGF", "B-14A, ground floor"                      => true
+  "C9IIndFloor", "C-9, II nd floor"                    => true
+  "C-9, floor II", "C-9, floor 2"                      => true
+  "C-9, II floor, 3", "C-9, 2nd floor, 3"              => true
+  "V floor, 9", "5th floor, 9"                         => true
+  "C-9, 2nd floor, I", "C-9, 2nd floor, 1"             => false
+  "C-9, IInd floor, V", "C-9, second floor, V"         => true
+  "C-9, ground floor, I", "C-9 GF, I"                  => true
+  "14 Block I, floor 2", "14 Block 1, floor 2"         => false
+  "Phase I, II floor", "Phase II, I floor"             => false
+  "GF, LR Block, H.No. 14", "ground floor LR Block 14" => true
+  "Sector Four Thirdfloor", "Sector Four, 3rd floor"   => true
+  "Sector Eight, House 14", "Sector Eight, 14"         => true
+  "Sector Eight, H.No. 14", "Sector Eight, 14"         => true
+  "Staff Quarters IXth floor", "Staff Quarters, 9 flr" => true
+  "Gupta Tenthouse", "Gupta Tent House"                => true
+  "14 ThirdLane", "14, 3rd Lane"                       => true
+  "B-14 Th ird floor", "B-14, 1st floor"               => false
+  "V-14", "5-14"                                       => false
+  "1/99999999999999999999", "199999999999999999999"    => false
 }
 
 // The tests below start from a door, and write its address in ways that volunteers might.
@@ -145,9 +153,10 @@ fn respace(edit rng: Rng, text: Str) -> Text {
   respaced
 }
 
-// A Roman numeral, or a word such as "two", has to stay whole.
+// A Roman numeral, or a word such as "two", has to stay whole. So does the "six" of "sixth", since
+// "S, IXth floor" is the ninth.
 fn respace_floor(edit rng: Rng, floor: Str) -> Text {
-  word = floor.cut(' ').0
+  word = if floor.starts_with("sixth") { "six" } else { floor.cut(' ').0 }
   is_name = Numeral.from_name(word) is not none
   whole = if is_name { word.size } else { word.bytes.skip(0, ascii_set("IVX")) }
   "{floor[..whole]}{pick(edit rng, ["", " "])}{respace(edit rng, floor[whole..].trim())}"
@@ -255,7 +264,10 @@ const phrases: List<Text> = [
   "A", "F", "G", "N", "O", "S", "1", "2", "14", "Block", "Gali No", "House", "Flat", "Number",
   "Guest House", "Noor Nagar", "Street", "1st", "2nd", "3rd", "5th Lane", "Second", "fifth floor",
   "ground", "floor", "flr", "GF", "FF", "SF", "राम नगर", "T", "Tent", "Eight Lane", "3",
-] + Numeral.all.flat_map(it => [Text("{it.ordinal} Lane"), "{it.ordinal} floor"])
+]
+  // README.md's limits read "S ixth floor" as the IXth, and "1 S Tenth Lane" as having a "1st".
+  + Numeral.all.filter(it => it is not :six).map(it => Text("{it.ordinal} floor"))
+  + Numeral.all.filter(it => it is not :ten).map(it => Text("{it.ordinal} Lane"))
 
 test "spaces and punctuation between letters make no difference" (seed: u32) {
   var rng = random.new(seed)
