@@ -1,8 +1,11 @@
 import test_tabs { css }
-import server/scenarios { becomes_true }
+import server/scenarios { TestClient, becomes_true }
 import ../share/slots { march }
 import ./bookings { promise }
-import ./campaign { Campaign, add_household, fill_in, miss, play_campaign, wait_until }
+import ./campaign {
+  Campaign, add_household, draw, fill_in, look, miss, play_campaign, try_enough, wait_until,
+}
+import ./outcomes { give_up }
 import ./interviews { interview }
 import ./people { invited }
 import ./reports { confirm_latest, report }
@@ -25,6 +28,47 @@ test "each open household that has been visited is planned once, at an untried t
     expect tab.texts(css(".morning .stop")) == ["A-5 List the adults Okhla · 3 missed"]
     tab.click("1 can be closed")
     expect tab.texts(css(".row-link")) == ["A-5"]
+  })
+}
+
+// The household's screen and Visits have to agree.
+fn expect_suggested(who: TestClient, id: Str, day: Str, part: Str) {
+  tab = who.open_tab("/households/{id}")
+  expect tab.texts(css(".next-visit h2")) == ["Try next {day}, {part}"]
+  tab.click("Visits")
+  expect tab.texts(css(".days [aria-pressed=true]")) == ["{day} 1"]
+  expect tab.texts(css(".{part} .stop strong")) == ["B-14"]
+}
+
+test "when closing needs only a visit on a later date than the draw, that's what's suggested"
+    with test_tabs {
+  play_campaign((Campaign { asha, b14, .. }) => {
+    try_enough(asha, b14)
+    wait_until(8, "10:00")
+    _ = draw(asha, b14)
+    expect_suggested(asha, b14, "Tomorrow", "afternoon")
+
+    wait_until(9, "15:00")
+    miss(asha, b14, 9, :afternoon)
+    give_up(asha, b14)
+    expect look(asha, b14).standing.status is :unreachable
+  })
+}
+
+test "one suggested visit can be both the weekend and the one after the draw" with test_tabs {
+  play_campaign((Campaign { asha, b14, .. }) => {
+    wait_until(6, "10:00")
+    miss(asha, b14, 1, :morning)
+    miss(asha, b14, 2, :evening)
+    _ = draw(asha, b14)
+    expect_suggested(asha, b14, "Tomorrow", "afternoon")
+  })
+}
+
+test "the draw's own date is suggested when no later one would leave fewer visits" with test_tabs {
+  play_campaign((Campaign { asha, b14, .. }) => {
+    _ = draw(asha, b14)
+    expect_suggested(asha, b14, "Today", "evening")
   })
 }
 
