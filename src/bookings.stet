@@ -19,7 +19,7 @@ pub data NextVisit { slot: Slot, booked: Booked? = none }
 pub fn next_visit(db: State, user: User, home: Household, now: Moment) -> NextVisit? {
   if home.status() != :open { return none }
   Booking { id, slot, user_id } = home.booking_at(now)
-    else return NextVisit { slot: try suggestion.next_visit(home.missed_slots(), now) }
+    else return NextVisit { slot: try suggestion.next_visit(home, now) }
   NextVisit {
     slot,
     booked: Booked { id, name: account.name_of(db, user_id), is_mine: user_id == user.id },

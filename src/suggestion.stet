@@ -1,20 +1,23 @@
 // Choosing when to try a household again.
 import ../share/closing
 import ../share/slots { Part, Slot }
+import ./household { Household }
 
-// Returns the best time in the coming week, given the times of the visits that were missed.
-pub fn next_visit(missed: [Slot], now: Moment) -> Slot? {
-  spec choices = free_slots(missed, now)
+// Returns the best time in the coming week.
+pub fn next_visit(home: Household, now: Moment) -> Slot? {
+  spec tried = home.missed_slots()
+  spec choices = free_slots(tried, now)
   claim (result is none) == choices.is_empty()
-  claim if result is some(best) and any slot in choices { is_untried(slot, missed) } {
-    is_untried(best, missed)
+  claim if result is some(best) and any slot in choices { is_untried(slot, tried) } {
+    is_untried(best, tried)
   }
 
   // Nobody is sent at a time that has passed, or on a date that has already been used.
   claim if result is some(best) {
-    now < best.end() and every slot in missed { slot.date != best.date }
+    now < best.end() and every slot in tried { slot.date != best.date }
   }
 
+  missed = home.missed_slots()
   free = free_slots(missed, now)
   untried = free.filter(slot => is_untried(slot, missed))
   if untried.is_empty() { best_of(free, missed) } else { best_of(untried, missed) }
