@@ -46,6 +46,7 @@ Who may see and do what
 - An interview asks the six questions in share/questions.stet.
 - An unfinished interview stays on the volunteer's phone, through a reload or a closed tab, but consent has to be ticked again. It's erased when it's saved or discarded, when they sign out, when they see that the household has declined or answered, or after six months.
 - The suggested time is a kind that hasn't been tried, of six: a morning, an afternoon or an evening, on a weekday or a weekend. Among those it prefers one that counts toward closing, then a new part of the day, then the soonest. It's within a week, and never on a date that already has a missed visit.
+- A time counts toward closing when a miss then would leave fewer visits still to make, counting the one on a later date than the draw. One visit can be both that and the morning, the evening or the weekend.
 - A volunteer can book the next visit, up to 30 days ahead, and that replaces the suggestion. A household has one booking, which anyone on the team can cancel. It lapses when its time is over, when a visit is logged for that time, or when the household is closed.
 - A missed visit can be logged up to 7 days late, but not for a date before the household was added. The history shows that it was logged late.
 - Two volunteers who log the same part of the same day are logging one visit, so the second is told that it's there. The part of the day in which the draw is made can have one visit before it and one after.

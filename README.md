@@ -59,6 +59,7 @@ All the rest, including bookings, invitations, the response rate and every other
 - A household is compared with a plain model of the rules, for each person's every action at every stage, and for generated steps (src/doorstep.tests).
 - Lists of every size from 1 to 20 are drawn from, and each place has to come up.
 - Generated interviews are charted, and compared with a model that counts their adults one by one (src/charts.tests).
+- For generated households, no untried time may leave fewer visits to make than the suggested one, by the closing rule itself (src/suggestion.tests).
 - People act at once, replies are lost, and the server crashes during a draw.
 - An interview is interrupted by reloads, links, a closed tab and a change of language, and has to be saved as it was answered. Forms are left open while the clock and other people move on, and have to save what they showed.
 - Very long text in any field of a volunteer's requests has to get a prompt reply from the built server (test/largest_requests.mjs).

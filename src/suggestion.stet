@@ -1,5 +1,6 @@
 // Choosing when to try a household again.
-import ../share/closing
+import time { Date }
+import ../share/closing { Need }
 import ../share/slots { Part, Slot }
 import ./household { Household }
 
@@ -20,7 +21,12 @@ pub fn next_visit(home: Household, now: Moment) -> Slot? {
   missed = home.missed_slots()
   free = free_slots(missed, now)
   untried = free.filter(slot => is_untried(slot, missed))
-  if untried.is_empty() { best_of(free, missed) } else { best_of(untried, missed) }
+  drawn_on = home.draw.map(draw => slots.today(draw.made.at))
+  if untried.is_empty() {
+    best_of(free, missed, drawn_on)
+  } else {
+    best_of(untried, missed, drawn_on)
+  }
 }
 
 fn free_slots(missed: [Slot], now: Moment) -> List<Slot> {
@@ -32,13 +38,21 @@ fn is_untried(slot: Slot, missed: [Slot]) -> Bool { not missed.any(miss => miss.
 
 // Prefers a time that would count toward closing, then the kind and the part of the day that have
 // been tried least, and then the soonest.
-fn best_of(choices: [Slot], missed: [Slot]) -> Slot? {
+fn best_of(choices: [Slot], missed: [Slot], drawn_on: Date?) -> Slot? {
   choices.min_by(
     slot => (
-      -closing.count_met(closing.checklist(missed + [slot])),
+      visits_left(missed + [slot], drawn_on),
       missed.count(miss => miss.is_like(slot)),
       missed.count(miss => miss.part == slot.part),
       slot.start(),
     )
   )
+}
+
+// Returns how many more visits closing would take. The one on a later date than the draw can be the
+// morning, the evening or the weekend as well.
+fn visits_left(missed: [Slot], drawn_on: Date?) -> Int {
+  unmet = Need.all.size - closing.count_met(closing.checklist(missed))
+  needs_later_visit = drawn_on is some(date) and missed.all(slot => slot.date <= date)
+  if needs_later_visit { max(unmet, 1) } else { unmet }
 }
