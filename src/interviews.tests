@@ -98,9 +98,9 @@ test "answers that skip a question, or aren't among its choices, are refused" {
 
 // ## Through the page
 
-const choices: [Str] = ["dust", "every_day", "many_hours", "some_days", "unsaid", "more_buses"]
+pub const choices: [Str] = ["dust", "every_day", "many_hours", "some_days", "unsaid", "more_buses"]
 
-fn choose(tab: BrowserTab, chosen: [Str]) {
+pub fn choose(tab: BrowserTab, chosen: [Str]) {
   for i, choice in chosen {
     tab.click(css("input[name='answers[{i}].choice'][value={choice}]"))
   }
@@ -216,7 +216,8 @@ test "what a resident said is what's saved, after any interruptions" (interrupti
   expect_answers_survive(interruptions)
 }
 
-fn holds(tab: BrowserTab, words: Str) -> Bool {
+// This sees only what's stored for whoever is signed in.
+pub fn holds(tab: BrowserTab, words: Str) -> Bool {
   TabStorageArea.all.any(area => {
     tab.stored_keys(area).any(key => tab.stored(area, key)?.contains(words) == true)
   })
