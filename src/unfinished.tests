@@ -1,9 +1,11 @@
 // What a phone keeps of an interview that hasn't been saved, and for whom.
 import test_tabs { BrowserTab, css, open_tab }
-import server/scenarios { wait }
-import ./account { sign_in_by_form, signed_in }
+import server/scenarios { anonymous, checkpoint, wait }
+import ./account { coordinator, mailed_code, sign_in_by_form }
+import ./people { id_of }
 import ./campaign { Campaign, add_household, draw, look, play_campaign, wait_until }
 import ./interviews { choices, choose, holds }
+import ./reset
 
 with scenarios, test_tabs
 
@@ -44,7 +46,7 @@ fn expect_saves(tab: BrowserTab, id: Str) {
   expect not tab.is_checked(consent())
   tab.click(consent())
   tab.click("Save answers")
-  saved = signed_in("admin").send(Server.interviews.response(id)) else panic("nothing was saved")
+  saved = coordinator().send(Server.interviews.response(id)) else panic("nothing was saved")
   expect saved.answers.map(answer => answer.choice.name) == choices and saved.comment == comment
 }
 
@@ -84,6 +86,148 @@ test "an interview outlasts a change of password on another device" {
     sign_in_by_form(tab, "Asha", "another-password")
     expect_filled_in(tab)
     expect_saves(tab, b14)
+  })
+}
+
+type SessionEnd = expired | password_changed | password_reset | disabled
+
+// Asha's password is the same afterwards.
+fn end_session(started: Campaign, how: SessionEnd) {
+  match how {
+    :expired => wait(2m)
+    :password_changed =>
+      started.asha.send(Server.account.change_password("a-password", "a-password"))
+    :password_reset => {
+      since = checkpoint()
+      anonymous().send(Server.reset.send_link("Asha@example.com"))
+      mail = open_tab("/reset#{mailed_code("Asha", since)}")
+      mail.type("Password", "a-password")
+      mail.click("Set password")
+      mail.click("Sign in with it")
+      mail.close()
+    }
+    :disabled => for is_disabled in [true, false] {
+      started.office.send(Server.people.set_disabled(id_of(started.office, "Asha"), is_disabled))
+    }
+  }
+
+  wait(1m)
+}
+
+// What's done on the phone before anyone signs in.
+type Meanwhile = nothing | reload | reopen | forgot_password
+
+test "however a session ends, its interview waits for its volunteer, and nobody else sees it" {
+  (how, meanwhile, is_lent) = (each(SessionEnd.all), each(Meanwhile.all), each(false, true))
+  play_campaign(started => {
+    _ = draw(started.asha, started.b14)
+    address = interview_at(started.b14)
+    sign_in_at("/visits").close()
+    if how is :expired { wait(24h * 30 - 2m, jumps: 10) }
+    var tab = open_tab(address)
+    fill_in(tab)
+    end_session(started, how)
+    match meanwhile {
+      :nothing => {}
+      :reload => tab.reload()
+      :reopen => {
+        tab.close()
+        tab = open_tab(address)
+      }
+      :forgot_password => {
+        tab.click("Forgot your password?")
+        tab.visit(address)
+      }
+    }
+
+    expect not tab.screen().contains(comment) and not tab.is_visible(css("textarea"))
+    if is_lent {
+      sign_in_by_form(tab, "Ravi", "a-password")
+      for screen in ["/visits", "/households", "/households/{started.b14}", address] {
+        tab.visit(screen)
+        expect not tab.screen().contains(comment)
+      }
+
+      expect_empty(tab)
+      fill_in(tab, "Ravi's own")
+      tab.click("Sign out")
+    }
+
+    sign_in_by_form(tab, "Asha", "a-password")
+    tab.visit(address)
+    expect_filled_in(tab)
+    expect_saves(tab, started.b14)
+  })
+}
+
+test "an interview that nobody has opened for six months is erased" {
+  days = each(175, 190)
+  play_campaign((Campaign { asha, b14, .. }) => {
+    _ = draw(asha, b14)
+    var tab = sign_in_at(interview_at(b14))
+    fill_in(tab)
+    tab.close()
+    wait(24h * days, jumps: 10)
+    tab = sign_in_at(interview_at(b14))
+    if days == 175 { expect_filled_in(tab) } else { expect_empty(tab) }
+  })
+}
+
+// ## Signing out
+
+// What has become of a filled-in interview.
+type Whereabouts =
+  | on_screen
+  | left
+  | reloaded
+  | in_another_tab
+  | in_a_closed_tab
+  | in_two_tabs
+  | being_saved
+  | being_saved_in_another_tab
+  | failed_to_save
+
+// Fills in the interview, and returns the tab that she goes on in.
+fn begin_interview(id: Str, whereabouts: Whereabouts) -> BrowserTab {
+  tab = sign_in_at(interview_at(id))
+  fill_in(tab)
+  expect holds(tab, comment)
+  if whereabouts is :being_saved | :being_saved_in_another_tab | :failed_to_save {
+    tab.click(consent())
+    tab.set_network(:lost_request(1000), only: "POST /_calls/interviews/save")
+    tab.click("Save answers")
+  }
+
+  match whereabouts {
+    :on_screen | :being_saved => {}
+    :left => tab.click("← B-14")
+    :reloaded => tab.reload()
+    :in_another_tab | :being_saved_in_another_tab => return open_tab("/households/{id}")
+    :in_a_closed_tab => {
+      tab.close()
+      return open_tab("/households/{id}")
+    }
+    :in_two_tabs => fill_in(open_tab(interview_at(id)))
+    :failed_to_save => wait(2m)
+  }
+
+  tab
+}
+
+test "signing out erases an interview, wherever it is, even with no signal" {
+  (whereabouts, has_signal) = (each(Whereabouts.all), each(true, false))
+  play_campaign((Campaign { asha, b14, .. }) => {
+    _ = draw(asha, b14)
+    tab = begin_interview(b14, whereabouts)
+    if not has_signal { tab.set_network(:offline) }
+    tab.click("Sign out")
+    wait(2m)
+    tab.set_network(:ok)
+
+    again = sign_in_at("/visits")
+    expect not holds(again, comment)
+    again.visit(interview_at(b14))
+    expect_empty(again)
   })
 }
 
