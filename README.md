@@ -5,7 +5,7 @@ A doorstep survey of smoke and dust, for a Delhi clean air campaign. Whoever ope
 [NOTES.md](NOTES.md) has the rules and the open questions.
 
 ## Starting it
-This needs Stet, and Node 22.15 or later. Two tests of what fits on a phone also need Chromium.
+This needs Stet, and Node 22.15 or later. A few tests, of what fits on a phone and of two tabs at once, also need Chromium.
 
     ADMIN_EMAIL=you@example.com ADMIN_PASSWORD=a-long-password stet run --watch
 
@@ -62,6 +62,7 @@ All the rest, including bookings, invitations, the response rate and every other
 - For generated households, no untried time may leave fewer visits to make than the suggested one, by the closing rule itself (src/suggestion.tests).
 - People act at once, replies are lost, and the server crashes during a draw.
 - An interview is interrupted by reloads, links, a closed tab and a change of language, and has to be saved as it was answered. Forms are left open while the clock and other people move on, and have to save what they showed.
+- An unfinished interview has to outlast each way that a session can end, unseen by a visitor or a teammate on that phone. "Sign out" has to erase it, even from another tab, during a save or with no signal (src/unfinished.tests).
 - Very long text in any field of a volunteer's requests has to get a prompt reply from the built server (test/largest_requests.mjs).
 - Generated lists are pasted, and each line that isn't blank has to become a household or be reported (src/pasted_lists.tests). The report has to outlast a reload and a lost reply, and 500 lines have to be readable on a phone.
 - Generated doors are written in many ways, with their floors run together or broken up, and each has to be one door, apart from its neighbours.
@@ -78,6 +79,7 @@ No program can know that a volunteer listed everyone, really knocked, or spoke t
 
 ## Limits
 - Saving needs a connection, so an interview that waits an hour for a signal counts as a return visit.
+- If a volunteer's session ends and they never sign in on that phone again, their unfinished interviews stay in its browser for good, since even the erasing after six months waits for their sign-in. Each has the answers, the comment and the household's id. The app shows them to nobody else, but they aren't encrypted, so whoever has the phone could read them with the browser's tools. Disabling the account doesn't erase them. Other unsaved typing, such as nicknames, can stay too. So before a phone is handed on, press "Sign out", or clear the site's data in the browser.
 - The spreadsheet is for coordinators. From its rows' order and counts, a team could tell whose answers are whose, so it mustn't be passed to volunteers.
 - Areas mustn't overlap, since a door that's added to two gets a draw in each. A household isn't moved between areas.
 - An unreachable household has to be reopened, by a coordinator, before a first draw or a no, or before taking back a visit that closing it needed.

@@ -1,5 +1,5 @@
 // What a phone keeps of an interview that hasn't been saved, and for whom.
-import test_tabs { BrowserTab, css, open_tab }
+import test_tabs { BrowserTab, css, open_blank_tab, open_tab }
 import server/scenarios { anonymous, checkpoint, wait }
 import ./account { coordinator, mailed_code, sign_in_by_form }
 import ./people { id_of }
@@ -25,7 +25,6 @@ fn sign_in_at(address: Str, name: Str = "Asha") -> BrowserTab {
 fn fill_in(tab: BrowserTab, said: Str = comment) {
   choose(tab, choices)
   tab.type(css("textarea"), said)
-  wait(5s)
 }
 
 fn expect_filled_in(tab: BrowserTab, said: Str = comment) {
@@ -185,6 +184,7 @@ type Whereabouts =
   | in_two_tabs
   | being_saved
   | being_saved_in_another_tab
+  | closed_while_saving
   | failed_to_save
 
 // Fills in the interview, and returns the tab that she goes on in.
@@ -192,7 +192,8 @@ fn begin_interview(id: Str, whereabouts: Whereabouts) -> BrowserTab {
   tab = sign_in_at(interview_at(id))
   fill_in(tab)
   expect holds(tab, comment)
-  if whereabouts is :being_saved | :being_saved_in_another_tab | :failed_to_save {
+  if whereabouts is :being_saved | :being_saved_in_another_tab | :closed_while_saving
+      | :failed_to_save {
     tab.click(consent())
     tab.set_network(:lost_request(1000), only: "POST /_calls/interviews/save")
     tab.click("Save answers")
@@ -203,7 +204,7 @@ fn begin_interview(id: Str, whereabouts: Whereabouts) -> BrowserTab {
     :left => tab.click("← B-14")
     :reloaded => tab.reload()
     :in_another_tab | :being_saved_in_another_tab => return open_tab("/households/{id}")
-    :in_a_closed_tab => {
+    :in_a_closed_tab | :closed_while_saving => {
       tab.close()
       return open_tab("/households/{id}")
     }
@@ -215,16 +216,20 @@ fn begin_interview(id: Str, whereabouts: Whereabouts) -> BrowserTab {
 }
 
 test "signing out erases an interview, wherever it is, even with no signal" {
-  (whereabouts, has_signal) = (each(Whereabouts.all), each(true, false))
+  set_time_limit(2m)
+  (whereabouts, afterwards) = (each(Whereabouts.all), each("wait", "no signal", "close"))
   play_campaign((Campaign { asha, b14, .. }) => {
     _ = draw(asha, b14)
     tab = begin_interview(b14, whereabouts)
-    if not has_signal { tab.set_network(:offline) }
+    if afterwards == "no signal" { tab.set_network(:offline) }
     tab.click("Sign out")
+    if afterwards == "close" { tab.close() }
     wait(2m)
-    tab.set_network(:ok)
 
-    again = sign_in_at("/visits")
+    again = open_blank_tab()
+    again.set_network(:ok)
+    again.visit("/visits")
+    sign_in_by_form(again, "Asha", "a-password")
     expect not holds(again, comment)
     again.visit(interview_at(b14))
     expect_empty(again)

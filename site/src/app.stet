@@ -2,7 +2,6 @@
 // import that file here.
 import calls { CallError }
 import router
-import site
 import ../../src/account
 import ./layout { Layout, Shell }
 import ./account_screen
@@ -16,9 +15,6 @@ import ./progress_screen
 import ./reset_screens
 import ./results_screen
 import ./welcome { Welcome }
-
-// An unfinished interview's answers aren't left on a phone that's handed on.
-const config = site.Config { erase_unsent_at_sign_out: true }
 
 // This takes a screen's place if there's no such address, or if a query that the screen awaits is
 // refused.

@@ -7,6 +7,7 @@ import widgets/toasts
 import ../../src/account
 import ./paste_report { PasteReport }
 import ./sign_in { SignInAgain }
+import ./unfinished
 
 // Goes around every screen.
 pub view Layout(children: view()) {
@@ -45,7 +46,11 @@ pub view Shell(children: view()) in Layout {
       </nav>
       <div class="row">
         <a href="/account" aria-label="Your account"><Avatar name={@me.name}/></a>
-        <button class="ghost icon" aria-label="Sign out" on.click={Server.sign_out("/")}>
+        <button
+          class="ghost icon"
+          aria-label="Sign out"
+          on.click={unfinished.erase_all_and_sign_out()}
+        >
           <Icon name={icons.log_out}/>
         </button>
       </div>
