@@ -4,7 +4,8 @@ import server/scenarios { anonymous, checkpoint, wait }
 import ./account { coordinator, mailed_code, sign_in_by_form }
 import ./people { id_of }
 import ./campaign { Campaign, add_household, draw, look, play_campaign, wait_until }
-import ./interviews { choices, choose, holds }
+import ./interviews { choices, choose, holds, interview }
+import ./outcomes { as_seen, decline }
 import ./reset
 
 with scenarios, test_tabs
@@ -253,5 +254,47 @@ test "signing out erases every unfinished interview" {
       tab.visit(interview_at(id))
       expect_empty(tab)
     }
+  })
+}
+
+// ## When a household declines or answers
+
+type Outcome = declined | answered
+
+fn close_as(started: Campaign, outcome: Outcome) {
+  match outcome {
+    :declined => decline(started.ravi, started.b14)
+    :answered => interview(started.ravi, started.b14)
+  }
+}
+
+fn reopen(started: Campaign, outcome: Outcome) {
+  Campaign { office, b14, .. } = started
+  if outcome is :answered { office.send(Server.interviews.erase(as_seen(office, b14))) }
+  office.send(Server.outcomes.reopen(as_seen(office, b14)))
+}
+
+test "answers go when the interview screen says that a teammate has closed the household" {
+  outcome = each(Outcome.all)
+  play_campaign(started => {
+    Campaign { asha, okhla, b14, .. } = started
+    b15 = add_household(asha, okhla, "B-15")
+    _ = (draw(asha, b14), draw(asha, b15))
+    tab = sign_in_at(interview_at(b15))
+    fill_in(tab, "Next door")
+    tab.visit(interview_at(b14))
+    fill_in(tab)
+
+    close_as(started, outcome)
+    wait(5s)
+    expect tab.has_text(css(".interview .alert"), "This household has been")
+    tab.click("Visits")
+    expect not holds(tab, comment) and not tab.screen().contains(comment)
+
+    reopen(started, outcome)
+    tab.visit(interview_at(b14))
+    expect_empty(tab)
+    tab.visit(interview_at(b15))
+    expect_filled_in(tab, "Next door")
   })
 }
