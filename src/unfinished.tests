@@ -3,9 +3,9 @@ import test_tabs { BrowserTab, css, open_blank_tab, open_tab }
 import server/scenarios { anonymous, checkpoint, wait }
 import ./account { coordinator, mailed_code, sign_in_by_form }
 import ./people { id_of }
-import ./campaign { Campaign, add_household, draw, look, play_campaign, wait_until }
+import ./campaign { Campaign, add_household, draw, look, play_campaign, try_enough, wait_until }
 import ./interviews { choices, choose, holds, interview }
-import ./outcomes { as_seen, decline }
+import ./outcomes { as_seen, decline, give_up }
 import ./reset
 
 with scenarios, test_tabs
@@ -296,5 +296,61 @@ test "answers go when the interview screen says that a teammate has closed the h
     expect_empty(tab)
     tab.visit(interview_at(b15))
     expect_filled_in(tab, "Next door")
+  })
+}
+
+test "once either screen says that a household has declined or answered, its answers are gone" {
+  set_time_limit(2m)
+  (whereabouts, outcome, screen) =
+    (each(Whereabouts.all), each(Outcome.all), each("/interview", ""))
+  play_campaign(started => {
+    _ = draw(started.asha, started.b14)
+    tab = begin_interview(started.b14, whereabouts)
+    close_as(started, outcome)
+    tab.set_network(:ok)
+    address: Text = "/households/{started.b14}{screen}"
+    if tab.address() != address { tab.visit(address) }
+    wait(15s)
+    expect tab.is_visible(css(".interview > .alert, .outcome"))
+    expect not holds(tab, comment) and not tab.screen().contains(comment)
+
+    reopen(started, outcome)
+    wait(5s)
+    if screen.is_empty() { tab.click("Start the interview") }
+    expect_empty(tab)
+  })
+}
+
+test "answers stay when their household is closed as unreachable" {
+  play_campaign((Campaign { asha, ravi, b14, .. }) => {
+    _ = draw(asha, b14)
+    try_enough(ravi, b14)
+    tab = sign_in_at(interview_at(b14))
+    fill_in(tab)
+    give_up(ravi, b14)
+    wait(5s)
+    tab.click("← B-14")
+    tab.click("Interview them after all")
+    expect_filled_in(tab)
+    expect_saves(tab, b14)
+  })
+}
+
+test "answers that are given after a reopening aren't erased by going back to an earlier screen" {
+  screen = each("/interview", "")
+  play_campaign(started => {
+    _ = draw(started.asha, started.b14)
+    close_as(started, :declined)
+    tab = sign_in_at("/households/{started.b14}{screen}")
+    tab.click("Households")
+    reopen(started, :declined)
+    wait(5s)
+    tab.click("B-14")
+    tab.click("Start the interview")
+    fill_in(tab)
+    for _ in 0..3 { tab.back() }
+    wait(5s)
+    tab.visit(interview_at(started.b14))
+    expect_filled_in(tab)
   })
 }
