@@ -1,5 +1,4 @@
 // One household, as a volunteer sees it on the doorstep.
-import drafts
 import ../../src/account
 import ../../src/doorstep { Doorstep }
 import ./closing_cards { ClosedCard, ClosingCard }
@@ -11,12 +10,14 @@ import ./next_visit { NextVisitCard }
 import ./place_form { EditButton }
 import ./report_cards { ReportButton, WaitingReportCard }
 import ./response_card { ResponseCard }
+import ./unfinished { EraseOnceEnded }
 
 view HouseholdScreen(id: Text) at "/households/{id}" in Shell {
   live home = await Server.doorstep.show(id)
   live me = await Server.account.me()
 
   <title>{@home.place.address}</title>
+  <EraseOnceEnded home={@home}/>
   <header>
     <hgroup>
       <h1>{@home.place.address}</h1>
@@ -64,17 +65,6 @@ view AtTheDoor(home: Doorstep) {
 }
 
 view ClosedHousehold(home: Doorstep, is_coordinator: Bool) {
-  live unfinished =
-    drafts.on_other_screens().filter(draft => draft.path == "/households/{home.id}/interview")
-
-  // Someone may stop an interview partway, and then their answers aren't ours to keep.
-  task discard_unfinished_interview {
-    run while home.standing.status is :declined | :interviewed
-    restart on @unfinished
-
-    for draft in @unfinished { drafts.discard(draft) }
-  }
-
   <div class="doorstep">
     <ClosedCard home={home} is_coordinator={is_coordinator}/>
     if is_coordinator and home.standing.status is :interviewed {

@@ -7,6 +7,7 @@ import ../../share/questions { Answer, Question }
 import ../../src/doorstep
 import ../../src/interviews { Response }
 import ./layout { Shell }
+import ./unfinished { EraseOnceEnded }
 
 // This is at the top of the file so that it lasts from one interview to the next.
 var is_hindi = false
@@ -14,11 +15,22 @@ var is_hindi = false
 view InterviewScreen(id: Text) at "/households/{id}/interview" in Shell {
   live home = await Server.doorstep.show(id)
 
+  // A timer takes the form away. If new data did, a notice would go on quoting the erased comment.
+  var status = @home.standing.status
+
+  task follow_status {
+    restart on @home.standing.status
+
+    await sleep(0ms)
+    @status = @home.standing.status
+  }
+
   <title>"Interview at {@home.place.address}"</title>
+  <EraseOnceEnded home={@home}/>
   <div class="stack interview">
     <a href="/households/{id}">"← {@home.place.address}"</a>
-    if @home.standing.status is :interviewed | :declined | :not_a_home {
-      <p class="alert">"This household has been {@home.standing.status.closed_as()}."</p>
+    if @status is :interviewed | :declined | :not_a_home {
+      <p class="alert">"This household has been {@status.closed_as()}."</p>
     } else if @home.drawn is some(drawn) {
       <div class="row">
         <h1>"Interview {drawn.person}"</h1>

@@ -1,5 +1,19 @@
 // Erasing the unfinished interviews that a phone keeps as drafts.
 import drafts
+import ../../src/doorstep { Doorstep }
+
+// Someone may stop an interview partway, and then their answers aren't ours to keep. This draws
+// nothing, and goes on each screen that can say that a household has declined or answered.
+pub view EraseOnceEnded(home: Doorstep) {
+  live kept = drafts.all.filter(draft => draft.path == "/households/{home.id}/interview")
+
+  task erase {
+    run while home.standing.status is :declined | :interviewed
+    restart on @kept
+
+    for draft in @kept { drafts.discard(draft) }
+  }
+}
 
 // site.Config's `erase_unsent_at_sign_out` would erase them when a session merely ends, too.
 pub fn erase_all_and_sign_out() {
