@@ -354,3 +354,29 @@ test "answers that are given after a reopening aren't erased by going back to an
     expect_filled_in(tab)
   })
 }
+
+// ## Consent
+
+test "consent is asked for again after a reload or Back, but not after a change of language" {
+  play_campaign((Campaign { asha, b14, .. }) => {
+    _ = draw(asha, b14)
+    tab = sign_in_at(interview_at(b14))
+    fill_in(tab)
+    tab.click(consent())
+    tab.click("Hindi")
+    tab.click("English")
+    expect tab.is_checked(consent())
+
+    tab.reload()
+    expect_filled_in(tab)
+    expect not tab.is_checked(consent())
+    tab.click("Save answers")
+    expect look(asha, b14).standing.status is :open
+
+    tab.click(consent())
+    tab.click("← B-14")
+    tab.back()
+    expect_saves(tab, b14)
+    expect tab.texts(css(".outcome h2")) == ["Interviewed"]
+  })
+}
