@@ -186,18 +186,23 @@ fn interrupt(edit tab: BrowserTab, who: TestClient, interruption: Interruption) 
   }
 }
 
-// The same things happen after each answer.
+// The same things happen after each answer. Only a change of language leaves consent ticked.
 fn expect_answers_survive(interruptions: [Interruption]) {
   play_campaign((Campaign { office, asha, b14, .. }) => {
     _ = draw(asha, b14)
+    consent = css("[name=has_agreed]")
     var tab = asha.open_tab("/households/{b14}/interview")
     for i, choice in choices {
       tab.click(css("input[name='answers[{i}].choice'][value={choice}]"))
       if i == 4 { tab.type(css("textarea"), "धूल") }
-      for interruption in interruptions { interrupt(edit tab, asha, interruption) }
+      for interruption in interruptions {
+        if not tab.is_checked(consent) { tab.click(consent) }
+        interrupt(edit tab, asha, interruption)
+        expect tab.is_checked(consent) == (interruption is :switch_language)
+      }
     }
 
-    if not tab.is_checked(css("[name=has_agreed]")) { tab.click(css("[name=has_agreed]")) }
+    if not tab.is_checked(consent) { tab.click(consent) }
     tab.click("Save answers")
     saved = office.send(Server.interviews.response(b14))
     expect saved.map(it => it.answers.map(answer => answer.choice.name).join(" "))

@@ -380,3 +380,73 @@ test "consent is asked for again after a reload or Back, but not after a change 
     expect tab.texts(css(".outcome h2")) == ["Interviewed"]
   })
 }
+
+// The ways to come back to the interview screen.
+type Route =
+  | reload
+  | next_morning
+  | back
+  | forward
+  | link
+  | address
+  | back_from_another_page
+  | new_tab
+  | signing_in_again
+
+test "the box is empty by every route to the interview screen, and the answers stay" {
+  (route, has_failed) = (each(Route.all), each(false, true))
+  play_campaign(started => {
+    _ = draw(started.asha, started.b14)
+    var tab = sign_in_at("/households/{started.b14}")
+    tab.click("Start the interview")
+    tab.click(consent())
+    fill_in(tab)
+    if has_failed {
+      tab.set_network(:offline)
+      tab.click("Save answers")
+      wait(1m)
+      tab.set_network(:ok)
+      wait(10s)
+    }
+
+    expect tab.is_checked(consent())
+    match route {
+      :reload => tab.reload()
+      :next_morning => {
+        tab.hide()
+        wait_until(2, "10:00")
+        tab.show()
+        tab.reload()
+      }
+      :back => {
+        tab.click("Visits")
+        tab.back()
+      }
+      :forward => {
+        tab.back()
+        tab.forward()
+      }
+      :link => {
+        tab.click("← B-14")
+        tab.click("Start the interview")
+      }
+      :address => tab.visit(interview_at(started.b14))
+      :back_from_another_page => {
+        tab.visit("/visits")
+        tab.back()
+      }
+      :new_tab => {
+        tab.close()
+        tab = open_tab(interview_at(started.b14))
+      }
+      :signing_in_again => {
+        end_session(started, :password_changed)
+        sign_in_by_form(tab, "Asha", "a-password")
+      }
+    }
+
+    wait(5s)
+    expect_filled_in(tab)
+    expect_saves(tab, started.b14)
+  })
+}
