@@ -47,7 +47,8 @@ Who may see and do what
 - A household that says no is closed as *declined*, at any time while it's open, and is counted apart from *unreachable*.
 - Households that were closed as unreachable before that took a visit on a later date than the draw stay closed. They have to keep their morning, evening and weekend, and any other visit can be taken back.
 - An interview asks the six questions in share/questions.stet.
-- An unfinished interview stays on the volunteer's phone, through a reload, a closed tab, the end of their session, or someone else signing in and out, but consent has to be ticked again. It's erased when it's saved or discarded, when they press "Sign out" on that phone, as soon as the household's screen or its interview screen tells them that it has declined or answered, or after six months. Choosing a new password doesn't erase it, and nor does closing the household as unreachable.
+- An unfinished interview stays on the volunteer's phone, through a reload, a closed tab, the end of their session, or someone else signing in and out. It's erased when it's saved or discarded, when they press "Sign out" on that phone, as soon as the household's screen or its interview screen tells them that it has declined or answered, or after six months. Choosing a new password doesn't erase it, and nor does closing the household as unreachable.
+- The consent box is empty whenever a volunteer comes to the interview screen, by any route, including signing in again over it. Switching language, a save that fails for lack of signal, or a look at another app leaves the tick.
 - The suggested time is a kind that hasn't been tried, of six: a morning, an afternoon or an evening, on a weekday or a weekend. Among those it prefers one that counts toward closing, then a new part of the day, then the soonest. It's within a week, and never on a date that already has a missed visit.
 - A time counts toward closing when a miss then would leave fewer visits still to make, counting the one on a later date than the draw. One visit can be both that and the morning, the evening or the weekend.
 - A volunteer can book the next visit, up to 30 days ahead, and that replaces the suggestion. A household has one booking, which anyone on the team can cancel. It lapses when its time is over, when a visit is logged for that time, or when the household is closed.

@@ -61,7 +61,7 @@ All the rest, including bookings, invitations, the response rate and every other
 - Generated interviews are charted, and compared with a model that counts their adults one by one (src/charts.tests).
 - For generated households, no untried time may leave fewer visits to make than the suggested one, by the closing rule itself (src/suggestion.tests).
 - People act at once, replies are lost, and the server crashes during a draw.
-- An interview is interrupted by reloads, links, a closed tab and a change of language, and has to be saved as it was answered. Forms are left open while the clock and other people move on, and have to save what they showed.
+- An interview is interrupted by reloads, links, a closed tab and a change of language, and has to be saved as it was answered. Its consent box has to be empty by every route to its screen. Forms are left open while the clock and other people move on, and have to save what they showed.
 - An unfinished interview has to outlast each way that a session can end, unseen by a visitor or a teammate on that phone. "Sign out" has to erase it, even from another tab, during a save or with no signal. So has either screen that says that its household has declined or answered (src/unfinished.tests).
 - Very long text in any field of a volunteer's requests has to get a prompt reply from the built server (test/largest_requests.mjs).
 - Generated lists are pasted, and each line that isn't blank has to become a household or be reported (src/pasted_lists.tests). The report has to outlast a reload and a lost reply, and 500 lines have to be readable on a phone.

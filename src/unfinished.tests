@@ -446,6 +446,7 @@ test "the box is empty by every route to the interview screen, and the answers s
     }
 
     wait(5s)
+    expect not tab.screen().contains("You had typed")
     expect_filled_in(tab)
     expect_saves(tab, started.b14)
   })

@@ -1,6 +1,7 @@
 // The questions, to read aloud on the doorstep in English or in Hindi.
 import drafts
 import editing { Draft }
+import page
 import router
 import widgets/toasts
 import ../../share/questions { Answer, Question }
@@ -52,6 +53,19 @@ view InterviewForm(id: Text, person: Text) {
     for question in Question.all { blank.answers.add().question.set(question) }
   })
 
+  // The page puts a tick back after a reload or Back, unless its box has a new key.
+  var visit = page.uuid()
+
+  // The screen also outlasts a session, and a browser may keep it whole for Back.
+  task ask_again {
+    restart on Server.session_ended
+
+    loop {
+      @visit = page.uuid()
+      await Window.wait_for(["pagehide"])
+    }
+  }
+
   <form
     edits={edit @draft}
     key={id}
@@ -71,7 +85,8 @@ view InterviewForm(id: Text, person: Text) {
       </p>
       <div class="choices">
         <label>
-          <input type="checkbox" name="has_agreed" required/>"I'm speaking to {person}, who agrees"
+          <input type="checkbox" name="has_agreed" required key={@visit}/>
+          "I'm speaking to {person}, who agrees"
         </label>
       </div>
     </div>
