@@ -257,6 +257,26 @@ test "signing out erases every unfinished interview" {
   })
 }
 
+test "wherever an interview is when its session ends, it's kept, and hidden from a teammate" {
+  set_time_limit(2m)
+  whereabouts = each(Whereabouts.all)
+  play_campaign(started => {
+    _ = draw(started.asha, started.b14)
+    tab = begin_interview(started.b14, whereabouts)
+    end_session(started, :password_changed)
+    tab.set_network(:ok)
+    wait(1m)
+    expect not tab.screen().contains(comment)
+
+    lent = sign_in_at(interview_at(started.b14), "Ravi")
+    expect_empty(lent)
+    expect not tab.screen().contains(comment)
+    lent.click("Sign out")
+    sign_in_by_form(lent, "Asha", "a-password")
+    expect holds(lent, comment)
+  })
+}
+
 // ## When a household declines or answers
 
 type Outcome = declined | answered
