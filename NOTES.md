@@ -1,7 +1,7 @@
 # Notes
 
 ## Open questions
-- **What should happen when a mistaken visit is one that closing as unreachable depended on?** A visit can be taken back however its household was closed, and that doesn't reopen it. But this one would leave a household given up on without the visits that the spec requires. So here it's refused, with a message that a coordinator has to reopen the household first. The other way would be to reopen it at once.
+None.
 
 ## Rules that must always hold
 The draw
@@ -55,7 +55,7 @@ Who may see and do what
 - A missed visit can be logged up to 7 days late, but not for a date before the household was added. The history shows that it was logged late.
 - Two volunteers who log the same part of the same day are logging one visit, so the second is told that it's there. The part of the day in which the draw is made can have one visit before it and one after.
 - A missed visit can be taken back at any time, from an open or a closed household, by a coordinator or by whoever logged it while they're on the team. It then counts nowhere, and a closed household stays closed. Of two people who take it back together, the second is told that it's already gone.
-- An unreachable household's visit can be taken back if those that are left would be enough to close it. The others have the button too, and the refusal says to have it reopened.
+- An unreachable household's visit can be taken back if those that are left would be enough to close it. The others have the button too, and the refusal says that a coordinator has to reopen it first.
 - Names may repeat. The team picker's choices and members, and the table of work, show each person's email address with their name. The picker searches by either.
 - A search has up to 250 characters, and a list of households is filtered by up to 1,000 choices.
 - A list has 1 to 20 adults, whose nicknames differ.
