@@ -4,6 +4,7 @@ import server/scenarios { TestClient }
 import ../share/slots { Part, march }
 import ./campaign { Campaign, look, miss, play_campaign, wait_until }
 import ./outcomes { as_seen, decline }
+import ./people
 
 with scenarios
 
@@ -76,5 +77,16 @@ test "a booking ends with its visit or when the household closes, but outlasts a
     expect look(asha, b14).next is none
     office.send(Server.outcomes.reopen(as_seen(office, b14)))
     expect booking_of(asha, b14) is none
+  })
+}
+
+test "a disabled volunteer's booking stays until a teammate cancels it" with test_tabs {
+  play_campaign((Campaign { office, asha, ravi, ravi_id, b14, .. }) => {
+    promise(ravi, b14, 3, :evening)
+    office.send(Server.people.set_disabled(ravi_id, true))
+    tab = asha.open_tab("/households/{b14}")
+    expect tab.texts(css(".next-visit h2")) == ["Ravi is going Wed 3 Mar, evening"]
+    tab.click("Cancel the booking")
+    expect tab.texts(css(".next-visit h2")) == ["Try next Today, evening"]
   })
 }

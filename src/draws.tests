@@ -42,6 +42,18 @@ test "a list that's empty, too long or has someone twice isn't drawn from" {
   })
 }
 
+test "a nickname has up to 40 characters, without the spaces around it" {
+  play_campaign((Campaign { asha, b14, .. }) => {
+    expect asha.send(Server.draws.draw(b14, ["क".repeat(41)])) fails e
+      and e.message == "Keep each nickname to 40 characters."
+    expect look(asha, b14).drawn is none
+
+    longest = "क".repeat(40)
+    expect asha.send(Server.draws.draw(b14, ["  {longest} "])) == longest
+    expect look(asha, b14).drawn?.person == longest
+  })
+}
+
 test "of three people who submit together, one draws and the others are told who it is" {
   play_campaign((Campaign { office, asha, ravi, b14, .. }) => {
     simulate(only: [], () => {

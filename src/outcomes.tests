@@ -43,11 +43,22 @@ test "closing is offered and accepted only once the checklist is full" with test
   })
 }
 
-test "a door that never opens can be closed with no draw" {
+test "a door that never opens can be closed with no draw, and then has nobody to interview"
+    with test_tabs {
   play_campaign((Campaign { asha, b14, .. }) => {
     try_enough(asha, b14)
     give_up(asha, b14)
     expect look(asha, b14).standing.status is :unreachable
+
+    tab = asha.open_tab("/households/{b14}")
+    expect tab.texts(css(".outcome p"))
+      == ["This household couldn't be reached on a morning, an evening or a weekend."]
+    expect not tab.is_visible("Interview them after all")
+    tab.visit("/households/{b14}/interview")
+    expect tab.is_visible("List the adults and draw one first.")
+    expect not tab.is_visible("Save answers")
+    expect draw(asha, b14) fails e
+      and e.message == "This household has already been closed as unreachable."
   })
 }
 

@@ -34,6 +34,43 @@ test "each line that's left out is named, with the address that it was taken for
   })
 }
 
+test "lines that only their text can tell apart go by the limits in README.md" {
+  play_campaign((Campaign { asha, .. }) => {
+    lines = """
+      B-14, 2nd floor
+      B-14, floor 2
+      House 3, Flat 2
+      Flat 3, House 2
+      Gali 2, ND-14
+      Gali 2nd, 14
+      B-14H, No. 3
+      B-14, H.No. 3
+      """
+    tab = asha.open_tab("/households")
+    paste(tab, lines)
+    expect tab.is_visible("Added 5 households")
+    expect lines_left_out(tab) == [
+      "Line 4 “Flat 3, House 2” was taken for “House 3, Flat 2”",
+      "Line 6 “Gali 2nd, 14” was taken for “Gali 2, ND-14”",
+      "Line 8 “B-14, H.No. 3” was taken for “B-14H, No. 3”",
+    ]
+  })
+}
+
+test "blank lines count toward a paste's 500" {
+  play_campaign((Campaign { asha, .. }) => {
+    addresses = List.filled_by(251, i => "L-{i + 1}")
+    tab = asha.open_tab("/households")
+    paste(tab, addresses.join("\n\n"))
+    expect tab.is_visible("Enter from 1 to 500 addresses.")
+    expect asha.send(Server.directory.list(Query {})).total == 1
+
+    tab.click("Cancel")
+    paste(tab, addresses[..250].join("\n\n"))
+    expect tab.is_visible("Added 250 households")
+  })
+}
+
 test "500 lines are all added, and then all reported, on a phone" {
   set_time_limit(2m)
   play_campaign((Campaign { asha, .. }) => {

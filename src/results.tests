@@ -10,6 +10,7 @@ import ./households { Place }
 import ./interviews { Response, interview, saying }
 import ./outcomes { as_seen }
 import ./progress { add_some_that_are_not_homes }
+import ./reports { report }
 
 with scenarios
 
@@ -242,6 +243,26 @@ test "an interview an hour after its draw took a return visit, as did one that's
     interview(asha, a1)
     expect office.send(Server.results.show("")).people == Split { at_once: 0, on_return: 3 }
     expect sheet_column(office, "Return visit") == ["Yes", "Yes", "Yes"]
+  })
+}
+
+test "going back to check a report isn't a return visit, and erasing changes the table of work"
+    with test_tabs {
+  play_campaign((Campaign { office, asha, ravi, b14, .. }) => {
+    report(asha, b14, :empty)
+    wait_until(3, "10:00")
+    interview(ravi, b14)
+    tab = office.open_tab("/answers")
+    expect tab.is_visible("1 interview, of which 0 took a return visit.")
+    expect sheet_column(office, "Return visit") == ["No"]
+
+    // The figures are draws, adults per list, missed visits, declined, not a home and interviews.
+    tab.click("Progress")
+    expect tab.texts(css("tbody tr")) == ["Ravi Ravi@example.com 1 3.0 0 0 0 1"]
+    office.send(Server.interviews.erase(as_seen(office, b14)))
+    tab.reload()
+    expect tab.texts(css("tbody tr"))
+      == ["Coordinator admin@example.com 0 0 1 0 0", "Ravi Ravi@example.com 1 3.0 0 0 0 0"]
   })
 }
 

@@ -7,6 +7,7 @@ import ./campaign { Campaign, add_household, draw, look, play_campaign, try_enou
 import ./interviews { choices, choose, holds, interview }
 import ./outcomes { as_seen, decline, give_up }
 import ./reset
+import ./areas
 
 with scenarios, test_tabs
 
@@ -170,6 +171,44 @@ test "an interview that nobody has opened for six months is erased" {
     wait(24h * days, jumps: 10)
     tab = sign_in_at(interview_at(b14))
     if days == 175 { expect_filled_in(tab) } else { expect_empty(tab) }
+  })
+}
+
+test "an interview waits for a volunteer who is taken off the team and put back" {
+  play_campaign((Campaign { office, ravi, ravi_id, okhla, b14, .. }) => {
+    _ = draw(ravi, b14)
+    tab = sign_in_at(interview_at(b14), "Ravi")
+    fill_in(tab)
+    tab.click(consent())
+    office.send(Server.areas.set_member(okhla, ravi_id, false))
+    tab.reload()
+    expect tab.is_visible("That household has been removed, or isn't in one of your areas.")
+
+    office.send(Server.areas.set_member(okhla, ravi_id, true))
+    tab.reload()
+    expect_filled_in(tab)
+    expect not tab.is_checked(consent())
+  })
+}
+
+test "discarding an interview erases it, and leaves next door's" {
+  play_campaign((Campaign { asha, okhla, b14, .. }) => {
+    b15 = add_household(asha, okhla, "B-15")
+    _ = (draw(asha, b14), draw(asha, b15))
+    var tab = sign_in_at(interview_at(b14))
+    fill_in(tab)
+    tab.visit(interview_at(b15))
+    fill_in(tab, "Next door")
+    tab.close()
+
+    wait(1h)
+    tab = open_tab(interview_at(b14))
+    expect_filled_in(tab)
+    tab.click("Discard")
+    expect_empty(tab)
+    tab.reload()
+    expect_empty(tab)
+    expect holds(tab, "Next door")
   })
 }
 
