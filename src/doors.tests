@@ -1,5 +1,14 @@
 import random { Rng }
 
+test "each pass does what the top of doors.stet shows" {
+  words = split_into_words("H.No. R.Z.-14 Secondfloor")
+  expect words.join(" ") == "h no r z 14 secondfloor"
+  apart = set_words_apart(words)
+  expect apart.join(" ") == "h no r z 14 2 nd floor"
+  expect usual_wording(apart) == "r z 14 2 floor"
+  expect run_together("r z 14 2 floor") == "rz 14 sf"
+}
+
 test "the usual ways to write an address are one door" {
   written =
     each("B-14", "b14", " B 14 ", "B–014", "H.No. B-14", "House no B/14", "#B-१४", "B-1\u{200b}4")
