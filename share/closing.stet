@@ -56,6 +56,18 @@ pub proof fn weekdays_are_never_enough(missed: [Slot]) {
   claim if every slot in missed { slot.date.weekday() <= 5 } { not is_covered(missed) }
 }
 
+// Someone has to go back for whoever is drawn, however often the door was tried up to that date.
+pub fn needs_later_visit(missed: [Slot], drawn_on: time.Date?) -> Bool {
+  drawn_on is some(date) and not missed.any(slot => slot.date > date)
+}
+
+// Returns how many more visits closing would take. The one on a later date than the draw can be the
+// morning, the evening or the weekend as well.
+pub fn visits_left(missed: [Slot], drawn_on: time.Date?) -> Int {
+  unmet = Need.all.size - count_met(checklist(missed))
+  if needs_later_visit(missed, drawn_on) { max(unmet, 1) } else { unmet }
+}
+
 // A need, and the visit that's counted for it.
 pub data Tick { key need: Need, visit: Slot? }
 

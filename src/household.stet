@@ -1,5 +1,6 @@
 // A household as it's saved. The store's rules and the mutations call the same methods, so a
 // mistake in one would pass the rules. Its claim is there to notice that.
+import time { Date }
 import ../share/closing
 import ../share/slots { Slot }
 import ../share/terms { Finding, Reason, Stage, Status }
@@ -110,11 +111,10 @@ pub fn Household.has_three_visits(self) -> Bool {
   closing.is_covered(@missed_slots())
 }
 
-// Someone has to go back for whoever is drawn, however often the door was tried up to that date.
+pub fn Household.drawn_on(self) -> Date? { slots.today((try @draw).made.at) }
+
 pub fn Household.needs_later_visit(self) -> Bool {
-  draw = @draw else return false
-  drawn_on = slots.today(draw.made.at)
-  not @misses.any(miss => miss.slot.date > drawn_on)
+  closing.needs_later_visit(@missed_slots(), @drawn_on())
 }
 
 pub fn Household.is_tried_enough(self) -> Bool {

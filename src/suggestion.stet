@@ -1,6 +1,6 @@
 // Choosing when to try a household again.
 import time { Date }
-import ../share/closing { Need }
+import ../share/closing
 import ../share/slots { Part, Slot }
 import ./household { Household }
 
@@ -21,7 +21,7 @@ pub fn next_visit(home: Household, now: Moment) -> Slot? {
   missed = home.missed_slots()
   free = free_slots(missed, now)
   untried = free.filter(slot => is_untried(slot, missed))
-  drawn_on = home.draw.map(draw => slots.today(draw.made.at))
+  drawn_on = home.drawn_on()
   if untried.is_empty() {
     best_of(free, missed, drawn_on)
   } else {
@@ -41,18 +41,10 @@ fn is_untried(slot: Slot, missed: [Slot]) -> Bool { not missed.any(miss => miss.
 fn best_of(choices: [Slot], missed: [Slot], drawn_on: Date?) -> Slot? {
   choices.min_by(
     slot => (
-      visits_left(missed + [slot], drawn_on),
+      closing.visits_left(missed + [slot], drawn_on),
       missed.count(miss => miss.is_like(slot)),
       missed.count(miss => miss.part == slot.part),
       slot.start(),
     )
   )
-}
-
-// Returns how many more visits closing would take. The one on a later date than the draw can be the
-// morning, the evening or the weekend as well.
-fn visits_left(missed: [Slot], drawn_on: Date?) -> Int {
-  unmet = Need.all.size - closing.count_met(closing.checklist(missed))
-  needs_later_visit = drawn_on is some(date) and missed.all(slot => slot.date <= date)
-  if needs_later_visit { max(unmet, 1) } else { unmet }
 }
