@@ -66,10 +66,12 @@ pub fn open_household(db: State, user: User, id: Str) -> Household {
 
 pub data Listed { id: Text, area_name: Text, home: Household }
 
-// Returns every household that the user may see.
-pub fn households(db: State, user: User) -> List<Listed> {
+// Returns every household that the user may see in the area of this name. An empty name is for all
+// of their areas.
+pub fn households(db: State, user: User, area_name: Str = "") -> List<Listed> {
   var found = List<Listed>()
   for (area_id, its_area) in areas(db, user) {
+    if not area_name.is_empty() and its_area.name != area_name { continue }
     for row in db.households.all_with_key(it => it.area, area_id) {
       home = read_household(db, user, row.value()) else continue
       found.push(Listed { id: row.key(), area_name: its_area.name, home })

@@ -52,8 +52,7 @@ Listing is backend.Change {
       )
     }
 
-    made = Stamp { user_id: tx.user_id, at: tx.now }
-    home.draw = Draw { adults: @adults, position: @position, made }
+    home.draw = Draw { adults: @adults, position: @position, made: Stamp.of(tx) }
     home.end_report(:settled)
     db.put_household(@id, home)
     @adults[@position]

@@ -1,6 +1,7 @@
 // A household as it's saved. The store's rules and the mutations call the same methods, so a
 // mistake in one would pass the rules. Its claim is there to notice that.
 import time { Date }
+import server/backend { Tx }
 import ../share/closing
 import ../share/slots { Slot }
 import ../share/terms { Finding, Reason, Stage, Status }
@@ -13,6 +14,9 @@ pub type Note = Text where it.char_count() <= 300, "Keep this to 300 characters.
 
 // Who did something, and when.
 pub data Stamp { user_id: Text, at: Moment }
+
+// The store's rules check what this makes, so they build their own.
+pub fn Stamp.of(tx: Tx) -> Stamp { Stamp { user_id: tx.user_id, at: tx.now } }
 
 pub type Nickname = Text where not it.is_blank() and it.char_count() <= 40
 

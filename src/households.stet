@@ -88,7 +88,7 @@ fn add_once(edit db: State, edit tx: Tx, area_id: Str, place: Place) -> Added {
     area_id,
     address: checked_address(place.address),
     directions: place.directions,
-    added: Stamp { user_id: tx.user_id, at: tx.now },
+    added: Stamp.of(tx),
   }
 
   if db.households.find(it => it.door, home.door()) is some((id, _)) {

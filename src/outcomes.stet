@@ -15,7 +15,7 @@ pub fn standing(id: Str, home: Household) -> Standing {
 }
 
 pub fn set_status(edit db: State, tx: Tx, id: Str, take home: Household, status: Status) {
-  home.status_changes.push(StatusChange { status, made: Stamp { user_id: tx.user_id, at: tx.now } })
+  home.status_changes.push(StatusChange { status, made: Stamp.of(tx) })
   home.booking = none
   home.end_report(:settled)
   db.put_household(id, home)

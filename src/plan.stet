@@ -27,8 +27,7 @@ pub data Plan {
 // shows the first day that has any stops.
 export query show(user: User, db: State, now: Now, area_name: Text, date: Date?) -> Plan {
   today = slots.today(now)
-  homes =
-    access.households(db, user).filter(it => area_name.is_empty() or it.area_name == area_name)
+  homes = access.households(db, user, area_name)
   var stops = homes.filter_map(listed => stop_for(db, user, listed, now))
   stops.sort_by(stop => (stop.next.slot.start(), directory.walking_order(stop.home)))
   shown_date = if date is some(asked) and asked >= today {

@@ -21,7 +21,7 @@ export mutation add(user: User, edit db: State, edit tx: Tx, id: Text, finding: 
   var home = access.open_household(db, user, id)
   check_has_no_draw(home)
   check_is_first(db, home)
-  home.reports.push(Report { finding, made: Stamp { user_id: tx.user_id, at: tx.now } })
+  home.reports.push(Report { finding, made: Stamp.of(tx) })
   db.put_household(id, home)
 }
 
@@ -52,7 +52,7 @@ export mutation dismiss(user: User, edit db: State, edit tx: Tx, seen: Seen<Repo
   id = seen.value.household_id
   var home = access.open_household(db, user, id)
   _ = report_seen(home, seen)
-  home.end_report(:dismissed(Stamp { user_id: tx.user_id, at: tx.now }))
+  home.end_report(:dismissed(Stamp.of(tx)))
   db.put_household(id, home)
 }
 

@@ -2,7 +2,7 @@
 import server/backend { Staff, User }
 import ../share/questions { Question }
 import ./access { Listed }
-import ./charts { Chart, Respondent }
+import ./charts { AdultCount, Chart, Respondent }
 import ./state { Interview, State }
 
 // How many people were reached at the first visit, and how many only by going back.
@@ -27,6 +27,11 @@ pub data Results {
 
 pub data Answered { listed: Listed, interview: Interview }
 
+pub fn Answered.adult_count(self) -> AdultCount {
+  draw = @listed.home.draw else panic("an interview comes after a draw")
+  draw.adults.size
+}
+
 pub fn all_answered(db: State, staff: Staff) -> List<Answered> {
   answered_among(db, staff, access.households(db, User.of_staff(staff)))
 }
@@ -39,8 +44,7 @@ fn answered_among(db: State, staff: Staff, doors: [Listed]) -> List<Answered> {
 
 // An empty `area_name` is for every area.
 export query show(staff: Staff, db: State, area_name: Text) -> Results {
-  var doors = access.households(db, User.of_staff(staff))
-  doors.retain(it => area_name.is_empty() or it.area_name == area_name)
+  doors = access.households(db, User.of_staff(staff), area_name)
   answered = answered_among(db, staff, doors)
   var at_once = List<Respondent>(), on_return = List<Respondent>()
   for it in answered {
@@ -63,8 +67,7 @@ export query show(staff: Staff, db: State, area_name: Text) -> Results {
 }
 
 fn respondent_of(answered: Answered) -> Respondent {
-  draw = answered.listed.home.draw else panic("an interview comes after a draw")
-  Respondent { answers: answered.interview.answers, adults: draw.adults.size }
+  Respondent { answers: answered.interview.answers, adults: answered.adult_count() }
 }
 
 fn comment_of(answered: Answered) -> Comment? {

@@ -27,8 +27,7 @@ fn headings() -> List<Text> {
 
 fn row_for(answered: Answered) -> List<Text> {
   Answered { listed, interview } = answered
-  draw = listed.home.draw else panic("an interview comes after a draw")
-  var row: List<Text> = [listed.area_name, "{draw.adults.size}", "{listed.home.misses.size}"]
+  var row: List<Text> = [listed.area_name, "{answered.adult_count()}", "{listed.home.misses.size}"]
   row.push(if listed.home.took_return_visit() { "Yes" } else { "No" })
   for answer in interview.answers { row.push(answer.choice.english) }
   row.push(interview.comment)

@@ -28,14 +28,13 @@ export mutation log_miss(
 ) {
   var home = access.open_household(db, user, id)
   check_time(home, slot, tx.now)
-  logged = Stamp { user_id: tx.user_id, at: tx.now }
   miss = Miss {
     id: tx.new_id(),
     slot,
     reason,
     note,
     is_after_draw: is_after_draw(home, slot),
-    logged,
+    logged: Stamp.of(tx),
   }
 
   check_is_new(db, home, miss)
