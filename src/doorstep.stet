@@ -39,6 +39,7 @@ pub data Doorstep {
   id: Text,
   area_name: Text,
   place: Place,
+  // This is `has_history`. Under a new name, tabs that are open during an upgrade would be refused.
   is_visited: Bool,
   added: Signature,
   drawn: Drawn?,
@@ -63,7 +64,7 @@ export query show(user: User, db: State, now: Now, id: Text) -> Doorstep {
     id,
     area_name: access.area(db, user, home.area_id).name,
     place: households.place_of(home),
-    is_visited: home.is_visited(),
+    is_visited: home.has_history(),
     added: signature(db, home.added),
     drawn: home.draw.map(draw => Drawn {
       adults: draw.adults.map(name => Text(name)),

@@ -65,9 +65,9 @@ pub fn Household.door(self) -> (Text, Text) { (@area_id, doors.key_of(@address))
 
 pub fn Household.missed_slots(self) -> List<Slot> { @misses.map(miss => miss.slot) }
 
-// Until someone has knocked or reported it, a household may still turn out to be a slip of the
-// keyboard.
-pub fn Household.is_visited(self) -> Bool {
+// Until it has a draw or a visit, or has been reported or closed, a household may still turn out to
+// be a slip of the keyboard.
+pub fn Household.has_history(self) -> Bool {
   claim result == (@draw is not none or @misses.size + @status_changes.size + @reports.size > 0)
 
   @draw is not none

@@ -123,7 +123,7 @@ export mutation correct(
     return id
   }
 
-  if home.is_visited() {
+  if home.has_history() {
     fail calls.invalid(
       "This door has been visited, so it can't be changed to another. Put a correction in the directions.",
       field: "address",
@@ -142,7 +142,7 @@ export mutation correct(
 
 export mutation remove(user: User, edit db: State, id: Text, seen: Seen<Place>) {
   home = access.household(db, user, id)
-  if home.is_visited() {
+  if home.has_history() {
     fail calls.invalid("This door has been visited, so it can't be removed.")
   }
 

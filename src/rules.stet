@@ -12,7 +12,9 @@ pub State is saved_state.Stored {
     State { names: _, areas: _, households, interviews: _ } = after
 
     protect_draws(before, after, edit tx)
+    limit_giving_up(before, after, edit tx)
     protect_visits(before, after, edit tx)
+    protect_closed_households(before, after, edit tx)
     protect_answers(before, after, edit tx)
 
     all_filed = households.all_changes(before.households, (_, _, now) => is_filed_by_area(now))
@@ -60,17 +62,21 @@ fn protect_doors(before: State, after: State, edit tx: saved_state.Tx) {
   proved require kept_doors
 
   // Otherwise its door could be added again, for a second draw.
-  all_stay = households.all_changes(before.households, (_, was, now) => stays_if_visited(was, now))
-  kept_visited = tx.keeps_rule("a household that has been visited is never removed", all_stay)
-  proved require kept_visited
+  all_stay = households.all_changes(before.households, (_, was, now) => keeps_history(was, now))
+  kept_history = tx.keeps_rule("a household that has a history is never removed", all_stay)
+  proved require kept_history
 }
 
-fn protect_visits(before: State, after: State, edit tx: saved_state.Tx) {
+fn limit_giving_up(before: State, after: State, edit tx: saved_state.Tx) {
   State { households, .. } = after
 
   is_tried = households.all_changes(before.households, (_, was, now) => keeps_trying(was, now))
   kept_trying = tx.keeps_rule("a household is unreachable only if it was tried enough", is_tried)
   proved require kept_trying
+}
+
+fn protect_visits(before: State, after: State, edit tx: saved_state.Tx) {
+  State { households, .. } = after
 
   is_true = households.all_changes(before.households, (_, was, now) => logs_truly(was, now, tx))
   kept_truth =
@@ -80,6 +86,10 @@ fn protect_visits(before: State, after: State, edit tx: saved_state.Tx) {
   is_marked = households.all_changes(before.households, (_, was, now) => marks_truly(was, now))
   kept_marks = tx.keeps_rule("a visit is marked as since the draw just when it was", is_marked)
   proved require kept_marks
+}
+
+fn protect_closed_households(before: State, after: State, edit tx: saved_state.Tx) {
+  State { households, .. } = after
 
   is_open = households.all_changes(before.households, (_, was, now) => works_while_open(was, now))
   kept_closed = tx.keeps_rule("a closed household gets no draw and no new visit", is_open)
@@ -182,9 +192,9 @@ fn keeps_door(was: Row, now: Row) -> Bool {
   now is none or inside(now)?.door() == home.door()
 }
 
-fn stays_if_visited(was: Row, now: Row) -> Bool {
+fn keeps_history(was: Row, now: Row) -> Bool {
   home = inside(was) else return true
-  not home.is_visited() or now is not none
+  not home.has_history() or now is not none
 }
 
 // No household starts out given up on, and this lets none become so. It's put as a change because a

@@ -126,7 +126,7 @@ test "a household can be removed only until it has a visit, a report or an outco
     reported(long_ago, :dismissed(long_ago)),
   )
   expect verdict(sample_state(home), "meera", db => db.households.remove("1"))
-    == "a household that has been visited is never removed"
+    == "a household that has a history is never removed"
 }
 
 test "a draw isn't backdated, or made in someone else's name" {

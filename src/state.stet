@@ -66,7 +66,7 @@ pub spec fn State.only_adds_households(self, before: State, area_id: Str) -> Boo
         and @households.row(id)?.owner == area_id
         and @saved_household(id) is some(home)
         and home.area_id == area_id
-        and not home.is_visited())
+        and not home.has_history())
   }
 }
 
