@@ -5,6 +5,7 @@ import widgets/dialog
 import ../../share/closing
 import ../../src/doorstep { Doorstep }
 import ../../src/outcomes
+import ./interview_screen
 
 pub const reopening = "Nobody will be sent here again, unless a coordinator reopens it."
 
@@ -73,7 +74,9 @@ pub view ClosedCard(home: Doorstep, is_coordinator: Bool) {
     <div class="actions">
       <a class="button primary" href="/visits">"On to the next door"</a>
       if @status is :unreachable and home.drawn is not none {
-        <a class="button" href="/households/{home.id}/interview">"Interview them after all"</a>
+        <a class="button" href={interview_screen.address_for(home.id)}>
+          "Interview them after all"
+        </a>
       }
       if is_coordinator and @status != :interviewed {
         <button on.click={await Server.outcomes.reopen(@decision.seen)}>"Reopen"</button>

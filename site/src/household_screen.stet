@@ -4,6 +4,7 @@ import ../../src/doorstep { Doorstep }
 import ./closing_cards { ClosedCard, ClosingCard }
 import ./draw_cards { DrawnCard, ListingForm }
 import ./history { HistoryCard }
+import ./interview_screen
 import ./layout { Shell }
 import ./miss_form { MissButton }
 import ./next_visit { NextVisitCard }
@@ -50,7 +51,9 @@ view AtTheDoor(home: Doorstep) {
   if home.drawn is some(drawn) {
     <DrawnCard drawn={drawn}>
       <div class="actions">
-        <a class="button primary" href="/households/{home.id}/interview">"Start the interview"</a>
+        <a class="button primary" href={interview_screen.address_for(home.id)}>
+          "Start the interview"
+        </a>
         <MissButton home={home}/>
       </div>
     </DrawnCard>

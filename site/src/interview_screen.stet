@@ -13,25 +13,32 @@ import ./unfinished { EraseOnceEnded }
 // This is at the top of the file so that it lasts from one interview to the next.
 var is_hindi = false
 
+// This is the address below, for links, and for finding the drafts that are kept under it.
+pub fn address_for(id: Str) -> Href { "/households/{id}/interview" }
+
 view InterviewScreen(id: Text) at "/households/{id}/interview" in Shell {
   live home = await Server.doorstep.show(id)
 
-  // A timer takes the form away. If new data did, a notice would go on quoting the erased comment.
-  var status = @home.standing.status
+  // When data from the server takes a form away, Stet rescues its text in the notice "This page has
+  // changed… You had typed: …", which stays even on other screens. It would quote the comment of a
+  // household that has just declined. A form that our own code hides counts as cancelled, and gets
+  // no notice. So the form goes by this copy of the status.
+  var shown_status = @home.standing.status
 
-  task follow_status {
+  task show_new_status {
     restart on @home.standing.status
 
+    // Waiting makes this a change of its own, after the one that brought the server's data.
     await sleep(0ms)
-    @status = @home.standing.status
+    @shown_status = @home.standing.status
   }
 
   <title>"Interview at {@home.place.address}"</title>
   <EraseOnceEnded home={@home}/>
   <div class="stack interview">
     <a href="/households/{id}">"← {@home.place.address}"</a>
-    if @status is :interviewed | :declined | :not_a_home {
-      <p class="alert">"This household has been {@status.closed_as()}."</p>
+    if @shown_status is :interviewed | :declined | :not_a_home {
+      <p class="alert">"This household has been {@shown_status.closed_as()}."</p>
     } else if @home.drawn is some(drawn) {
       <div class="row">
         <h1>"Interview {drawn.person}"</h1>
@@ -53,15 +60,17 @@ view InterviewForm(id: Text, person: Text) {
     for question in Question.all { blank.answers.add().question.set(question) }
   })
 
-  // The page puts a tick back after a reload or Back, unless its box has a new key.
-  var visit = page.uuid()
+  // A new key empties the consent box, which Stet would otherwise tick again after a reload or
+  // Back.
+  var consent_key = page.uuid()
 
-  // The screen also outlasts a session, and a browser may keep it whole for Back.
-  task ask_again {
+  // This view doesn't start afresh when someone signs in again over it, or when Back returns to a
+  // page that the browser kept whole. So the key also changes with the session, and on leaving.
+  task renew_consent_key {
     restart on Server.session_ended
 
     loop {
-      @visit = page.uuid()
+      @consent_key = page.uuid()
       await Window.wait_for(["pagehide"])
     }
   }
@@ -85,7 +94,7 @@ view InterviewForm(id: Text, person: Text) {
       </p>
       <div class="choices">
         <label>
-          <input type="checkbox" name="has_agreed" required key={@visit}/>
+          <input type="checkbox" name="has_agreed" required key={@consent_key}/>
           "I'm speaking to {person}, who agrees"
         </label>
       </div>

@@ -1,11 +1,12 @@
 // Erasing the unfinished interviews that a phone keeps as drafts.
 import drafts
 import ../../src/doorstep { Doorstep }
+import ./interview_screen
 
 // Someone may stop an interview partway, and then their answers aren't ours to keep. This draws
 // nothing, and goes on each screen that can say that a household has declined or answered.
 pub view EraseOnceEnded(home: Doorstep) {
-  live kept = drafts.all.filter(draft => draft.path == "/households/{home.id}/interview")
+  live kept = drafts.all.filter(draft => draft.path == interview_screen.address_for(home.id))
 
   task erase {
     run while home.standing.status is :declined | :interviewed
