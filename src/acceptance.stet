@@ -205,7 +205,7 @@ pub fn save_interview(
 }
 
 // No line goes missing: those that aren't blank are as many as the new households and the lines
-// that are reported.
+// that are listed as left out.
 pub fn add_many(
   user: User,
   edit db: State,

@@ -104,7 +104,7 @@ test "a pasted list goes into the area that's chosen" with test_tabs {
     tab.type("Addresses, one to a line", "C-1\nC-2\nc1")
     tab.click("Add them all")
     expect tab.is_visible("Added 2 households")
-    expect tab.texts(css(".paste-report li")) == ["Line 3 “c1” was taken for “C-1”"]
+    expect tab.texts(css(".paste-result li")) == ["Line 3 “c1” was taken for “C-1”"]
     tab.click("Close")
     expect tab.texts(css(".row-link")) == ["C-1", "C-2"]
   })

@@ -37,7 +37,7 @@ pub data Pasted { added_count: Int = 0, left_out: List<LeftOut> = [] }
 pub LeftOut is Json
 pub Pasted is Json
 
-// Each line that isn't blank either becomes a household or is reported.
+// Each line that isn't blank either becomes a household or is in `left_out`.
 export mutation add_many(
   user: User,
   edit db: State,

@@ -47,8 +47,8 @@ test "a pasted list adds each door once, or nothing if a line is wrong" {
 test "of two volunteers who paste one list together, one adds it and the other is told each line" {
   play_campaign((Campaign { asha, ravi, okhla, .. }) => {
     (pair, pasting) = ([asha, ravi], Server.households.add_many(okhla, "C-1\nC-2"))
-    reports = tasks.map_index(2, i => pair[i].send(pasting))
-    expect reports.map(it => (it.added_count, it.left_out.size)).sorted() == [(0, 2), (2, 0)]
+    pastes = tasks.map_index(2, i => pair[i].send(pasting))
+    expect pastes.map(it => (it.added_count, it.left_out.size)).sorted() == [(0, 2), (2, 0)]
   })
 }
 

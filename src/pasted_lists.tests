@@ -15,7 +15,7 @@ fn paste(tab: BrowserTab, lines: Str) {
   tab.click("Add them all")
 }
 
-fn lines_left_out(tab: BrowserTab) -> List<Text> { tab.texts(css(".paste-report li")) }
+fn lines_left_out(tab: BrowserTab) -> List<Text> { tab.texts(css(".paste-result li")) }
 
 test "each line that's left out is named, with the address that it was taken for" {
   play_campaign((Campaign { asha, okhla, .. }) => {
@@ -71,14 +71,14 @@ test "blank lines count toward a paste's 500" {
   })
 }
 
-test "500 lines are all added, and then all reported, on a phone" {
+test "500 lines are all added, and then all listed as left out, on a phone" {
   set_time_limit(2m)
   play_campaign((Campaign { asha, .. }) => {
     addresses = List.filled_by(500, i => "C-{i + 1}, {"Krishnapuri".repeat(10)}")
     tab = asha.open_tab("/households")
     tab.resize(360, 640)
     paste(tab, addresses.join("\n") + "\n")
-    expect tab.texts(css(".paste-report hgroup")) == ["Added 500 households No line was left out."]
+    expect tab.texts(css(".paste-result hgroup")) == ["Added 500 households No line was left out."]
     tab.click("Close")
 
     paste(tab, addresses.join("\n"))
@@ -86,19 +86,19 @@ test "500 lines are all added, and then all reported, on a phone" {
     expect lines_left_out(tab)
       == List.filled_by(500, i => "Line {i + 1} “{addresses[i]}” was taken for “{addresses[i]}”")
     for part in ["ol", "li:last-child div", "li:last-child div small"] {
-      expect not tab.overflows_horizontally(css(".paste-report {part}"))
+      expect not tab.overflows_horizontally(css(".paste-result {part}"))
     }
 
-    tab.scroll_by(css(".paste-report ol"), 0.0, 1_000_000.0)
+    tab.scroll_by(css(".paste-result ol"), 0.0, 1_000_000.0)
     (last, close) =
-      (tab.bounding_box(css(".paste-report li:last-child")), tab.bounding_box("Close"))
+      (tab.bounding_box(css(".paste-result li:last-child")), tab.bounding_box("Close"))
     expect 0.0 <= last.y and last.y + last.height <= close.y and close.y + close.height <= 640.0
     tab.click("Close")
     expect tab.count(css("dialog")) == 0
   })
 }
 
-test "a report stays through a reload, or the loss of its area, until it's closed" {
+test "a paste's result stays through a reload, or the loss of its area, until it's closed" {
   play_campaign((Campaign { office, ravi, ravi_id, okhla, .. }) => {
     tab = ravi.open_tab("/households")
     paste(tab, "b14")
@@ -112,7 +112,7 @@ test "a report stays through a reload, or the loss of its area, until it's close
   })
 }
 
-test "a report isn't left on a phone after signing out" {
+test "a paste's result isn't left on a phone after signing out" {
   play_campaign((Campaign { asha, .. }) => {
     tab = asha.open_tab("/households")
     paste(tab, "b14")
@@ -123,7 +123,7 @@ test "a report isn't left on a phone after signing out" {
   })
 }
 
-test "a paste whose reply is lost is reported as it first went" {
+test "a paste whose reply is lost shows the result of its first try" {
   play_campaign((Campaign { asha, .. }) => {
     tab = asha.open_tab("/households")
     tab.set_network(:lost_reply(1), only: "add_many")
@@ -134,7 +134,7 @@ test "a paste whose reply is lost is reported as it first went" {
   })
 }
 
-test "even the longest report is sent again in full" {
+test "even the longest result is sent again in full" {
   set_time_limit(2m)
   play_campaign((Campaign { asha, .. }) => {
     lines = List.filled_by(500, i => "{i.zero_pad(3)}{"𑀓".repeat(117)}").join("\n")
@@ -148,7 +148,7 @@ test "even the longest report is sent again in full" {
   })
 }
 
-test "a phone whose storage is full still shows the report, and closes it" {
+test "a phone whose storage is full still shows the result, and closes it" {
   play_campaign((Campaign { asha, .. }) => {
     tab = asha.open_tab("/households")
     tab.set_storage_full(true)
@@ -160,7 +160,7 @@ test "a phone whose storage is full still shows the report, and closes it" {
   })
 }
 
-test "two pastes whose replies come after their forms have gone are both reported" {
+test "two pastes whose replies come after their forms have gone both show their results" {
   play_campaign((Campaign { asha, .. }) => {
     tab = asha.open_tab("/households")
     tab.set_network(:offline)
@@ -193,7 +193,7 @@ table text_of(line: Line) -> Text {
   :door(n, :padded)       => "  B/{n} "
 }
 
-test "every line that isn't blank either becomes a household or is reported" (
+test "every line that isn't blank either becomes a household or is listed as left out" (
   first: Lines,
   second: Lines,
 ) {

@@ -7,7 +7,7 @@ import widgets/toasts
 import ../../src/areas { Area }
 import ../../src/households
 import ./layout { Field }
-import ./paste_report
+import ./paste_result
 
 table Way | label: Str {
   one     | "One door"
@@ -101,7 +101,7 @@ view ListForm(area_id: Text, on.close) {
   <form
     on.submit={
       pasted = await Server.households.add_many(area_id, form)
-      paste_report.show(pasted)
+      paste_result.show(pasted)
       on.close()
     }
   >

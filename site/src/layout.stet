@@ -5,7 +5,7 @@ import router
 import widgets/dialog
 import widgets/toasts
 import ../../src/account
-import ./paste_report { PasteReport }
+import ./paste_result { PasteResult }
 import ./sign_in { SignInAgain }
 import ./unfinished
 
@@ -57,7 +57,7 @@ pub view Shell(children: view()) in Layout {
     </header>
     <main class="flow">children()</main>
   </div>
-  <PasteReport/>
+  <PasteResult/>
   <dialog.ConfirmDialog/>
   <toasts.ToastList/>
 }

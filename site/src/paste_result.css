@@ -1,6 +1,6 @@
 /* Only the lines scroll, so that Close stays in reach. */
-.paste-report[open] { display: flex; flex-direction: column; gap: 1rem }
-.paste-report > * { margin: 0 }
+.paste-result[open] { display: flex; flex-direction: column; gap: 1rem }
+.paste-result > * { margin: 0 }
 ol { min-height: 0; overflow-y: auto }
 li { align-items: baseline }
 li > small { flex: none; width: 4rem; color: var(--muted-foreground) }

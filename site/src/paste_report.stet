@@ -1,40 +1,0 @@
-// What became of a pasted list. The layout draws this, so that it's shown even if the form has gone
-// by the time that the reply comes.
-import storage
-import widgets/dialog
-import ../../src/households { Pasted }
-
-// A phone may reload the tab while its owner is looking up a line in another app.
-live unread = storage.slot("paste-reports", List<Pasted>(), area: :session)
-
-pub fn show(report: Pasted) { @unread.change(reports => reports.push(report)) }
-
-pub view PasteReport() {
-  report = @unread.value.first() else return
-
-  fn close() { @unread.change(reports => _ = reports.remove(0)) }
-
-  <dialog.AlertDialog class="paste-report" aria-label="What was added" on.close={close()}>
-    <hgroup>
-      <h2>"Added {report.added_count.with_noun("household", "households")}"</h2>
-      <p>
-        if report.left_out.is_empty() {
-          "No line was left out."
-        } else {
-          "Left out {report.left_out.size.with_noun("line", "lines")}. If one is another door, reword it and add it again."
-        }
-      </p>
-    </hgroup>
-    if not report.left_out.is_empty() {
-      <ol class="list" tabindex="0" aria-label="Lines that were left out">
-        for line in report.left_out {
-          <li>
-            <small>"Line {line.number} "</small>
-            <div>"“{line.text}” "<small>"was taken for “{line.taken_for}”"</small></div>
-          </li>
-        }
-      </ol>
-    }
-    <footer><button class="primary" on.click={close()}>"Close"</button></footer>
-  </dialog.AlertDialog>
-}
