@@ -63,7 +63,7 @@ pub fn try_enough(who: TestClient, id: Str) {
 }
 
 // Adds households at every stage, and a second area with no team. It ends on Saturday afternoon.
-pub fn fill_in(started: Campaign) {
+pub fn add_every_stage(started: Campaign) {
   Campaign { office, asha, ravi, okhla, .. } = started
   [a1, a2, a3, a4, a5, b8, b9] = ["A-1", "A-2", "A-3", "A-4", "A-5", "B-8", "B-9"].map(
     address => add_household(asha, okhla, address)

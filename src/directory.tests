@@ -1,6 +1,6 @@
 import test_tabs { css }
 import server/scenarios { wait }
-import ./campaign { Campaign, add_household, fill_in, play_campaign }
+import ./campaign { Campaign, add_household, add_every_stage, play_campaign }
 import ./areas { AreaName }
 import ./draws
 import ./households
@@ -10,7 +10,7 @@ with scenarios
 test "a volunteer's list has their areas' households in walking order, with how far each has got"
     with test_tabs {
   play_campaign(started => {
-    fill_in(started)
+    add_every_stage(started)
     tab = started.asha.open_tab("/households")
     expect tab.texts(css("tbody tr")) == [
       "A-1 Okhla Interviewed Amma 0",
@@ -27,7 +27,7 @@ test "a volunteer's list has their areas' households in walking order, with how 
 
 test "the list can be searched, filtered and sorted" with test_tabs {
   play_campaign(started => {
-    fill_in(started)
+    add_every_stage(started)
     tab = started.office.open_tab("/households")
     for (query, addresses) in [
       ("search=b14", "B-14"),

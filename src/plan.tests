@@ -3,7 +3,7 @@ import server/scenarios { TestClient, becomes_true }
 import ../share/slots { march }
 import ./bookings { promise }
 import ./campaign {
-  Campaign, add_household, draw, fill_in, look, miss, play_campaign, try_enough, wait_until,
+  Campaign, add_household, draw, add_every_stage, look, miss, play_campaign, try_enough, wait_until,
 }
 import ./outcomes { give_up }
 import ./interviews { interview }
@@ -16,7 +16,7 @@ with scenarios
 test "each open household that has been visited is planned once, at an untried time"
     with test_tabs {
   play_campaign(started => {
-    fill_in(started)
+    add_every_stage(started)
     tab = started.asha.open_tab("/visits")
     expect tab.texts(css(".days button")) == [
       "Today 2", "Tomorrow 1", "Mon 8 Mar 0", "Tue 9 Mar 0", "Wed 10 Mar 0", "Thu 11 Mar 0",
@@ -74,7 +74,7 @@ test "the draw's own date is suggested when no later one would leave fewer visit
 
 test "the plan can be narrowed to one area" with test_tabs {
   play_campaign(started => {
-    fill_in(started)
+    add_every_stage(started)
     tab = started.office.open_tab("/visits")
     expect tab.is_visible("2 not visited")
     tab.type("Area", "Rohini")
@@ -88,7 +88,7 @@ test "doors to be checked are counted, linked to, and planned like any that was 
     with test_tabs {
   play_campaign(started => {
     Campaign { office, asha, ravi, okhla, b14, .. } = started
-    fill_in(started)
+    add_every_stage(started)
     promise(ravi, b14, 7, :evening)
     report(asha, b14, :business)
     report(asha, add_household(asha, okhla, "A-5"))

@@ -2,7 +2,7 @@ import test_tabs { css }
 import server/scenarios { becomes_true }
 import ./account { coordinator }
 import ./areas
-import ./campaign { Campaign, add_household, fill_in, miss, play_campaign, try_enough }
+import ./campaign { Campaign, add_household, add_every_stage, miss, play_campaign, try_enough }
 import ./interviews { interview }
 import ./main { play }
 import ./outcomes { as_seen, decline, give_up }
@@ -13,7 +13,7 @@ with scenarios
 
 test "the coordinator sees how many households remain open, and sees that fall" with test_tabs {
   play_campaign(started => {
-    fill_in(started)
+    add_every_stage(started)
     tab = started.office.open_tab("/")
     expect tab.texts(css(".stats > div")) == [
       "Still open 5 of 10 households",

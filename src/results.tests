@@ -4,7 +4,9 @@ import server/scenarios { TestClient, wait }
 import ../share/questions { Answer, Answers, Choice }
 import ./areas
 import ./bookings { promise }
-import ./campaign { Campaign, add_household, draw, fill_in, miss, play_campaign, wait_until }
+import ./campaign {
+  Campaign, add_household, draw, add_every_stage, miss, play_campaign, wait_until,
+}
 import ./draws
 import ./households { Place }
 import ./interviews { Response, interview, saying }
@@ -17,7 +19,7 @@ with scenarios
 test "each choice shows its share of everyone, and of those who took a return visit"
     with test_tabs {
   play_campaign(started => {
-    fill_in(started)
+    add_every_stage(started)
     tab = started.office.open_tab("/answers")
     expect tab.is_visible("3 interviews, of which 1 took a return visit.")
     expect tab.texts(css(".source dl > div"))[..3]

@@ -4,51 +4,22 @@ import server/scenarios { anonymous, checkpoint, wait }
 import ./account { coordinator, mailed_code, sign_in_by_form }
 import ./people { id_of }
 import ./campaign { Campaign, add_household, draw, look, play_campaign, try_enough, wait_until }
-import ./interviews { choices, choose, holds, interview }
+import ./interview_form {
+  answer_button, answer_questions, choices, comment, consent, expect_coordinator_reads,
+  expect_empty, expect_filled_in, expect_saves, fill_in, holds, interview_at,
+}
+import ./interviews { interview }
 import ./outcomes { as_seen, decline, give_up }
 import ./reset
 import ./areas
 
 with scenarios, test_tabs
 
-const comment = "The dump burns"
-
-fn consent() -> Text { css("[name=has_agreed]") }
-
-fn interview_at(id: Str) -> Text { "/households/{id}/interview" }
-
 // Every tab here is on the same phone.
 fn sign_in_at(address: Str, name: Str = "Asha") -> BrowserTab {
   tab = open_tab(address)
   sign_in_by_form(tab, name, "a-password")
   tab
-}
-
-fn fill_in(tab: BrowserTab, said: Str = comment) {
-  choose(tab, choices)
-  tab.type(css("textarea"), said)
-}
-
-fn expect_filled_in(tab: BrowserTab, said: Str = comment) {
-  for i, choice in choices {
-    expect tab.is_checked(css("input[name='answers[{i}].choice'][value={choice}]"))
-  }
-
-  expect tab.value(css("textarea")) == said
-}
-
-fn expect_empty(tab: BrowserTab) {
-  expect tab.count(css("input:checked")) == 0 and tab.value(css("textarea")) == ""
-  expect not tab.screen().contains(comment) and not holds(tab, comment)
-}
-
-// Ticks consent, saves, and has the coordinator read the answers.
-fn expect_saves(tab: BrowserTab, id: Str) {
-  expect not tab.is_checked(consent())
-  tab.click(consent())
-  tab.click("Save answers")
-  saved = coordinator().send(Server.interviews.response(id)) else panic("nothing was saved")
-  expect saved.answers.map(answer => answer.choice.name) == choices and saved.comment == comment
 }
 
 // ## When a session ends
@@ -174,22 +145,7 @@ test "an interview that nobody has opened for six months is erased" {
   })
 }
 
-test "an interview waits for a volunteer who is taken off the team and put back" {
-  play_campaign((Campaign { office, ravi, ravi_id, okhla, b14, .. }) => {
-    _ = draw(ravi, b14)
-    tab = sign_in_at(interview_at(b14), "Ravi")
-    fill_in(tab)
-    tab.click(consent())
-    office.send(Server.areas.set_member(okhla, ravi_id, false))
-    tab.reload()
-    expect tab.is_visible("That household has been removed, or isn't in one of your areas.")
-
-    office.send(Server.areas.set_member(okhla, ravi_id, true))
-    tab.reload()
-    expect_filled_in(tab)
-    expect not tab.is_checked(consent())
-  })
-}
+// ## Discarding and signing out
 
 test "discarding an interview erases it, and leaves next door's" {
   play_campaign((Campaign { asha, okhla, b14, .. }) => {
@@ -212,11 +168,10 @@ test "discarding an interview erases it, and leaves next door's" {
   })
 }
 
-// ## Signing out
-
 // What has become of a filled-in interview.
 type Whereabouts =
   | on_screen
+  | ready_to_save
   | left
   | reloaded
   | in_another_tab
@@ -241,6 +196,7 @@ fn begin_interview(id: Str, whereabouts: Whereabouts) -> BrowserTab {
 
   match whereabouts {
     :on_screen | :being_saved => {}
+    :ready_to_save => tab.click(consent())
     :left => tab.click("← B-14")
     :reloaded => tab.reload()
     :in_another_tab | :being_saved_in_another_tab => return open_tab("/households/{id}")
@@ -333,6 +289,30 @@ fn reopen(started: Campaign, outcome: Outcome) {
   office.send(Server.outcomes.reopen(as_seen(office, b14)))
 }
 
+test "a phone keeps an interview only until its volunteer, or a teammate, closes the household" {
+  (outcome, is_by_teammate) = (each(Outcome.all), each(false, true))
+  play_campaign(started => {
+    _ = draw(started.asha, started.b14)
+    tab = begin_interview(started.b14, :ready_to_save)
+    wait(5s)
+    expect holds(tab, comment)
+
+    if is_by_teammate {
+      close_as(started, outcome)
+      tab.click("← B-14")
+    } else if outcome is :answered {
+      tab.click("Save answers")
+    } else {
+      tab.click("← B-14")
+      tab.click("They declined")
+      tab.click("Close it")
+    }
+
+    wait(5s)
+    expect not holds(tab, comment)
+  })
+}
+
 test "answers go when the interview screen says that a teammate has closed the household" {
   outcome = each(Outcome.all)
   play_campaign(started => {
@@ -414,7 +394,7 @@ test "answers that are given after a reopening aren't erased by going back to an
   })
 }
 
-// ## Consent
+// ## Interruptions, and consent after them
 
 test "consent is asked for again after a reload or Back, but not after a change of language" {
   play_campaign((Campaign { asha, b14, .. }) => {
@@ -440,20 +420,70 @@ test "consent is asked for again after a reload or Back, but not after a change 
   })
 }
 
-// The ways to come back to the interview screen.
-type Route =
+// What can happen on a phone in the middle of an interview. All but the first are ways to come to
+// its screen again.
+type Interruption =
+  | switch_language
   | reload
   | next_morning
   | back
+  | back_from_household
+  | back_from_another_page
   | forward
   | link
   | address
-  | back_from_another_page
   | new_tab
   | signing_in_again
 
+// Consent is ticked beforehand, and only a change of language may leave it so.
+fn interrupt(edit tab: BrowserTab, started: Campaign, interruption: Interruption) {
+  expect tab.is_checked(consent())
+  match interruption {
+    :switch_language => tab.click(css(".segmented [aria-pressed=false]"))
+    :reload => tab.reload()
+    :next_morning => {
+      tab.hide()
+      wait_until(2, "10:00")
+      tab.show()
+      tab.reload()
+    }
+    :back => {
+      tab.click("Visits")
+      tab.back()
+    }
+    :back_from_household => {
+      tab.click("← B-14")
+      tab.back()
+    }
+    :back_from_another_page => {
+      tab.visit("/visits")
+      tab.back()
+    }
+    :forward => {
+      tab.back()
+      tab.forward()
+    }
+    :link => {
+      tab.click("← B-14")
+      tab.click("Start the interview")
+    }
+    :address => tab.visit(interview_at(started.b14))
+    :new_tab => {
+      tab.close()
+      tab = open_tab(interview_at(started.b14))
+    }
+    :signing_in_again => {
+      end_session(started, :password_changed)
+      sign_in_by_form(tab, "Asha", "a-password")
+    }
+  }
+
+  expect tab.is_checked(consent()) == (interruption is :switch_language)
+}
+
 test "the box is empty by every route to the interview screen, and the answers stay" {
-  (route, has_failed) = (each(Route.all), each(false, true))
+  route = each(Interruption.all.filter(it => it is not :switch_language))
+  has_failed = each(false, true)
   play_campaign(started => {
     _ = draw(started.asha, started.b14)
     var tab = sign_in_at("/households/{started.b14}")
@@ -468,45 +498,103 @@ test "the box is empty by every route to the interview screen, and the answers s
       wait(10s)
     }
 
-    expect tab.is_checked(consent())
-    match route {
-      :reload => tab.reload()
-      :next_morning => {
-        tab.hide()
-        wait_until(2, "10:00")
-        tab.show()
-        tab.reload()
-      }
-      :back => {
-        tab.click("Visits")
-        tab.back()
-      }
-      :forward => {
-        tab.back()
-        tab.forward()
-      }
-      :link => {
-        tab.click("← B-14")
-        tab.click("Start the interview")
-      }
-      :address => tab.visit(interview_at(started.b14))
-      :back_from_another_page => {
-        tab.visit("/visits")
-        tab.back()
-      }
-      :new_tab => {
-        tab.close()
-        tab = open_tab(interview_at(started.b14))
-      }
-      :signing_in_again => {
-        end_session(started, :password_changed)
-        sign_in_by_form(tab, "Asha", "a-password")
-      }
-    }
-
+    interrupt(edit tab, started, route)
     wait(5s)
     expect not tab.screen().contains("You had typed")
     expect_filled_in(tab)
     expect_saves(tab, started.b14)
+  })
+}
+
+// These can happen again and again, in any order.
+const everyday: List<Interruption> = [
+  :switch_language, :reload, :back_from_household, :link, :new_tab,
+]
+
+// The same things happen after each answer.
+fn expect_answers_survive(interruptions: [Interruption]) {
+  play_campaign(started => {
+    _ = draw(started.asha, started.b14)
+    var tab = sign_in_at(interview_at(started.b14))
+    for position in 0..choices.size {
+      tab.click(answer_button(position))
+      if position == 4 { tab.type(css("textarea"), "धूल") }
+      for interruption in interruptions {
+        if not tab.is_checked(consent()) { tab.click(consent()) }
+        interrupt(edit tab, started, interruption)
+      }
+    }
+
+    if not tab.is_checked(consent()) { tab.click(consent()) }
+    tab.click("Save answers")
+    expect_coordinator_reads(started.b14, "धूल")
+  })
+}
+
+test "what a resident said is what's saved, after each kind of interruption" {
+  expect_answers_survive([each(everyday)])
+}
+
+test "what a resident said in Hindi is what's saved, after a reload" {
+  expect_answers_survive([:reload, :switch_language])
+}
+
+type EverydayPosition = Int where 0 <= it < everyday.size
+type EverydayPositions = List<EverydayPosition> where it.size <= 3
+
+test "what a resident said is what's saved, after any interruptions" (picks: EverydayPositions) {
+  set_time_limit(2m)
+  expect_answers_survive(picks.map(position => everyday[position]))
+}
+
+test "answers stay in the form while there's no signal, and through a reload" {
+  play_campaign((Campaign { asha, b14, .. }) => {
+    _ = draw(asha, b14)
+    tab = sign_in_at(interview_at(b14))
+    answer_questions(tab)
+    tab.reload()
+    tab.click(consent())
+    tab.set_network(:offline)
+    tab.click("Save answers")
+    wait(2m)
+    tab.set_network(:ok)
+    wait(1m)
+    tab.click("Save answers")
+    expect_coordinator_reads(b14, "")
+  })
+}
+
+test "an unfinished interview stays with its household, and consent is asked for again" {
+  play_campaign((Campaign { asha, okhla, b14, .. }) => {
+    b15 = add_household(asha, okhla, "B-15")
+    _ = (draw(asha, b14), draw(asha, b15))
+    tab = sign_in_at(interview_at(b14))
+    tab.click(consent())
+    answer_questions(tab)
+    tab.visit(interview_at(b15))
+    expect_empty(tab)
+
+    decline(asha, b15)
+    tab.visit("/households/{b15}")
+    tab.visit(interview_at(b14))
+    expect_filled_in(tab, "")
+    expect not tab.is_checked(consent())
+  })
+}
+
+test "an interview waits for a volunteer who is taken off the team and put back" {
+  play_campaign((Campaign { office, ravi, ravi_id, okhla, b14, .. }) => {
+    _ = draw(ravi, b14)
+    tab = sign_in_at(interview_at(b14), "Ravi")
+    fill_in(tab)
+    tab.click(consent())
+    office.send(Server.areas.set_member(okhla, ravi_id, false))
+    tab.reload()
+    expect tab.is_visible("That household has been removed, or isn't in one of your areas.")
+
+    office.send(Server.areas.set_member(okhla, ravi_id, true))
+    tab.reload()
+    expect_filled_in(tab)
+    expect not tab.is_checked(consent())
   })
 }
