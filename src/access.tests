@@ -94,7 +94,7 @@ test "a volunteer can't tell what a household answered" with scenarios {
   two_worlds.run(play, worlds => {
     Campaign { office, asha, ravi, okhla, b14, .. } = campaign.set_up()
     person = asha.send(Server.draws.draw(b14, ["Dadi"]))
-    survey(ravi, okhla, "main")
+    work_for_a_week(ravi, okhla, "main")
     _ = worlds.secretly_either(
       owner: office,
       outsiders: [ravi, anonymous()],
@@ -118,7 +118,7 @@ test "nobody outside its team can tell that a household is there, or when it's e
     (Campaign { office, asha, okhla, b14, .. }, (mal, mal_id)) = (campaign.set_up(), invited("Mal"))
     rohini = office.send(Server.areas.add("Rohini"))
     office.send(Server.areas.set_member(rohini, mal_id, true))
-    survey(mal, rohini, "main")
+    work_for_a_week(mal, rohini, "main")
     _ = worlds.secretly(owner: asha, outsiders: [mal, anonymous()], () => {
       report(asha, b14)
       _ = campaign.draw(asha, b14)
@@ -192,7 +192,7 @@ fn set_up_team(name: Str) -> Customer {
   expect signed_out.post("/_calls/sign_out", "").status() == 204
   area = office.send(Server.areas.add(AreaName.of("{name} nagar") else never))
   office.send(Server.areas.set_member(area, volunteer_id, true))
-  survey(volunteer, area, name)
+  work_for_a_week(volunteer, area, name)
   make_corrections(office, volunteer, area, name)
   Customer {
     people: [volunteer],
@@ -236,7 +236,7 @@ fn make_corrections(office: TestClient, volunteer: TestClient, area: Str, name: 
 }
 
 // Sends the requests that the test can't make up by itself. It takes from a Monday to the next.
-fn survey(volunteer: TestClient, area: Str, name: Str) {
+fn work_for_a_week(volunteer: TestClient, area: Str, name: Str) {
   (first, second) = (
     add_household(volunteer, area, "1 {name} lane"),
     add_household(volunteer, area, "2 {name} lane"),

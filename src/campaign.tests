@@ -1,5 +1,6 @@
 // A small campaign for scenes to start from. A scene begins on Monday 1 March 2027, at 2:30 in the
 // afternoon in Delhi.
+import calls { Seen }
 import server/scenarios { TestClient, wait }
 import ../share/slots { Part, march, march_at }
 import ./account { coordinator }
@@ -11,6 +12,7 @@ import ./interviews { interview, saying }
 import ./main { play }
 import ./outcomes { decline, give_up }
 import ./people { invited }
+import ./reports { report, rule_out }
 import ./visits
 
 // Asha and Ravi are the team for Okhla, which has one household. `office` is the coordinator.
@@ -24,6 +26,14 @@ pub data Campaign {
 }
 
 pub fn play_campaign(scene: fn(Campaign)) { play(() => scene(set_up())) }
+
+// Plays the campaign with no household in Okhla.
+pub fn play_empty_area(scene: fn(Campaign)) {
+  play_campaign(started => {
+    started.asha.send(Server.households.remove(started.b14, Seen.of(Place { address: "B-14" })))
+    scene(started)
+  })
+}
 
 pub fn set_up() -> Campaign {
   (office, (asha, asha_id), (ravi, ravi_id)) = (coordinator(), invited("Asha"), invited("Ravi"))
@@ -86,4 +96,22 @@ pub fn add_every_stage(started: Campaign) {
   miss(ravi, b9, 2, :morning)
   miss(asha, a2, 1, :afternoon)
   interview(ravi, a2, saying(:traffic, "The lorries never stop."))
+}
+
+// Okhla has ten doors, of which two aren't homes, and Rohini's only door isn't one. Returns the id
+// of one of Okhla's two.
+pub fn add_some_that_are_not_homes(started: Campaign) -> Text {
+  Campaign { office, asha, ravi, okhla, b14, .. } = started
+  doors = List.filled_by(9, i => add_household(asha, okhla, "A-{i}"))
+  for id in doors[..3] { interview(asha, id) }
+  decline(ravi, doors[3])
+  try_enough(asha, doors[4])
+  give_up(asha, doors[4])
+  report(ravi, doors[5])
+  rule_out(doors[6], reporter: asha, checker: ravi)
+  rule_out(b14, reporter: asha, checker: ravi)
+  rohini = office.send(Server.areas.add("Rohini"))
+  second = invited("Meera", :coordinator).0
+  rule_out(add_household(office, rohini, "Z-1"), reporter: office, checker: second)
+  b14
 }

@@ -1,11 +1,19 @@
 import test_tabs { css }
-import server/scenarios { wait }
+import server/scenarios { TestClient }
 import ./campaign { Campaign, add_household, add_every_stage, play_campaign }
 import ./areas { AreaName }
 import ./draws
 import ./households
 
 with scenarios
+
+pub fn stage_of(who: TestClient, address: Str) -> Text {
+  copy who.send(Server.directory.list(Query { search: address })).rows[0].stage.label
+}
+
+pub fn listed_addresses(who: TestClient) -> List<Text> {
+  who.open_tab("/households").texts(css(".row-link"))
+}
 
 test "a volunteer's list has their areas' households in walking order, with how far each has got"
     with test_tabs {

@@ -1,7 +1,8 @@
 import tasks
 import test_tabs { css }
 import server/scenarios { TestClient, wait }
-import ./campaign { Campaign, add_household, draw, look, play_campaign }
+import ./campaign { Campaign, add_household, draw, look, play_campaign, play_empty_area }
+import ./directory { listed_addresses }
 import ./people { invited }
 import ./areas
 import ./bookings
@@ -97,18 +98,6 @@ test "a door that has a draw can't be freed for a second one, but its directions
     expect look(office, b14).place.directions == "Upstairs"
       and look(office, b14).drawn?.person == person
   })
-}
-
-// Plays the campaign with no household in Okhla.
-fn play_empty_area(scene: fn(Campaign)) {
-  play_campaign(started => {
-    started.asha.send(Server.households.remove(started.b14, Seen.of(Place { address: "B-14" })))
-    scene(started)
-  })
-}
-
-fn listed_addresses(who: TestClient) -> List<Text> {
-  who.open_tab("/households").texts(css(".row-link"))
 }
 
 test "a teammate who spells a door another way opens its household, and gets no second draw"

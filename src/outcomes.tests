@@ -1,11 +1,10 @@
 import tasks
 import test_tabs { css }
-import extra/data_table { Query }
 import server/scenarios { TestClient, wait }
 import ./campaign {
   Campaign, add_household, draw, look, miss, play_campaign, try_enough, wait_until,
 }
-import ./directory
+import ./directory { stage_of }
 import ./visits
 
 with scenarios
@@ -94,10 +93,6 @@ test "an evening that was over before a draw at night isn't a visit since that d
     miss(asha, b14, day + 1, :morning)
     give_up(asha, b14)
   })
-}
-
-pub fn stage_of(who: TestClient, address: Str) -> Text {
-  copy who.send(Server.directory.list(Query { search: address })).rows[0].stage.label
 }
 
 test "nobody is given up on at the visit that drew them, or later that day" with test_tabs {

@@ -1,12 +1,10 @@
 import test_tabs { css }
 import server/scenarios { becomes_true }
 import ./account { coordinator }
-import ./areas
-import ./campaign { Campaign, add_household, add_every_stage, miss, play_campaign, try_enough }
+import ./campaign { Campaign, add_every_stage, add_some_that_are_not_homes, miss, play_campaign }
 import ./interviews { interview }
 import ./main { play }
-import ./outcomes { as_seen, decline, give_up }
-import ./people
+import ./outcomes { as_seen, decline }
 import ./reports { confirm_latest, report, rule_out }
 
 with scenarios
@@ -55,24 +53,6 @@ test "a reopened household is open again, and only its latest outcome is counted
     expect done.overall.open == 0
     expect done.people.map(work => (work.name, work.interviewed, work.declined)) == [("Asha", 1, 0)]
   })
-}
-
-// Okhla has ten doors, of which two aren't homes, and Rohini's only door isn't one. Returns the id
-// of one of Okhla's two.
-pub fn add_some_that_are_not_homes(started: Campaign) -> Text {
-  Campaign { office, asha, ravi, okhla, b14, .. } = started
-  doors = List.filled_by(9, i => add_household(asha, okhla, "A-{i}"))
-  for id in doors[..3] { interview(asha, id) }
-  decline(ravi, doors[3])
-  try_enough(asha, doors[4])
-  give_up(asha, doors[4])
-  report(ravi, doors[5])
-  rule_out(doors[6], reporter: asha, checker: ravi)
-  rule_out(b14, reporter: asha, checker: ravi)
-  rohini = office.send(Server.areas.add("Rohini"))
-  second = people.invited("Meera", :coordinator).0
-  rule_out(add_household(office, rohini, "Z-1"), reporter: office, checker: second)
-  b14
 }
 
 test "doors that aren't homes have their own count, and are left out of the others" with test_tabs {

@@ -4,10 +4,11 @@ import test_tabs { css }
 import server/scenarios { TestClient, wait }
 import ./bookings { promise }
 import ./campaign { Campaign, draw, family, look, miss, play_campaign, try_enough }
+import ./directory { stage_of }
 import ./draws
 import ./households { LeftOut, Place }
 import ./interviews { saying }
-import ./outcomes { as_seen, decline, give_up, stage_of }
+import ./outcomes { as_seen, decline, give_up }
 import ./progress
 import ./people { invited }
 

@@ -1,18 +1,17 @@
-import calls { Seen }
 import test_tabs { BrowserTab, css }
 import server/scenarios { TestClient, wait }
 import ../share/questions { Answer, Answers, Choice }
 import ./areas
 import ./bookings { promise }
 import ./campaign {
-  Campaign, add_household, draw, add_every_stage, miss, play_campaign, wait_until,
+  Campaign, add_every_stage, add_household, add_some_that_are_not_homes, draw, miss, play_campaign,
+  play_empty_area, wait_until,
 }
 import ./draws
-import ./households { Place }
 import ./interviews { Response, interview, saying }
 import ./outcomes { as_seen }
-import ./progress { add_some_that_are_not_homes }
 import ./reports { report }
+import ./sheet { sheet_column }
 
 with scenarios
 
@@ -38,7 +37,13 @@ test "each choice shows its share of everyone, and of those who took a return vi
 }
 
 // Adds a household with this many adults, and interviews it at once. Returns its id.
-fn survey(who: TestClient, area_id: Str, address: Str, adults: Int, given: Response) -> Text {
+fn add_and_interview(
+  who: TestClient,
+  area_id: Str,
+  address: Str,
+  adults: Int,
+  given: Response,
+) -> Text {
   id = add_household(who, area_id, address)
   _ = who.send(Server.draws.draw(id, List.filled_by(adults, i => "Adult {i}")))
   interview(who, id, given)
@@ -62,11 +67,10 @@ fn on_every_chart(text: Str) -> List<Text> { List.filled(6, Text(text)) }
 
 test "an interview weighs as much as its list of adults, except in the cooking question"
     with test_tabs {
-  play_campaign((Campaign { office, asha, okhla, b14, .. }) => {
-    asha.send(Server.households.remove(b14, Seen.of(Place { address: "B-14" })))
-    _ = survey(asha, okhla, "A-1", 1, cooking_with(:solid_fuel, :traffic))
-    _ = survey(asha, okhla, "A-2", 3, cooking_with(:gas, :garbage))
-    a3 = survey(asha, okhla, "A-3", 4, cooking_with(:gas, :garbage))
+  play_empty_area((Campaign { office, asha, okhla, .. }) => {
+    _ = add_and_interview(asha, okhla, "A-1", 1, cooking_with(:solid_fuel, :traffic))
+    _ = add_and_interview(asha, okhla, "A-2", 3, cooking_with(:gas, :garbage))
+    a3 = add_and_interview(asha, okhla, "A-3", 4, cooking_with(:gas, :garbage))
     tab = office.open_tab("/answers")
     expect two_bars(tab) == ["13% (1)", "88% (2)"]
     expect tab.attribute(css(".source dl > :first-child .bar"), "style")?.contains("12.5%") == true
@@ -85,8 +89,8 @@ test "an interview weighs as much as its list of adults, except in the cooking q
 
 test "those who can't say have their share too" with test_tabs {
   play_campaign((Campaign { office, asha, okhla, .. }) => {
-    _ = survey(asha, okhla, "A-1", 5, saying(:traffic))
-    _ = survey(asha, okhla, "A-2", 20, saying(:unsaid))
+    _ = add_and_interview(asha, okhla, "A-1", 5, saying(:traffic))
+    _ = add_and_interview(asha, okhla, "A-2", 20, saying(:unsaid))
     expect office.open_tab("/answers").texts(css(".source dd"))
       == ["20% (1)", "0% (0)", "0% (0)", "0% (0)", "0% (0)", "80% (1)"]
   })
@@ -94,13 +98,19 @@ test "those who can't say have their share too" with test_tabs {
 
 test "each area, and each side of going back, has its own shares" with test_tabs {
   play_campaign((Campaign { office, asha, okhla, .. }) => {
-    _ = survey(asha, okhla, "A-1", 1, saying(:traffic))
-    _ = survey(asha, okhla, "A-2", 3, saying(:garbage))
+    _ = add_and_interview(asha, okhla, "A-1", 1, saying(:traffic))
+    _ = add_and_interview(asha, okhla, "A-2", 3, saying(:garbage))
     miss(asha, add_household(asha, okhla, "A-3"), 1, :morning)
-    _ = survey(asha, okhla, "A-3", 4, saying(:traffic))
+    _ = add_and_interview(asha, okhla, "A-3", 4, saying(:traffic))
     miss(asha, add_household(asha, okhla, "A-4"), 1, :morning)
-    _ = survey(asha, okhla, "A-4", 1, saying(:garbage))
-    _ = survey(office, office.send(Server.areas.add("Rohini")), "Z-1", 11, saying(:garbage))
+    _ = add_and_interview(asha, okhla, "A-4", 1, saying(:garbage))
+    _ = add_and_interview(
+      office,
+      office.send(Server.areas.add("Rohini")),
+      "Z-1",
+      11,
+      saying(:garbage),
+    )
 
     tab = office.open_tab("/answers")
     expect two_bars(tab) == ["25% (2)", "75% (3)"]
@@ -121,15 +131,15 @@ test "each area, and each side of going back, has its own shares" with test_tabs
 test "uneven weights take more interviews before a chart can be quoted" with test_tabs {
   play_campaign((Campaign { office, asha, okhla, .. }) => {
     for i in 0..20 {
-      _ = survey(asha, okhla, "A-{i}", 1, saying(:traffic))
-      _ = survey(asha, okhla, "C-{i}", 4, saying(:garbage))
+      _ = add_and_interview(asha, okhla, "A-{i}", 1, saying(:traffic))
+      _ = add_and_interview(asha, okhla, "C-{i}", 4, saying(:garbage))
     }
 
     tab = office.open_tab("/answers")
     expect two_bars(tab) == ["20% (20)", "80% (20)"]
     expect tab.texts(css(".source .margin, .fuel .margin")) == ["Too few to quote", "±16 points"]
 
-    _ = survey(asha, okhla, "D-1", 2, saying(:traffic))
+    _ = add_and_interview(asha, okhla, "D-1", 2, saying(:traffic))
     tab.reload()
     expect two_bars(tab) == ["22% (21)", "78% (20)"]
     expect tab.texts(css(".source .margin, .fuel .margin")) == ["±18 points", "±16 points"]
@@ -140,7 +150,10 @@ test "the margin narrows as interviews come in" with test_tabs {
   (count, expected) =
     each((29, "Too few to quote"), (30, "±18 points"), (48, "±15 points"), (49, "±14 points"))
   play_campaign((Campaign { office, asha, okhla, .. }) => {
-    for i in 0..count { _ = survey(asha, okhla, "A-{i}", 3, saying(:traffic)) }
+    for i in 0..count {
+      _ = add_and_interview(asha, okhla, "A-{i}", 3, saying(:traffic))
+    }
+
     expect office.open_tab("/answers").texts(css(".margin")) == on_every_chart(expected)
   })
 }
@@ -148,10 +161,13 @@ test "the margin narrows as interviews come in" with test_tabs {
 test "each area, and each side of going back, has its own margin" with test_tabs {
   play_campaign((Campaign { office, asha, okhla, .. }) => {
     rohini = office.send(Server.areas.add("Rohini"))
-    for i in 0..30 { _ = survey(asha, okhla, "A-{i}", 3, saying(:traffic)) }
+    for i in 0..30 {
+      _ = add_and_interview(asha, okhla, "A-{i}", 3, saying(:traffic))
+    }
+
     for i in 0..49 {
       miss(office, add_household(office, rohini, "Z-{i}"), 1, :morning)
-      _ = survey(office, rohini, "Z-{i}", 3, saying(:garbage))
+      _ = add_and_interview(office, rohini, "Z-{i}", 3, saying(:garbage))
     }
 
     tab = office.open_tab("/answers")
@@ -193,16 +209,6 @@ test "a missed visit from before the draw makes an interview one that took a ret
     interview(asha, b14)
     expect office.send(Server.results.show("")).people == Split { at_once: 0, on_return: 1 }
   })
-}
-
-// Returns one column of the spreadsheet, whose first few have no commas in them.
-pub fn sheet_column(office: TestClient, heading: Str) -> List<Text> {
-  rows = office.get("/answers.csv").body
-    .replace(`"`, "")
-    .lines()
-    .map(line => line.split(',').list().map(cell => Text(cell)))
-  column = rows[0].find(Text(heading)) else panic("the spreadsheet has no such column")
-  rows[1..].map(row => copy row[column])
 }
 
 test "drawing, booking and coming back is a return visit, with no missed one" with test_tabs {

@@ -4,11 +4,12 @@ import test_tabs { css, role }
 import server/scenarios { TestClient, wait }
 import ../share/slots { march }
 import ./campaign { Campaign, draw, look, miss, play_campaign, try_enough, wait_until }
+import ./directory { stage_of }
 import ./interviews { interview, saying }
-import ./outcomes { as_seen, decline, give_up, stage_of }
+import ./outcomes { as_seen, decline, give_up }
 import ./people { id_of }
 import ./reports { rule_out }
-import ./results { sheet_column }
+import ./sheet { sheet_row }
 import ./areas
 import ./plan
 import ./progress
@@ -90,11 +91,6 @@ test "only whoever logged a visit, or a coordinator, can take it back" {
 // The visit is at this position in the history.
 fn take_back_at(who: TestClient, id: Str, position: Int) {
   who.send(Server.visits.take_back(id, look(who, id).misses[position].id))
-}
-
-// Returns the start of the spreadsheet's only row.
-fn sheet_row(office: TestClient) -> List<Text> {
-  ["Adults", "Missed visits", "Return visit"].flat_map(heading => sheet_column(office, heading))
 }
 
 test "a slip that's taken back after the interview counts nowhere" with test_tabs {
