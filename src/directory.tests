@@ -3,7 +3,6 @@ import server/scenarios { TestClient }
 import ./campaign { Campaign, add_household, add_every_stage, play_campaign }
 import ./areas { AreaName }
 import ./draws
-import ./households
 
 with scenarios
 
@@ -52,8 +51,10 @@ test "the list can be searched, filtered and sorted" with test_tabs {
 
 test "searching and sorting go by an address's words, and not by its door's key" with test_tabs {
   play_campaign((Campaign { asha, okhla, .. }) => {
-    lines = "C-9, 3rd floor\nC-9 IInd floor\nC-9, first floor\n4 Okhla Road\n4 Noor Nagar"
-    _ = asha.send(Server.households.add_many(okhla, lines))
+    addresses = [
+      "C-9, 3rd floor", "C-9 IInd floor", "C-9, first floor", "4 Okhla Road", "4 Noor Nagar",
+    ]
+    for address in addresses { _ = add_household(asha, okhla, address) }
     tab = asha.open_tab("/households")
     expect tab.texts(css(".row-link")) == [
       "4 Noor Nagar", "4 Okhla Road", "B-14", "C-9, first floor", "C-9 IInd floor",
@@ -85,35 +86,5 @@ test "a list can be filtered by a thousand areas, and no more" {
     expect office.send(Server.directory.list(Query { filter })).total == 1
     expect office.send(Server.directory.list(Query { filter: "{filter},area:Rohini" })) fails e
       and e.kind is :invalid
-  })
-}
-
-test "adding a door that's already there opens the household that has it" with test_tabs {
-  play_campaign((Campaign { ravi, b14, .. }) => {
-    tab = ravi.open_tab("/households")
-    tab.click("Add household")
-    tab.type("House, lane and floor", "#")
-    tab.click("Add and open")
-    expect tab.is_visible("An address needs a number or a name.")
-    tab.type("House, lane and floor", "b 14")
-    tab.click("Add and open")
-    expect tab.address() == "/households/{b14}"
-    expect tab.is_visible("That door was already on the list. Here it is.")
-  })
-}
-
-test "a pasted list goes into the area that's chosen" with test_tabs {
-  play_campaign((Campaign { office, .. }) => {
-    _ = office.send(Server.areas.add("Rohini"))
-    tab = office.open_tab("/households?filter=area:Rohini")
-    tab.click("Add household")
-    tab.type("In which area?", "Rohini")
-    tab.click("Paste a list")
-    tab.type("Addresses, one to a line", "C-1\nC-2\nc1")
-    tab.click("Add them all")
-    expect tab.is_visible("Added 2 households")
-    expect tab.texts(css(".paste-result li")) == ["Line 3 “c1” was taken for “C-1”"]
-    tab.click("Close")
-    expect tab.texts(css(".row-link")) == ["C-1", "C-2"]
   })
 }

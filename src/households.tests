@@ -25,31 +25,24 @@ test "two volunteers who add one door together get one household" {
   })
 }
 
+test "adding a door that's already there opens the household that has it" with test_tabs {
+  play_campaign((Campaign { ravi, b14, .. }) => {
+    tab = ravi.open_tab("/households")
+    tab.click("Add household")
+    tab.type("House, lane and floor", "#")
+    tab.click("Add and open")
+    expect tab.is_visible("An address needs a number or a name.")
+    tab.type("House, lane and floor", "b 14")
+    tab.click("Add and open")
+    expect tab.address() == "/households/{b14}"
+    expect tab.is_visible("That door was already on the list. Here it is.")
+  })
+}
+
 test "the same address in another area is another household" {
   play_campaign((Campaign { office, .. }) => {
     rohini = office.send(Server.areas.add("Rohini"))
     expect office.send(Server.households.add(rohini, Place { address: "B-14" })).is_new
-  })
-}
-
-test "a pasted list adds each door once, or nothing if a line is wrong" {
-  play_campaign((Campaign { office, okhla, .. }) => {
-    expect office.send(Server.households.add_many(okhla, "C-1\n\n---")) fails e
-      and e.message == "Line 3 isn't an address of up to 120 characters."
-    pasted = office.send(Server.households.add_many(okhla, "C-1\r\n\nb14\nC-2\nc 1"))
-    expect pasted.added_count == 2
-    expect pasted.left_out == [
-      LeftOut { number: 3, text: "b14", taken_for: "B-14" },
-      LeftOut { number: 5, text: "c 1", taken_for: "C-1" },
-    ]
-  })
-}
-
-test "of two volunteers who paste one list together, one adds it and the other is told each line" {
-  play_campaign((Campaign { asha, ravi, okhla, .. }) => {
-    (pair, pasting) = ([asha, ravi], Server.households.add_many(okhla, "C-1\nC-2"))
-    pastes = tasks.map_index(2, i => pair[i].send(pasting))
-    expect pastes.map(it => (it.added_count, it.left_out.size)).sorted() == [(0, 2), (2, 0)]
   })
 }
 
@@ -58,7 +51,6 @@ test "someone who isn't on the team can't add to an area, or learn what's in it"
     (stranger, _) = invited("Mal")
     expect stranger.send(Server.households.add(okhla, Place { address: "B-14" })) fails e
       and e.kind is :not_found
-    expect stranger.send(Server.households.add_many(okhla, "B-14")) fails e and e.kind is :not_found
   })
 }
 
@@ -102,24 +94,27 @@ test "a door that has a draw can't be freed for a second one, but its directions
 
 test "a teammate who spells a door another way opens its household, and gets no second draw"
     with test_tabs {
+  examples: List<List<Text>> = [
+    ["RZ-14", "R.Z.-14", "r z 14"],
+    [
+      "C Block, H.No. 14",
+      "C Block, 14",
+      "C Block, House No. 14",
+      "C-Block HNo 14",
+      "c block h no 14",
+    ],
+  ]
+  spellings = each(examples)
   play_empty_area((Campaign { asha, ravi, okhla, .. }) => {
-    first = add_household(asha, okhla, "RZ-14")
+    first = add_household(asha, okhla, spellings[0])
     person = draw(asha, first)
-    for address in ["R.Z.-14", "r z 14"] {
+    for address in spellings[1..] {
       again = add_household(ravi, okhla, address)
       expect draw(ravi, again) fails e and e.message.starts_with("Asha has already drawn {person}")
       expect again == first
     }
 
-    expect listed_addresses(ravi) == ["RZ-14"]
-  })
-}
-
-test "a pasted list keeps each door under the spelling that came first" with test_tabs {
-  play_empty_area((Campaign { asha, okhla, .. }) => {
-    lines = "5 JJ Colony\n5 J.J. Colony\n4 Ram Nagar\n4 Ramnagar\nH.No. 27\nHNo 27"
-    _ = asha.send(Server.households.add_many(okhla, lines))
-    expect listed_addresses(asha) == ["4 Ram Nagar", "5 JJ Colony", "H.No. 27"]
+    expect listed_addresses(ravi) == [spellings[0]]
   })
 }
 
@@ -140,16 +135,11 @@ test "each floor of a house is one household, however it's written" with test_ta
   })
 }
 
-test "a third floor is one door with no space in it, whether it's added, pasted or corrected" {
+test "a third floor is one door with no space in it, whether it's added or corrected" {
   play_campaign((Campaign { asha, okhla, b14, .. }) => {
     third = add_household(asha, okhla, "B-14, Third floor")
     _ = draw(asha, third)
     expect add_household(asha, okhla, "B-14 Thirdfloor") == third
-
-    lines = "B14thirdfloor\nB-14 Thirdflr\nB-14, 3rd floor\nB-14 Fourthfloor"
-    pasted = asha.send(Server.households.add_many(okhla, lines))
-    expect pasted.added_count == 1 and pasted.left_out.map(line => line.number) == [1, 2, 3]
-    expect pasted.left_out.all(line => line.taken_for == "B-14, Third floor")
 
     expect readdress(asha, b14, "B-14 Thirdfloor") fails e
       and e.message == "That door is already on the list."
@@ -165,63 +155,34 @@ test "the H of Block H is its name, even when a No. follows it" {
 }
 
 test "doors whose addresses only look alike are different households" with test_tabs {
+  examples: List<List<Text>> = [
+    ["B-14/2", "B-142", "B-1/42", "B-14", "B-14A", "H-27", "27", "I-14", "1-14"],
+    ["C Block, H.No. 14", "C Block, H-14", "D Block, H.No. 14", "C Block, H.No. 15"],
+  ]
+  neighbours = each(examples)
   play_empty_area((Campaign { asha, okhla, .. }) => {
-    for address in ["B-14/2", "B-142", "B-1/42", "B-14", "B-14A", "H-27", "27", "I-14", "1-14"] {
-      _ = add_household(asha, okhla, address)
-    }
-
-    expect listed_addresses(asha).size == 9
+    for address in neighbours { _ = add_household(asha, okhla, address) }
+    expect listed_addresses(asha).sorted() == neighbours.sorted()
   })
 }
 
 test "a door can be respelled and keep its draw, but no other door can take that spelling" {
+  examples: List<(Address, Address, Address)> = [
+    ("RZ-14", "R.Z.-14", "RZ-15"),
+    ("RZ-14", "R.Z. 14", "RZ-15"),
+    ("C Block, 14", "C Block, H.No. 14", "C Block, 15"),
+  ]
+  (address, respelled, next_door) = each(examples)
   play_empty_area((Campaign { asha, okhla, .. }) => {
-    (rz14, rz15) = (add_household(asha, okhla, "RZ-14"), add_household(asha, okhla, "RZ-15"))
-    person = draw(asha, rz14)
+    (id, neighbour) = (add_household(asha, okhla, address), add_household(asha, okhla, next_door))
+    person = draw(asha, id)
 
-    expect readdress(asha, rz15, "R.Z. 14") fails e
+    expect readdress(asha, neighbour, respelled) fails e
       and e.message == "That door is already on the list."
 
-    expect readdress(asha, rz14, "R.Z.-14") == rz14
-    expect look(asha, rz14).place.address == "R.Z.-14" and look(asha, rz14).drawn?.person == person
-  })
-}
-
-test "a door whose block's name comes first gets one draw, with or without an H.No."
-    with test_tabs {
-  play_empty_area((Campaign { asha, ravi, okhla, .. }) => {
-    first = add_household(asha, okhla, "C Block, H.No. 14")
-    person = draw(asha, first)
-    for address in ["C Block, 14", "C Block, House No. 14", "C-Block HNo 14", "c block h no 14"] {
-      again = add_household(ravi, okhla, address)
-      expect draw(ravi, again) fails e and e.message.starts_with("Asha has already drawn {person}")
-      expect again == first
-    }
-
-    expect listed_addresses(ravi) == ["C Block, H.No. 14"]
-  })
-}
-
-test "a pasted list has each door once, whatever name comes before its Block or Pocket"
-    with test_tabs {
-  play_empty_area((Campaign { asha, okhla, .. }) => {
-    lines = """
-      RZ Block, H.No. 3
-      R.Z. Block, 3
-      C-2 Block, H.No. 14
-      C2 Block 14
-      A Pocket, H.No. 7
-      A Pocket, 7
-      Jahangirpuri, H Block, H.No. 14
-      Jahangirpuri H-Block 14
-      """
-    _ = asha.send(Server.households.add_many(okhla, lines))
-    expect listed_addresses(asha) == [
-      "A Pocket, H.No. 7",
-      "C-2 Block, H.No. 14",
-      "Jahangirpuri, H Block, H.No. 14",
-      "RZ Block, H.No. 3",
-    ]
+    expect readdress(asha, id, respelled) == id
+    home = look(asha, id)
+    expect home.place == Place { address: respelled } and home.drawn?.person == person
   })
 }
 
@@ -234,33 +195,6 @@ test "Pocket H keeps its name after a sector's number, or a name that a block ha
     ].map(it => add_household(asha, okhla, it))
     expect ids[1] == ids[0] and ids[4] == ids[3]
     expect listed_addresses(asha).size == 4
-  })
-}
-
-test "the neighbours of a door whose block's name comes first are other households" with test_tabs {
-  play_empty_area((Campaign { asha, okhla, .. }) => {
-    for address in [
-      "C Block, H.No. 14", "C Block, H-14", "D Block, H.No. 14", "C Block, H.No. 15",
-    ] {
-      _ = add_household(asha, okhla, address)
-    }
-
-    expect listed_addresses(asha).size == 4
-  })
-}
-
-test "a door can gain an H.No. and keep its draw, but its neighbour can't take that spelling" {
-  play_empty_area((Campaign { asha, okhla, .. }) => {
-    c14 = add_household(asha, okhla, "C Block, 14")
-    person = draw(asha, c14)
-    c15 = add_household(asha, okhla, "C Block, 15")
-    labelled = Place { address: "C Block, H.No. 14" }
-
-    expect readdress(asha, c15, labelled.address) fails e
-      and e.message == "That door is already on the list."
-
-    expect readdress(asha, c14, labelled.address) == c14
-    expect look(asha, c14).place == labelled and look(asha, c14).drawn?.person == person
   })
 }
 

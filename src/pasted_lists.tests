@@ -1,9 +1,12 @@
-// What a volunteer is told after pasting a list of addresses.
+// Pasting a list of addresses.
+import tasks
 import test_tabs { BrowserTab, css }
 import extra/data_table { Query }
 import server/scenarios { wait }
-import ./campaign { Campaign, add_household, play_campaign }
-import ./directory
+import ./campaign { Campaign, add_household, draw, play_campaign, play_empty_area }
+import ./directory { listed_addresses }
+import ./households { LeftOut }
+import ./people { invited }
 import ./areas
 
 with scenarios, test_tabs
@@ -17,20 +20,79 @@ fn paste(tab: BrowserTab, lines: Str) {
 
 fn lines_left_out(tab: BrowserTab) -> List<Text> { tab.texts(css(".paste-result li")) }
 
-test "each line that's left out is named, with the address that it was taken for" {
-  play_campaign((Campaign { asha, okhla, .. }) => {
-    _ = add_household(asha, okhla, "B-21/4")
-    tab = asha.open_tab(each("/households", "/visits"))
-    paste(tab, "C-1\nB-21, St. No. 4\n\nC-2\nc 1")
-    wait(5m)
-    expect lines_left_out(tab)
-      == ["Line 2 “B-21, St. No. 4” was taken for “B-21/4”", "Line 5 “c 1” was taken for “C-1”"]
-    expect tab.is_visible("Added 2 households")
+// ## What's added
 
+test "a pasted list adds each door once, or nothing if a line is wrong" {
+  play_campaign((Campaign { office, okhla, .. }) => {
+    expect office.send(Server.households.add_many(okhla, "C-1\n\n---")) fails e
+      and e.message == "Line 3 isn't an address of up to 120 characters."
+    pasted = office.send(Server.households.add_many(okhla, "C-1\r\n\nb14\nC-2\nc 1"))
+    expect pasted.added_count == 2
+    expect pasted.left_out == [
+      LeftOut { number: 3, text: "b14", taken_for: "B-14" },
+      LeftOut { number: 5, text: "c 1", taken_for: "C-1" },
+    ]
+  })
+}
+
+test "of two volunteers who paste one list together, one adds it and the other is told each line" {
+  play_campaign((Campaign { asha, ravi, okhla, .. }) => {
+    (pair, pasting) = ([asha, ravi], Server.households.add_many(okhla, "C-1\nC-2"))
+    pastes = tasks.map_index(2, i => pair[i].send(pasting))
+    expect pastes.map(it => (it.added_count, it.left_out.size)).sorted() == [(0, 2), (2, 0)]
+  })
+}
+
+test "a pasted list goes into the area that's chosen" {
+  play_campaign((Campaign { office, .. }) => {
+    _ = office.send(Server.areas.add("Rohini"))
+    tab = office.open_tab("/households?filter=area:Rohini")
+    tab.click("Add household")
+    tab.type("In which area?", "Rohini")
+    tab.click("Paste a list")
+    tab.type("Addresses, one to a line", "C-1\nC-2\nc1")
+    tab.click("Add them all")
+    expect tab.is_visible("Added 2 households")
+    expect lines_left_out(tab) == ["Line 3 “c1” was taken for “C-1”"]
     tab.click("Close")
-    expect lines_left_out(tab).is_empty()
-    tab.visit("/households")
-    expect tab.texts(css(".row-link")) == ["B-14", "B-21/4", "C-1", "C-2"]
+    expect tab.texts(css(".row-link")) == ["C-1", "C-2"]
+  })
+}
+
+test "someone who isn't on the team can't paste into an area, or learn what's in it" {
+  play_campaign((Campaign { okhla, .. }) => {
+    (stranger, _) = invited("Mal")
+    expect stranger.send(Server.households.add_many(okhla, "B-14")) fails e and e.kind is :not_found
+  })
+}
+
+test "a pasted list has each door once, under the spelling that came first" {
+  // Each pair is one door.
+  examples: List<List<(Text, Text)>> = [
+    [("5 JJ Colony", "5 J.J. Colony"), ("4 Ram Nagar", "4 Ramnagar"), ("H.No. 27", "HNo 27")],
+    [
+      ("RZ Block, H.No. 3", "R.Z. Block, 3"),
+      ("C-2 Block, H.No. 14", "C2 Block 14"),
+      ("A Pocket, H.No. 7", "A Pocket, 7"),
+      ("Jahangirpuri, H Block, H.No. 14", "Jahangirpuri H-Block 14"),
+    ],
+  ]
+  pairs = each(examples)
+  play_empty_area((Campaign { asha, .. }) => {
+    lines = pairs.map(((first, second)) => Text("{first}\n{second}")).join("\n")
+    tab = asha.open_tab("/households")
+    paste(tab, lines)
+    expect listed_addresses(asha) == pairs.map(((first, _)) => first).sorted()
+  })
+}
+
+test "a third floor that's pasted with no space in it is the same door" {
+  play_campaign((Campaign { asha, okhla, .. }) => {
+    _ = draw(asha, add_household(asha, okhla, "B-14, Third floor"))
+    lines = "B14thirdfloor\nB-14 Thirdflr\nB-14, 3rd floor\nB-14 Fourthfloor"
+    pasted = asha.send(Server.households.add_many(okhla, lines))
+    expect pasted.added_count == 1 and pasted.left_out.map(line => line.number) == [1, 2, 3]
+    expect pasted.left_out.all(line => line.taken_for == "B-14, Third floor")
   })
 }
 
@@ -68,6 +130,25 @@ test "blank lines count toward a paste's 500" {
     tab.click("Cancel")
     paste(tab, addresses[..250].join("\n\n"))
     expect tab.is_visible("Added 250 households")
+  })
+}
+
+// ## What the volunteer is told
+
+test "each line that's left out is named, with the address that it was taken for" {
+  play_campaign((Campaign { asha, okhla, .. }) => {
+    _ = add_household(asha, okhla, "B-21/4")
+    tab = asha.open_tab(each("/households", "/visits"))
+    paste(tab, "C-1\nB-21, St. No. 4\n\nC-2\nc 1")
+    wait(5m)
+    expect lines_left_out(tab)
+      == ["Line 2 “B-21, St. No. 4” was taken for “B-21/4”", "Line 5 “c 1” was taken for “C-1”"]
+    expect tab.is_visible("Added 2 households")
+
+    tab.click("Close")
+    expect lines_left_out(tab).is_empty()
+    tab.visit("/households")
+    expect tab.texts(css(".row-link")) == ["B-14", "B-21/4", "C-1", "C-2"]
   })
 }
 
