@@ -18,6 +18,9 @@ pub fn set_status(edit db: State, tx: Tx, id: Str, take home: Household, status:
   home.status_changes.push(StatusChange { status, made: Stamp.of(tx) })
   home.booking = none
   home.end_report(:settled)
+
+  // The rules' proofs need this, to see which changes can't be giving up.
+  prove home.status() == status
   db.put_household(id, home)
 }
 

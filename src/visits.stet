@@ -94,6 +94,9 @@ export mutation take_back(user: User, edit db: State, id: Text, miss_id: Text) {
 // An unreachable household keeps the visits that closing it needs. One that an earlier release
 // closed, with none on a later date than its draw, has only the other three to keep.
 fn check_still_tried_enough(was: Household, home: Household) {
+  claim succeeds
+    == (home.has_three_visits() and (home.is_tried_enough() or not was.is_tried_enough()))
+
   if home.is_tried_enough() { return }
   if home.has_three_visits() and not was.is_tried_enough() { return }
   fail calls.invalid(
