@@ -52,7 +52,7 @@ Visits
 
 Closing and reopening
 - A household that says no is closed as *declined*, at any time while it's open, and is counted apart from *unreachable*.
-- A closed household takes no draw and no new visit. A reopened household keeps its draw and its visits.
+- A reopened household keeps its draw and its visits.
 - Someone who was drawn, and turns up after being closed as unreachable, can still be interviewed. A household that declined has to be reopened first.
 - Erasing a household's answers, as when they take back their consent, closes it as declined. If it's then reopened, the person who was drawn can answer afresh. Erased answers can stay in the server's files for a day, and in any backup that was made before then.
 
@@ -64,11 +64,10 @@ Doors that aren't homes
 - The history shows each report, confirmation and dismissal, with who and when.
 
 Charts and counts
-- An interview's weight is the number of adults on its list, except in the cooking question, where it's 1. Each chart says whether it counts adults or households.
-- A bar shows its choice's share of the weight, "Can't say" included, and in brackets its number of interviews. Percentages are whole, with halves rounded up. A share of nothing is 0%.
+- Each chart says whether it counts adults or households. A bar shows its choice's share of the weight, "Can't say" included, and in brackets its number of interviews. Percentages are whole, with halves rounded up. A share of nothing is 0%.
 - A chart's effective size is the square of the weights' sum, divided by the sum of their squares. Its margin is 98 divided by the square root of that size, rounded up, as in "±18 points". Below a size of 30, it says "Too few to quote" instead, and keeps its bars.
 - Only the chosen area's interviews count. In "What going back changed", each side has its own shares and margin.
-- An interview "took a return visit" if its household has any missed visit, or if it was saved an hour or more after the draw. Answers that are given afresh after an erasure go by when the new ones were saved.
+- Whether an interview "took a return visit" goes by the missed visits that haven't been taken back. Answers that are given afresh after an erasure go by when the new ones were saved.
 - For the chosen area, Answers says "3 of 8 homes answered (38%)", or else "No homes to count". Every household is a home, open or closed, unless it's "Not a home".
 - Progress gives "Not a home" its own count, with no percentage, and draws those doors as outlines. Its other totals and percentages of households leave them out, overall and by area.
 - The table of work counts each "Not a home" for the person whose report was confirmed, until it's reopened, and each missed visit there for whoever made it.

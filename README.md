@@ -44,7 +44,7 @@ These also hold for a mutation that's added later, and are checked again as each
 ### Of today's code
 A mutation or a query that's added later isn't held to these.
 - The draw takes one random number below the size of the list, which has every nickname that was sent. The adult at that place is the one who is saved.
-- These requests are accepted just when the rules in NOTES.md allow them: saving a draw from a valid list, logging a visit, taking one back, closing as unreachable, saving an interview, and making, confirming or dismissing a report (src/acceptance.stet). Confirming and dismissing apply only to the report that the request names.
+- These requests are accepted just when the rules above and in NOTES.md allow them: saving a draw from a valid list, logging a visit, taking one back, closing as unreachable, saving an interview, and making, confirming or dismissing a report (src/acceptance.stet). Confirming and dismissing apply only to the report that the request names.
 - A visit can be taken back from an open or a closed household, unless it's closed as unreachable and needs that visit. That removes the named visit, and changes nothing else that's saved.
 - An interview is saved with the answers that were sent. As it's saved, it counts as a return visit just when its household has a missed visit, or the draw was an hour or more before.
 - Each interview that a chart is given counts toward exactly one bar. Its weight is the number of adults that it's given with, or 1 for cooking. Each bar's percentage is its share of the weight, with halves rounded up. The margin is rounded up exactly, and is withheld just when the effective size is below 30 (src/charts.stet).
@@ -136,7 +136,7 @@ The app has only an address's text to go by. Where that can't settle it, these r
 - share/ has what the page needs too: Delhi's clock, the closing rule, the questions and the rounding of percentages.
 - site/ is the page. It uses Stet's look, data_table, dialog, toasts, tabs, menus, combobox and icons.
 
-[NOTES.md](NOTES.md) has the rules, and [AGENTS.md](AGENTS.md) says how to work here. These two commands check a change. A few tests, of what fits on a phone and of two tabs at once, need Chromium.
+[NOTES.md](NOTES.md) has the rules that must always hold and those that aren't given here, and [AGENTS.md](AGENTS.md) says how to work here. These two commands check a change. A few tests, of what fits on a phone and of two tabs at once, need Chromium.
 
     stet prove --thorough
     stet test --thorough --scripts
