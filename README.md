@@ -65,7 +65,7 @@ Everything else is only tested. That includes bookings, invitations, the respons
 
 ### Where the proofs stop
 Each of these is close to something that's proved, but is only tested.
-- Two spellings of an address are recognized as one door, so that the door has one household and one draw.
+- Within the limits below, two spellings of an address are recognized as one door, so that the door has one household and one draw.
 - Only valid lists of adults are drawn from, and the household's screen names the person who was drawn.
 - The requests that aren't listed above are accepted when they should be.
 - An accepted visit is saved as it was entered, beside the earlier ones. An accepted closing leaves the household unreachable.
